@@ -1,0 +1,19 @@
+// These are from the tables of the field that QR codes use.
+test times {
+  0, 77  => 0
+  1, 77  => 77
+  2, 128 => 29
+  16, 16 => 29
+  29, 29 => 76
+  2, 142 => 1
+}
+
+test "every byte but zero has an inverse" {
+  for a in 1..256 { expect times(u8(a), inverse(u8(a))) == 1 }
+}
+
+test "adding a multiple works byte by byte" {
+  var total: List<u8> = [1, 2, 3]
+  add_multiple(edit total, 2, [0, 1, 128])
+  expect total == [1, 0, 30]
+}
