@@ -1,0 +1,66 @@
+// Labeled pieces. A piece's label is the SHA-256 of its bytes. An upload's manifest lists all its
+// labels, and is known by its own hash, the fingerprint. So nobody can pass off other bytes as a
+// piece of an upload, but its uploader can still label shares that don't belong together.
+import sha256 { Sha256 }
+import ./committee { Committee }
+import ./erasure { Share }
+
+pub type Label = [u8; 32]
+pub type Fingerprint = [u8; 32]
+
+pub type Manifest {
+  pub readonly file_size: Size,
+  pub readonly labels: List<Label>,
+  pub readonly fingerprint: Fingerprint,
+}
+  claim @fingerprint == fingerprint_of(@file_size, @labels)
+
+fn fingerprint_of(file_size: Size, labels: [Label]) -> Fingerprint {
+  var hash = Sha256.new()
+  hash.add(u64(file_size).be_bytes())
+  for label in labels { hash.add(label) }
+  hash.digest()
+}
+
+fn label_of(share: Share) -> Label { sha256.sha256(share.bytes.value) }
+
+pub fn Manifest.new(file_size: Size, shares: [Share]) -> Manifest {
+  labels = shares.map(label_of)
+  Manifest { file_size, labels, fingerprint: fingerprint_of(file_size, labels) }
+}
+
+// The manifest that an honest uploader makes for a file.
+pub fn manifest_of(committee: Committee, file: [u8]) -> Manifest {
+  Manifest.new(file.size, erasure.split(committee, file))
+}
+
+pub data Piece { share: Share, manifest: Frozen<Manifest> }
+
+pub fn labeled(file_size: Size, shares: [Share]) -> List<Piece> {
+  manifest = Frozen.of(Manifest.new(file_size, shares))
+  shares.map(share => Piece { share, manifest })
+}
+
+// The pieces that an honest uploader sends, in the order of the nodes.
+pub fn pieces_of(committee: Committee, file: [u8]) -> List<Piece> {
+  labeled(file.size, erasure.split(committee, file))
+}
+
+pub fn Piece.matches_label(self, committee: Committee) -> Bool {
+  @manifest.labels.size == committee.size
+    and @share.bytes.value.size == erasure.share_size(committee, @manifest.file_size)
+    and @manifest.labels.get(@share.index) == label_of(@share)
+}
+
+pub type Answer = file(List<u8>) | invalid
+
+// Rebuilds the file and encodes it again. If that gives the upload's fingerprint, all its pieces
+// are this file's, even those that weren't fetched, so every other subset gives the same answer.
+pub fn retrieve(committee: Committee, fingerprint: Fingerprint, pieces: [Piece]) -> Answer {
+  require pieces.size == committee.pieces_needed()
+  claim if result is :file(file) { manifest_of(committee, file).fingerprint == fingerprint }
+
+  shares = pieces.map(piece => piece.share)
+  file = erasure.rebuild(committee, shares, pieces[0].manifest.file_size)
+  if manifest_of(committee, file).fingerprint == fingerprint { :file(file) } else { :invalid }
+}
