@@ -1,0 +1,72 @@
+import ./samples { Sample, four }
+
+const diary = Sample.diary
+const will = Sample.will
+
+fn holder() -> Node {
+  var node = Node.new(four, 0)
+  _ = node.receive(:uploader, :store(diary.piece(0)))
+  node
+}
+
+fn Node.hear_ack(edit self, sample: Sample, holder: NodeId) {
+  _ = @receive(:node(holder), sample.ack(holder))
+}
+
+fn Node.sends(self) -> List<(Party, Message)> { @outbox().map(sent => (sent.to, sent.message)) }
+
+test "a node acknowledges its piece to the uploader and the other nodes" {
+  var node = Node.new(four, 0)
+  expect node.sends() == []
+  ack = diary.ack(0)
+  expect node.receive(:uploader, :store(diary.piece(0))) == ack
+  expect node.sends() == [(:node(1), ack), (:node(2), ack), (:node(3), ack)]
+}
+
+test "a node refuses a damaged piece, another node's, and one that isn't from the uploader" {
+  var node = Node.new(four, 0)
+  expect node.receive(:uploader, :store(diary.damaged_piece(0))) is none
+  expect node.receive(:uploader, :store(diary.piece(1))) is none
+  expect node.receive(:node(3), :store(diary.piece(0))) is none
+  expect node.piece is none
+}
+
+test "a second piece gets the acknowledgment of the first" {
+  var node = holder()
+  expect node.receive(:uploader, :store(will.piece(0))) == diary.ack(0)
+  expect node.piece == diary.piece(0)
+}
+
+test "repeats, strangers and other fingerprints don't count toward a certificate" {
+  var node = holder()
+  for id in [1, 1, 1, 9] { node.hear_ack(diary, id) }
+  node.hear_ack(will, 2)
+  expect node.certificate is none
+  node.hear_ack(diary, 3)
+  expect node.certificate == diary.certificate([0, 1, 3])
+}
+
+test "a node adopts a certificate only if it has a quorum" {
+  var node = Node.new(four, 0)
+  expect node.receive(:node(3), :certified(diary.certificate([2, 3, 4, 5]))) is none
+  expect node.receive(:reader(0), :ask) is none
+  certificate = diary.certificate([1, 2, 3])
+  expect node.receive(:node(3), :certified(certificate)) == :noted
+  expect node.receive(:reader(0), :ask) == :certified(certificate)
+}
+
+test "a certificate is sent again until it's noted" {
+  var node = holder()
+  for id in [1, 2] { node.hear_ack(diary, id) }
+  _ = node.receive(:node(2), :noted)
+  certified = Message.certified(diary.certificate([0, 1, 2]))
+  expect node.sends() == [(:node(1), certified), (:node(3), certified)]
+}
+
+test "a fetch gets the piece of that upload, and teaches the node its certificate" {
+  var node = holder()
+  certificate = diary.certificate([0, 1, 2])
+  expect node.receive(:reader(0), :fetch(certificate)) == :piece(diary.piece(0))
+  expect node.certificate == certificate
+  expect node.receive(:reader(0), :fetch(will.certificate([1, 2, 3]))) is none
+}
