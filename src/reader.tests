@@ -1,0 +1,40 @@
+import ./samples { Sample, four }
+
+const diary = Sample.diary
+
+fn certified_reader() -> Reader {
+  var reader = Reader.new(four, 0)
+  reader.receive(:node(0), :certified(diary.certificate([0, 1, 2])))
+  reader
+}
+
+fn Reader.hear_piece(edit self, piece: Piece) { @receive(:node(piece.share.index), :piece(piece)) }
+
+test "a reader keeps asking until it's shown a quorum" {
+  var reader = Reader.new(four, 0)
+  reader.receive(:node(3), :certified(diary.certificate([2, 3])))
+  for index in 0..4 { reader.hear_piece(diary.piece(index)) }
+  expect reader.answer is none
+  expect reader.outbox().map(sent => sent.message) == List.filled(4, Message.ask)
+}
+
+test "a reader fetches from the nodes that it hasn't heard from, and then answers" {
+  var reader = certified_reader()
+  reader.hear_piece(diary.piece(3))
+  expect reader.outbox().map(sent => sent.to) == [:node(0), :node(1), :node(2)]
+  expect reader.outbox().all(sent => sent.message == :fetch(diary.certificate([0, 1, 2])))
+  reader.hear_piece(diary.piece(1))
+  expect reader.answer == :file(copy diary.file.bytes)
+  expect reader.outbox() == []
+}
+
+test "a liar's pieces neither count nor make an honest upload look invalid" {
+  var reader = certified_reader()
+  for _ in 0..2 { reader.hear_piece(diary.piece(0)) }
+  reader.hear_piece(diary.damaged_piece(3))
+  reader.hear_piece(Sample.will.piece(3))
+  reader.receive(:node(3), :piece(diary.piece(2)))
+  expect reader.answer is none
+  reader.hear_piece(diary.piece(2))
+  expect reader.answer == :file(copy diary.file.bytes)
+}
