@@ -10,7 +10,8 @@ pub data Certificate { fingerprint: Fingerprint, holders: Set<NodeId> }
 
 // This counts the committee's members, so no name counts twice and a stranger's doesn't count.
 pub fn Certificate.has_quorum(self, committee: Committee) -> Bool {
-  claim result == (range_list(0, committee.size).count(id => @holders.has(id)) >= committee.quorum())
+  claim result
+    == (range_list(0, committee.size).count(id => @holders.has(id)) >= committee.quorum())
 
   committee.ids().count(id => @holders.has(id)) >= committee.quorum()
 }
@@ -23,8 +24,8 @@ pub type Message =
   | store(Piece)  // The uploader gives a node its piece.
   | ack(Ack)
   | certified(Frozen<Certificate>)
-  | noted  // The sender has a certificate, and needn't be sent one again.
-  | ask  // The sender wants a certificate.
+  | noted                       // The sender has a certificate, and needn't be sent one again.
+  | ask                         // The sender wants a certificate.
   | fetch(Frozen<Certificate>)  // A reader wants the node's piece of this upload.
   | piece(Piece)
 

@@ -6,8 +6,8 @@ import ./pieces { Fingerprint, Piece }
 pub const four = Committee { size: 4 }
 
 pub table Sample | file: Str {
-  diary | "Monday: backed everything up."
-  will  | "I leave it all to the cat."
+  diary          | "Monday: backed everything up."
+  will           | "I leave it all to the cat."
 }
 
 pub fn Sample.piece(self, index: NodeId) -> Piece { pieces.pieces_of(four, @file)[index] }

@@ -1,0 +1,174 @@
+// All the honest nodes and readers of one upload, and what's true of them together.
+//
+// `deliver` is the only way to change them, and it takes any message from anyone at any time, so
+// long as no honest node's signature is forged. So the claims here cover every liar, every uploader
+// and every way that a network can lose, repeat or reorder messages.
+import ./committee { Committee, NodeId }
+import ./messages { Ack, Certificate, Envelope, Message }
+import ./node { Node }
+import ./pieces { Fingerprint }
+import ./reader { Reader }
+
+pub type Cluster {
+  pub readonly committee: Committee,
+  // A liar's place holds none, since it follows no rules.
+  pub readonly nodes: List<Node?>,
+  pub readonly readers: List<Reader>,
+}
+  claim @nodes.size == @committee.size
+  claim every id, place in @nodes {
+    if place is some(node) { node.id == id and node.committee == @committee }
+  }
+  claim every reader in @readers { reader.committee == @committee }
+  // Every acknowledgment that anyone honest has was really signed.
+  claim every place in @nodes {
+    if place is some(node) {
+      every ack: Ack {
+        if node.knows(ack) { is_signed(@nodes, ack) }
+      }
+    }
+  }
+  claim every reader in @readers {
+    if reader.certificate is some(certificate) {
+      every ack: Ack {
+        if certificate.value.includes(ack) { is_signed(@nodes, ack) }
+      }
+    }
+  }
+
+// This stands in for checking a signature. An honest node signs for the piece that it holds, and a
+// liar may sign anything.
+fn is_signed(nodes: [Node?], ack: Ack) -> Bool {
+  ack.holder < nodes.size and (nodes[ack.holder] is not some(node) or node.holds(ack.fingerprint))
+}
+
+pub fn Cluster.new(committee: Committee, liars: [NodeId], reader_count: Size) -> Cluster {
+  Cluster {
+    committee,
+    nodes: List.filled_by(committee.size, id => if liars.has(id) {
+      none
+    } else {
+      some(Node.new(committee, id))
+    }),
+    readers: List.filled_by(reader_count, id => Reader.new(committee, id)),
+  }
+}
+
+pub fn Cluster.is_authentic(self, message: Message) -> Bool {
+  claim result == every ack: Ack {
+    if message.carries(ack) { is_signed(@nodes, ack) }
+  }
+
+  match message {
+    :ack(ack) => is_signed(@nodes, ack)
+    :certified(certificate) | :fetch(certificate) => certificate.holders.all(
+      holder => is_signed(@nodes, Ack { holder, fingerprint: certificate.fingerprint })
+    )
+    :store(_) | :noted | :ask | :piece(_) => true
+  }
+}
+
+// Hands a message to an honest node or reader, and returns its reply.
+pub fn Cluster.deliver(edit self, envelope: Envelope) -> Message? {
+  proved require @is_authentic(envelope.message)
+
+  match envelope.to {
+    :node(id) => {
+      edit node = @nodes[id] else panic("the cluster doesn't run the liars")
+      node.receive(envelope.from, envelope.message)
+    }
+    :reader(id) => {
+      @readers[id].receive(envelope.from, envelope.message)
+      none
+    }
+    :uploader => panic("the cluster doesn't run the uploader")
+  }
+}
+
+// What the honest nodes and the readers send in a round.
+pub fn Cluster.outbox(self) -> List<Envelope> {
+  @nodes.flat_map(place => place?.outbox() else []) + @readers.flat_map(reader => reader.outbox())
+}
+
+pub spec fn Cluster.has_few_liars(self) -> Bool {
+  3 * @nodes.count(place => place is none) < @nodes.size
+}
+
+// Whether an honest node or a reader has accepted this certificate.
+pub spec fn Cluster.has_accepted(self, certificate: Certificate) -> Bool {
+  (any place in @nodes {
+    place is some(node) and node.certificate is some(held) and identical(held.value, certificate)
+  })
+    or any reader in @readers {
+      reader.certificate is some(held) and identical(held.value, certificate)
+    }
+}
+
+// The number of honest nodes that really hold a piece with this fingerprint.
+pub fn Cluster.honest_holders(self, fingerprint: Fingerprint) -> Int {
+  @nodes.count(place => place is some(node) and node.holds(fingerprint))
+}
+
+// No certificate is accepted unless the honest nodes alone hold enough pieces to rebuild the file.
+pub proof fn certified_survives_the_liars(cluster: Cluster, certificate: Certificate) {
+  require cluster.has_few_liars(), cluster.has_accepted(certificate)
+  claim cluster.honest_holders(certificate.fingerprint) >= cluster.committee.pieces_needed()
+
+  certified_by_quorum(cluster, certificate)
+  signers_hold_or_lie(cluster.nodes, certificate.fingerprint)
+}
+
+// All of an upload's certificates have the same fingerprint.
+pub proof fn certificates_agree(cluster: Cluster, first: Certificate, second: Certificate) {
+  require cluster.has_few_liars(), cluster.has_accepted(first), cluster.has_accepted(second)
+  claim first.fingerprint == second.fingerprint
+
+  certified_by_quorum(cluster, first)
+  certified_by_quorum(cluster, second)
+  if first.fingerprint != second.fingerprint {
+    only_liars_sign_twice(cluster.nodes, first.fingerprint, second.fingerprint)
+  }
+}
+
+// The number of nodes that can have signed for this fingerprint.
+spec fn signers(nodes: [Node?], fingerprint: Fingerprint) -> Int {
+  nodes.count(place => place is not some(node) or node.holds(fingerprint))
+}
+
+proof fn certified_by_quorum(cluster: Cluster, certificate: Certificate) {
+  require cluster.has_accepted(certificate)
+  claim signers(cluster.nodes, certificate.fingerprint) >= cluster.committee.quorum()
+
+  prove certificate.has_quorum(cluster.committee)
+  prove every id in 0..cluster.nodes.size {
+    if certificate.holders.has(id) {
+      is_signed(cluster.nodes, Ack { holder: id, fingerprint: certificate.fingerprint })
+    }
+  }
+
+  holders_are_signers(cluster.nodes, certificate, cluster.nodes.size)
+}
+
+proof fn holders_are_signers(nodes: [Node?], certificate: Certificate, end: Int) {
+  require 0 <= end <= nodes.size <= 256
+  require every id in 0..end {
+    if certificate.holders.has(id) {
+      nodes[id] is not some(node) or node.holds(certificate.fingerprint)
+    }
+  }
+
+  claim range_list(0, end).count(id => certificate.holders.has(id))
+    <= signers(nodes[..end], certificate.fingerprint)
+}
+
+proof fn signers_hold_or_lie(nodes: [Node?], fingerprint: Fingerprint) {
+  claim signers(nodes, fingerprint)
+    == nodes.count(place => place is none)
+      + nodes.count(place => place is some(node) and node.holds(fingerprint))
+}
+
+proof fn only_liars_sign_twice(nodes: [Node?], first: Fingerprint, second: Fingerprint) {
+  require first != second
+  claim signers(nodes, first) + signers(nodes, second)
+    <= nodes.size + nodes.count(place => place is none)
+}
