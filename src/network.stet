@@ -1,0 +1,43 @@
+// A simulated network that loses, repeats, delays and reorders messages. It never changes a message
+// or its sender's name.
+import random
+import ./messages { Envelope }
+
+pub type Percent = Int where 0 <= it <= 100
+
+const repeat_chance: Percent = 5
+const delay_chance: Percent = 30  // A message that's held back may be held back again.
+
+pub type Network {
+  rng: random.Rng,
+  loss: Percent,
+  in_flight: List<Envelope> = [],
+  pub readonly sent: Int = 0,
+  pub readonly lost: Int = 0,
+}
+
+pub fn Network.new(take rng: random.Rng, loss: Percent) -> Network { Network { rng, loss } }
+
+pub fn Network.send(edit self, take envelope: Envelope) {
+  @sent += 1
+  if @happens(@loss) {
+    @lost += 1
+    return
+  }
+
+  if @happens(repeat_chance) { @in_flight.push(envelope) }
+  @in_flight.push(envelope)
+}
+
+// Takes out the messages that arrive in this round, in a random order.
+pub fn Network.arrivals(edit self) -> List<Envelope> {
+  var arrived = List<Envelope>()
+  for envelope in replace(edit @in_flight, []) {
+    if @happens(delay_chance) { @in_flight.push(envelope) } else { arrived.push(envelope) }
+  }
+
+  @rng.shuffle(edit arrived)
+  arrived
+}
+
+fn Network.happens(edit self, chance: Percent) -> Bool { @rng.below(100) < chance }
