@@ -1,0 +1,76 @@
+// Runs one upload over the simulated network, round by round. The readers start at once, so they
+// race with the upload.
+import random
+import ./cluster { Cluster }
+import ./committee { Committee, NodeId }
+import ./messages { Envelope, Message }
+import ./network { Network, Percent }
+import ./pieces
+import ./uploader { Uploader }
+
+pub data Setup {
+  committee: Committee,
+  liars: List<NodeId>,
+  reader_count: Size,
+  loss: Percent,
+  max_rounds: Size,
+}
+
+pub type Simulation {
+  pub readonly cluster: Cluster,
+  pub readonly uploader: Uploader,
+  pub readonly network: Network,
+  pub readonly rounds: Int = 0,
+  // The messages that were refused for a forged signature.
+  pub readonly forgeries: Int = 0,
+}
+
+// Runs until everyone honest is done, or the rounds run out. The same seed gives the same run.
+pub fn run(setup: Setup, file: [u8], seed: u64) -> Simulation {
+  deliveries = uploader.deliveries_of(pieces.pieces_of(setup.committee, file))
+  var simulation = Simulation {
+    cluster: Cluster.new(setup.committee, setup.liars, setup.reader_count),
+    uploader: Uploader.new(setup.committee, deliveries),
+    network: Network.new(random.new(seed), setup.loss),
+  }
+
+  while not simulation.is_finished() and simulation.rounds < setup.max_rounds {
+    simulation.play_round()
+  }
+
+  simulation
+}
+
+// Whether the uploader and every honest node has a certificate, and every reader an answer.
+pub fn Simulation.is_finished(self) -> Bool {
+  @uploader.certificate is not none
+    and @cluster.nodes.all(place => place is not some(node) or node.certificate is not none)
+    and @cluster.readers.all(reader => reader.answer is not none)
+}
+
+fn Simulation.play_round(edit self) {
+  @rounds += 1
+  for envelope in @uploader.outbox() + @cluster.outbox() { @network.send(envelope) }
+  for envelope in @network.arrivals() {
+    if @deliver(envelope) is some(reply) {
+      @network.send(Envelope { from: envelope.to, to: envelope.from, message: reply })
+    }
+  }
+}
+
+// Hands a message to whoever it's for, and returns the reply.
+fn Simulation.deliver(edit self, envelope: Envelope) -> Message? {
+  if not @cluster.is_authentic(envelope.message) {
+    @forgeries += 1
+    return none
+  }
+
+  match envelope.to {
+    :uploader => {
+      @uploader.receive(envelope.message)
+      none
+    }
+    :node(id) if @cluster.nodes[id] is none => none
+    :node(_) | :reader(_) => @cluster.deliver(envelope)
+  }
+}
