@@ -3,7 +3,7 @@
 import random
 import ./cluster { Cluster }
 import ./committee { Committee, NodeId }
-import ./messages { Envelope, Message }
+import ./messages { Certificate, Envelope, Message }
 import ./network { Network, Percent }
 import ./pieces
 import ./uploader { Uploader }
@@ -46,6 +46,13 @@ pub fn Simulation.is_finished(self) -> Bool {
   @uploader.certificate is not none
     and @cluster.nodes.all(place => place is not some(node) or node.certificate is not none)
     and @cluster.readers.all(reader => reader.answer is not none)
+}
+
+// Every certificate that the uploader, an honest node or a reader has accepted, in that order.
+pub fn Simulation.certificates(self) -> List<Frozen<Certificate>> {
+  [@uploader.certificate].filter_map(certificate => certificate)
+    + @cluster.nodes.filter_map(place => place?.certificate)
+    + @cluster.readers.filter_map(reader => reader.certificate)
 }
 
 fn Simulation.play_round(edit self) {

@@ -1,0 +1,72 @@
+// Puts a simulation's results into words.
+import codec
+import ./committee { NodeId }
+import ./messages { Certificate }
+import ./pieces { Answer, Fingerprint }
+import ./reader { Reader }
+import ./simulation { Setup, Simulation }
+
+pub fn setup_lines(setup: Setup) -> List<Text> {
+  committee = setup.committee
+  liars = if setup.liars.is_empty() { "none" } else { id_list(setup.liars) }
+  [
+    row("nodes", "{committee.size}, of which {committee.max_liars()} may lie"),
+    row("thresholds", "{committee.quorum()} to certify, {committee.pieces_needed()} to rebuild"),
+    row("liars", liars),
+  ]
+}
+
+pub fn upload_lines(name: Str, file: [u8], run: Simulation) -> List<Text> {
+  var lines: List<Text> = [row("upload", "{name}, {file.size.with_noun("byte", "bytes")}")]
+  certificates = run.certificates()
+  if certificates.is_empty() { lines.push(row("certificate", "none")) }
+
+  // Nodes that hear from different quorums issue different certificates, so show one of each
+  // upload.
+  var shown = Set<Fingerprint>()
+  for certificate in certificates {
+    if shown.add(certificate.fingerprint) { lines += certificate_lines(run, certificate.value) }
+  }
+
+  for reader in run.cluster.readers { lines.push(row("reader {reader.id}", reading(reader, file))) }
+  lines.push(row("network", traffic(run)))
+  lines
+}
+
+fn certificate_lines(run: Simulation, certificate: Certificate) -> List<Text> {
+  fingerprint = certificate.fingerprint
+  holders = id_list(certificate.holders.keys())
+  honest = run.cluster.nodes.count(place => place is not none)
+  agreed = run.cluster.nodes.count(place => place?.certificate?.fingerprint == fingerprint)
+  holding = run.cluster.honest_holders(fingerprint)
+  [
+    row("certificate", "{codec.hex(fingerprint[..8])}, signed by nodes {holders}"),
+    row("stored", "declared by {agreed} of {honest} honest nodes, held by {holding}"),
+  ]
+}
+
+fn reading(reader: Reader, file: [u8]) -> Text {
+  if reader.certificate is none { return "unfinished, with no certificate" }
+  answer = reader.answer
+    else return "unfinished, with {reader.fetched.size} of {reader.committee.pieces_needed()} pieces"
+
+  sources = id_list(reader.fetched.map(piece => piece.share.index))
+  "{finding(answer, file)}, from pieces {sources}"
+}
+
+fn finding(answer: Answer, file: [u8]) -> Str {
+  match answer {
+    :file(bytes) => if bytes == file { "the file, byte for byte" } else { "a different file" }
+    :invalid => "invalid"
+  }
+}
+
+fn traffic(run: Simulation) -> Text {
+  rounds = run.rounds.with_noun("round", "rounds")
+  sent = run.network.sent.with_noun("message", "messages")
+  "{rounds}, {sent}, {run.network.lost.with_commas()} lost, {run.forgeries.with_commas()} forged"
+}
+
+fn row(heading: Str, text: Str) -> Text { "{heading.pad_end(12)} {text}" }
+
+fn id_list(ids: [NodeId]) -> Text { ids.sorted().map(id => "{id}").join(" ") }
