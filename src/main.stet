@@ -4,6 +4,7 @@ import io
 import printf
 import random
 import ./committee { Committee, NodeCount }
+import ./liars { Liar, Lie }
 import ./network { Percent }
 import ./report
 import ./simulation { Setup }
@@ -16,19 +17,26 @@ data Options {
   files: List<cli.File>,
   nodes: NodeCount = 7,  // how many storage nodes there are
   liars: Size?,          // how many of them lie (default: the most that's under a third)
+  lies: List<Lie>,       // how they lie, taken in turn (default: a mix)
   readers: Size = 3,     // how many readers fetch each upload
   loss: Percent = 20,    // the percentage of messages that are lost
   rounds: Size = 500,    // give up on an upload after this many rounds
   seed: u64 = 1,         // the same seed repeats a run
 } where liars is not some(count) or count <= nodes, "--liars is more than --nodes"
 
-Options is cli.Cli { files as "FILE" }
+Options is cli.Cli { files as "FILE", lies as "--lie" }
+
+fn choose_liars(committee: Committee, options: Options, edit rng: random.Rng) -> List<Liar> {
+  ids = rng.sample(committee.ids(), options.liars else committee.max_liars())
+  lies = if options.lies.is_empty() { rng.sample(Lie.all, Lie.all.size) } else { options.lies }
+  List.filled_by(ids.size, at => Liar { id: ids[at], lie: lies[at % lies.size] })
+}
 
 fn make_setup(options: Options, edit rng: random.Rng) -> Setup {
   committee = Committee { size: options.nodes }
   Setup {
     committee,
-    liars: rng.sample(committee.ids(), options.liars else committee.max_liars()),
+    liars: choose_liars(committee, options, edit rng),
     reader_count: options.readers,
     loss: options.loss,
     max_rounds: options.rounds,

@@ -15,6 +15,14 @@ test "each file gets a report" with scenarios {
   })
 }
 
+test "the liars take the named lies in turn" with scenarios {
+  with_tool(() => {
+    run = run_command("--nodes 10 --lie forger --lie corrupt")
+    expect run.stdout.count(" forger") == 2 and run.stdout.count(" corrupt") == 1
+    expect run.stdout.count("the file, byte for byte") == 3
+  })
+}
+
 test "an upload that never arrives has no certificate" with scenarios {
   with_tool(() => {
     run = run_command("--loss 100 --rounds 3")

@@ -29,6 +29,13 @@ pub fn Manifest.new(file_size: Size, shares: [Share]) -> Manifest {
   Manifest { file_size, labels, fingerprint: fingerprint_of(file_size, labels) }
 }
 
+// Anyone can give a share a label, but that makes another manifest, with its own fingerprint.
+pub fn Manifest.relabeled(self, share: Share) -> Manifest {
+  var labels = @labels
+  labels[share.index] = label_of(share)
+  Manifest { file_size: @file_size, labels, fingerprint: fingerprint_of(@file_size, labels) }
+}
+
 // The manifest that an honest uploader makes for a file.
 pub fn manifest_of(committee: Committee, file: [u8]) -> Manifest {
   Manifest.new(file.size, erasure.split(committee, file))

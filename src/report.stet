@@ -8,11 +8,11 @@ import ./simulation { Setup, Simulation }
 
 pub fn setup_lines(setup: Setup) -> List<Text> {
   committee = setup.committee
-  liars = if setup.liars.is_empty() { "none" } else { id_list(setup.liars) }
+  liars = setup.liars.sorted_by(liar => liar.id).map(liar => "{liar.id} {liar.lie.name}")
   [
     row("nodes", "{committee.size}, of which {committee.max_liars()} may lie"),
     row("thresholds", "{committee.quorum()} to certify, {committee.pieces_needed()} to rebuild"),
-    row("liars", liars),
+    row("liars", if liars.is_empty() { "none" } else { liars.join(", ") }),
   ]
 }
 

@@ -2,7 +2,8 @@
 // race with the upload.
 import random
 import ./cluster { Cluster }
-import ./committee { Committee, NodeId }
+import ./committee { Committee }
+import ./liars { Gang, Liar }
 import ./messages { Certificate, Envelope, Message }
 import ./network { Network, Percent }
 import ./pieces
@@ -10,7 +11,7 @@ import ./uploader { Uploader }
 
 pub data Setup {
   committee: Committee,
-  liars: List<NodeId>,
+  liars: List<Liar>,
   reader_count: Size,
   loss: Percent,
   max_rounds: Size,
@@ -19,6 +20,7 @@ pub data Setup {
 pub type Simulation {
   pub readonly cluster: Cluster,
   pub readonly uploader: Uploader,
+  gang: Gang,
   pub readonly network: Network,
   pub readonly rounds: Int = 0,
   // The messages that were refused for a forged signature.
@@ -29,9 +31,10 @@ pub type Simulation {
 pub fn run(setup: Setup, file: [u8], seed: u64) -> Simulation {
   deliveries = uploader.deliveries_of(pieces.pieces_of(setup.committee, file))
   var simulation = Simulation {
-    cluster: Cluster.new(setup.committee, setup.liars, setup.reader_count),
+    cluster: Cluster.new(setup.committee, setup.liars.map(liar => liar.id), setup.reader_count),
     uploader: Uploader.new(setup.committee, deliveries),
-    network: Network.new(random.new(seed), setup.loss),
+    gang: Gang.new(setup.committee, setup.liars, random.stream(seed, 0)),
+    network: Network.new(random.stream(seed, 1), setup.loss),
   }
 
   while not simulation.is_finished() and simulation.rounds < setup.max_rounds {
@@ -57,7 +60,10 @@ pub fn Simulation.certificates(self) -> List<Frozen<Certificate>> {
 
 fn Simulation.play_round(edit self) {
   @rounds += 1
-  for envelope in @uploader.outbox() + @cluster.outbox() { @network.send(envelope) }
+  for envelope in @uploader.outbox() + @cluster.outbox() + @gang.outbox() {
+    @network.send(envelope)
+  }
+
   for envelope in @network.arrivals() {
     if @deliver(envelope) is some(reply) {
       @network.send(Envelope { from: envelope.to, to: envelope.from, message: reply })
@@ -77,7 +83,7 @@ fn Simulation.deliver(edit self, envelope: Envelope) -> Message? {
       @uploader.receive(envelope.message)
       none
     }
-    :node(id) if @cluster.nodes[id] is none => none
+    :node(id) if @cluster.nodes[id] is none => @gang.receive(id, envelope.from, envelope.message)
     :node(_) | :reader(_) => @cluster.deliver(envelope)
   }
 }

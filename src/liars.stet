@@ -1,0 +1,118 @@
+// The faulty nodes. They act as one gang, so they share what they hear and sign for each other.
+import random
+import ./committee { Committee, NodeId }
+import ./erasure { Share }
+import ./messages { Ack, Certificate, Envelope, Message, Party }
+import ./pieces { Fingerprint, Piece }
+
+pub type Lie =
+  | silent  // says nothing
+  | hollow  // acknowledges anything, and serves nothing
+  | corrupt  // acknowledges anything, and serves damaged pieces
+  | fickle  // acknowledges anything, and serves whichever upload a reader believes in
+  | sly  // keeps its signature from the nodes, and shows a certificate to the first reader alone
+  | forger  // pushes a made-up file, with forged signatures and certificates that fall short
+
+pub data Liar { id: NodeId, lie: Lie }
+
+const made_up_file = "Send the ransom to the usual account."
+
+pub type Gang {
+  committee: Committee,
+  lies: Map<NodeId, Lie>,
+  rng: random.Rng,
+  made_up: List<Piece>,
+  kept: Map<(NodeId, Fingerprint), Piece> = Map(),
+  overheard: Map<Fingerprint, Set<NodeId>> = Map(),
+}
+
+pub fn Gang.new(committee: Committee, liars: [Liar], take rng: random.Rng) -> Gang {
+  lies = Map.of(liars, liar => (liar.id, liar.lie))
+  Gang { committee, lies, rng, made_up: pieces.pieces_of(committee, made_up_file) }
+}
+
+// Handles a message to one of the liars, and returns its reply.
+pub fn Gang.receive(edit self, id: NodeId, from: Party, message: Message) -> Message? {
+  lie = @lies.get(id) else panic("only a liar's messages come to the gang")
+  match message {
+    :store(piece) => {
+      @kept[(id, piece.manifest.fingerprint)] = piece
+      endorsement(id, lie, piece.manifest.fingerprint)
+    }
+    :ack(ack) => {
+      @overheard.get_or_insert(ack.fingerprint, Set()).add(ack.holder)
+      endorsement(id, lie, ack.fingerprint)
+    }
+    :ask => match lie {
+      :sly if from == :reader(0) => :certified(try @secret_certificate())
+      :forger => :certified(@false_certificate())
+      else => none
+    }
+    :fetch(certificate) => :piece(try @serve(id, lie, certificate.fingerprint))
+    :certified(_) | :noted | :piece(_) => none
+  }
+}
+
+// What the forgers send to the honest nodes in each round.
+pub fn Gang.outbox(edit self) -> List<Envelope> {
+  var envelopes = List<Envelope>()
+  for forger in @committee.ids().filter(id => @lies.get(id) == :forger) {
+    for victim in @committee.ids().filter(id => not @lies.has(id)) {
+      envelopes.push(Envelope { from: :node(forger), to: :node(victim), message: @forgery(victim) })
+    }
+  }
+
+  envelopes
+}
+
+// A liar tells each listener what it wants to hear, so it may sign for several fingerprints.
+fn endorsement(id: NodeId, lie: Lie, fingerprint: Fingerprint) -> Message? {
+  match lie {
+    :hollow | :corrupt | :fickle => :ack(Ack { holder: id, fingerprint })
+    :silent | :sly | :forger => none
+  }
+}
+
+fn Gang.serve(edit self, id: NodeId, lie: Lie, fingerprint: Fingerprint) -> Piece? {
+  match lie {
+    :silent | :hollow | :sly => none
+    :fickle => @kept.get((id, fingerprint))
+    :corrupt => @damaged(try @kept.get((id, fingerprint)))
+    :forger => @made_up[id]
+  }
+}
+
+fn Gang.damaged(edit self, piece: Piece) -> Piece {
+  var bytes = copy piece.share.bytes.value
+  bytes[@rng.below(bytes.size)] ^= 0xff
+  share = Share { ..piece.share, bytes: Frozen.of(bytes) }
+  if @rng.below(2) == 0 { return Piece { ..piece, share } }
+
+  // This one matches its label, but the labels aren't the uploader's.
+  Piece { share, manifest: Frozen.of(piece.manifest.value.relabeled(share)) }
+}
+
+// A true certificate, made of overheard acknowledgments and the gang's own.
+fn Gang.secret_certificate(self) -> Frozen<Certificate>? {
+  for fingerprint, signers in @overheard {
+    certificate = Certificate { fingerprint, holders: Set.of(@lies.keys()).union(signers) }
+    if certificate.has_quorum(@committee) { return Frozen.of(certificate) }
+  }
+
+  none
+}
+
+// Either the gang signs it alone, or it has everyone's name.
+fn Gang.false_certificate(edit self) -> Frozen<Certificate> {
+  holders = if @rng.below(2) == 0 { @lies.keys() } else { @committee.ids() }
+  Frozen.of(Certificate { fingerprint: @made_up[0].manifest.fingerprint, holders: Set.of(holders) })
+}
+
+fn Gang.forgery(edit self, victim: NodeId) -> Message {
+  fingerprint = @made_up[0].manifest.fingerprint
+  match @rng.below(3) {
+    0 => :store(@made_up[victim])
+    1 => :ack(Ack { holder: @rng.below(@committee.size), fingerprint })
+    else => :certified(@false_certificate())
+  }
+}
