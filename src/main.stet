@@ -4,6 +4,7 @@ import io
 import printf
 import random
 import ./committee { Committee, NodeCount }
+import ./conduct { Conduct }
 import ./liars { Liar, Lie }
 import ./network { Percent }
 import ./report
@@ -15,16 +16,17 @@ const sample_file = "A backup is only as good as the last time that you restored
 // Uploads each FILE, or a sample, to simulated storage nodes, and reads it back.
 data Options {
   files: List<cli.File>,
-  nodes: NodeCount = 7,  // how many storage nodes there are
-  liars: Size?,          // how many of them lie (default: the most that's under a third)
-  lies: List<Lie>,       // how they lie, taken in turn (default: a mix)
-  readers: Size = 3,     // how many readers fetch each upload
-  loss: Percent = 20,    // the percentage of messages that are lost
-  rounds: Size = 500,    // give up on an upload after this many rounds
-  seed: u64 = 1,         // the same seed repeats a run
+  conducts: List<Conduct>,  // upload each file once in each of these ways (default: honest)
+  nodes: NodeCount = 7,     // how many storage nodes there are
+  liars: Size?,             // how many of them lie (default: the most that's under a third)
+  lies: List<Lie>,          // how they lie, taken in turn (default: a mix)
+  readers: Size = 3,        // how many readers fetch each upload
+  loss: Percent = 20,       // the percentage of messages that are lost
+  rounds: Size = 500,       // give up on an upload after this many rounds
+  seed: u64 = 1,            // the same seed repeats a run
 } where liars is not some(count) or count <= nodes, "--liars is more than --nodes"
 
-Options is cli.Cli { files as "FILE", lies as "--lie" }
+Options is cli.Cli { files as "FILE", conducts as "--uploader", lies as "--lie" }
 
 fn choose_liars(committee: Committee, options: Options, edit rng: random.Rng) -> List<Liar> {
   ids = rng.sample(committee.ids(), options.liars else committee.max_liars())
@@ -43,10 +45,12 @@ fn make_setup(options: Options, edit rng: random.Rng) -> Setup {
   }
 }
 
-fn upload(setup: Setup, name: Str, file: [u8], edit rng: random.Rng) {
-  run = simulation.run(setup, file, rng.next())
-  Console.print("")
-  for line in report.upload_lines(name, file, run) { Console.print(line) }
+fn upload(setup: Setup, conducts: [Conduct], name: Str, file: [u8], edit rng: random.Rng) {
+  for conduct in conducts {
+    run = simulation.run(setup, conduct, file, rng.next())
+    Console.print("")
+    for line in report.upload_lines(name, file, conduct, run) { Console.print(line) }
+  }
 }
 
 fn main() -> u8 {
@@ -55,10 +59,11 @@ fn main() -> u8 {
   setup = make_setup(options, edit rng)
   for line in report.setup_lines(setup) { Console.print(line) }
 
-  if options.files.is_empty() { upload(setup, sample_name, sample_file, edit rng) }
+  conducts: List<Conduct> = if options.conducts.is_empty() { [:honest] } else { options.conducts }
+  if options.files.is_empty() { upload(setup, conducts, sample_name, sample_file, edit rng) }
   for named in options.files {
     file = io.read(named.path()) catch e { return io.report(2, "backup-sim: {e}") }
-    upload(setup, printf.replace_control_chars(named.text()), file, edit rng)
+    upload(setup, conducts, printf.replace_control_chars(named.text()), file, edit rng)
   }
 
   0

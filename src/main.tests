@@ -9,8 +9,8 @@ test "each file gets a report" with scenarios {
   with_tool(() => {
     run = run_command("diary empty --nodes 4 --readers 1")
     expect run.exit_code == 0
-    expect run.stdout.contains("upload       diary, 11 bytes\n")
-    expect run.stdout.contains("upload       empty, 0 bytes\n")
+    expect run.stdout.contains("upload       diary, 11 bytes, honest\n")
+    expect run.stdout.contains("upload       empty, 0 bytes, honest\n")
     expect run.stdout.count("the file, byte for byte") == 2
   })
 }
@@ -20,6 +20,16 @@ test "the liars take the named lies in turn" with scenarios {
     run = run_command("--nodes 10 --lie forger --lie corrupt")
     expect run.stdout.count(" forger") == 2 and run.stdout.count(" corrupt") == 1
     expect run.stdout.count("the file, byte for byte") == 3
+  })
+}
+
+test "a file is uploaded once in each way that's named" with scenarios {
+  with_tool(() => {
+    run = run_command("diary --uploader honest --uploader inconsistent")
+    (first, some(second)) =
+      run.stdout.cut_text("diary, 11 bytes, inconsistent") else panic("no second report")
+    expect first.count("the file, byte for byte") == 3
+    expect second.count("invalid, from pieces") == 3
   })
 }
 

@@ -1,6 +1,7 @@
 // Puts a simulation's results into words.
 import codec
 import ./committee { NodeId }
+import ./conduct { Conduct }
 import ./messages { Certificate }
 import ./pieces { Answer, Fingerprint }
 import ./reader { Reader }
@@ -16,8 +17,9 @@ pub fn setup_lines(setup: Setup) -> List<Text> {
   ]
 }
 
-pub fn upload_lines(name: Str, file: [u8], run: Simulation) -> List<Text> {
-  var lines: List<Text> = [row("upload", "{name}, {file.size.with_noun("byte", "bytes")}")]
+pub fn upload_lines(name: Str, file: [u8], conduct: Conduct, run: Simulation) -> List<Text> {
+  size = file.size.with_noun("byte", "bytes")
+  var lines: List<Text> = [row("upload", "{name}, {size}, {conduct.name}")]
   certificates = run.certificates()
   if certificates.is_empty() { lines.push(row("certificate", "none")) }
 

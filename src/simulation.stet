@@ -3,10 +3,10 @@
 import random
 import ./cluster { Cluster }
 import ./committee { Committee }
+import ./conduct { Conduct }
 import ./liars { Gang, Liar }
 import ./messages { Certificate, Envelope, Message }
 import ./network { Network, Percent }
-import ./pieces
 import ./uploader { Uploader }
 
 pub data Setup {
@@ -28,10 +28,12 @@ pub type Simulation {
 }
 
 // Runs until everyone honest is done, or the rounds run out. The same seed gives the same run.
-pub fn run(setup: Setup, file: [u8], seed: u64) -> Simulation {
-  deliveries = uploader.deliveries_of(pieces.pieces_of(setup.committee, file))
+pub fn run(setup: Setup, conduct: Conduct, file: [u8], seed: u64) -> Simulation {
+  liar_ids = setup.liars.map(liar => liar.id)
+  var rng = random.stream(seed, 2)
+  deliveries = conduct.deliveries(setup.committee, liar_ids, file, edit rng)
   var simulation = Simulation {
-    cluster: Cluster.new(setup.committee, setup.liars.map(liar => liar.id), setup.reader_count),
+    cluster: Cluster.new(setup.committee, liar_ids, setup.reader_count),
     uploader: Uploader.new(setup.committee, deliveries),
     gang: Gang.new(setup.committee, setup.liars, random.stream(seed, 0)),
     network: Network.new(random.stream(seed, 1), setup.loss),

@@ -1,5 +1,6 @@
 import ./committee { NodeId }
 import ./liars { Lie }
+import ./pieces { Answer }
 
 fn silent(ids: [NodeId]) -> List<Liar> { ids.map(id => Liar { id, lie: :silent }) }
 
@@ -15,7 +16,7 @@ test "an honest upload comes back despite silent nodes and lost messages" (
   file: List<u8>,
   seed: u64,
 ) {
-  simulation = run(seven, file, seed)
+  simulation = run(seven, :honest, file, seed)
   expect simulation.is_finished()
   expect simulation.cluster.readers.all(reader => reader.answer == :file(file))
   expect simulation.forgeries == 0
@@ -27,7 +28,7 @@ test "an honest upload comes back despite every pair of lies" {
     liars: [Liar { id: 0, lie: each(Lie.all) }, Liar { id: 5, lie: each(Lie.all) }],
   }
 
-  simulation = run(setup, "the truth", each(1, 2))
+  simulation = run(setup, :honest, "the truth", each(1, 2))
   expect simulation.is_finished()
   expect simulation.cluster.readers.all(reader => reader.answer == :file(copy "the truth".bytes))
   expect (simulation.forgeries > 0) == setup.liars.any(liar => liar.lie is :forger)
@@ -35,14 +36,44 @@ test "an honest upload comes back despite every pair of lies" {
 
 test "nothing is certified if every message is lost, or a third of the nodes are silent" {
   setup = each(Setup { ..seven, loss: 100 }, Setup { ..seven, liars: silent([0, 1, 2]) })
-  simulation = run(setup, "lost", 1)
+  simulation = run(setup, :honest, "lost", 1)
   expect simulation.rounds == 300
   expect simulation.uploader.certificate is none
   expect simulation.cluster.nodes.all(place => place is not some(node) or node.certificate is none)
   expect simulation.cluster.readers.all(reader => reader.answer is none)
 }
 
+// Two liars who sign anything, and so give a cheat its best chance.
+const helpful = Setup {
+  ..seven,
+  liars: [Liar { id: 0, lie: :fickle }, Liar { id: 5, lie: :hollow }],
+}
+
+fn answers(conduct: Conduct, seed: u64) -> List<Answer?> {
+  run(helpful, conduct, "a will", seed).cluster.readers.map(reader => reader.answer)
+}
+
+test "every reader finds an inconsistent upload invalid" (seed: u64) {
+  expect answers(:inconsistent, seed) == [:invalid, :invalid, :invalid]
+}
+
+test "a stingy upload that's certified can be read from its few honest holders" (seed: u64) {
+  expect answers(:stingy, seed).all(answer => answer == :file(copy "a will".bytes))
+}
+
+test "of two files sent as one upload, every reader gets the same" (seed: u64) {
+  got = answers(:twofold, seed)
+  expect got[0] is some(:file(file)) and (file == "a will".bytes or file == "a willP.S.".bytes)
+  expect got.all(answer => answer == got[0])
+}
+
+test "too few pieces, or mislabeled ones, never get a certificate" {
+  expect run(helpful, each(:short, :mislabeled), "a will", 1).certificates() == []
+}
+
 test "a seed repeats its run" {
-  expect run(seven, "again", 5).network.sent == run(seven, "again", 5).network.sent
-  expect run(seven, "again", 5).network.sent != run(seven, "again", 6).network.sent
+  expect run(seven, :honest, "again", 5).network.sent
+    == run(seven, :honest, "again", 5).network.sent
+  expect run(seven, :honest, "again", 5).network.sent
+    != run(seven, :honest, "again", 6).network.sent
 }
