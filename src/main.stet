@@ -3,6 +3,7 @@ import cli
 import io
 import printf
 import random
+import ./audit { Verdict }
 import ./committee { Committee, NodeCount }
 import ./conduct { Conduct }
 import ./liars { Liar, Lie }
@@ -45,26 +46,52 @@ fn make_setup(options: Options, edit rng: random.Rng) -> Setup {
   }
 }
 
-fn upload(setup: Setup, conducts: [Conduct], name: Str, file: [u8], edit rng: random.Rng) {
-  for conduct in conducts {
+// Uploads the file once in each way, and prints the reports.
+fn upload(
+  setup: Setup,
+  conducts: [Conduct],
+  name: Str,
+  file: [u8],
+  edit rng: random.Rng,
+) -> List<Verdict> {
+  conducts.map(conduct => {
     run = simulation.run(setup, conduct, file, rng.next())
+    verdict = audit.verdict(run, conduct, file)
     Console.print("")
-    for line in report.upload_lines(name, file, conduct, run) { Console.print(line) }
-  }
+    print_lines(report.upload_lines(name, file, conduct, run) + report.verdict_lines(verdict))
+    verdict
+  })
+}
+
+fn print_lines(lines: [Text]) {
+  for line in lines { Console.print(line) }
+}
+
+fn exit_code(verdicts: [Verdict]) -> u8 {
+  if verdicts.any(verdict => verdict is :broken(_)) { return 1 }
+  if verdicts.has(:unfinished) { 3 } else { 0 }
 }
 
 fn main() -> u8 {
   options = cli.read<Options>("backup-sim") catch e { return cli.report(e) }
-  var rng = random.new(options.seed)
-  setup = make_setup(options, edit rng)
-  for line in report.setup_lines(setup) { Console.print(line) }
-
-  conducts: List<Conduct> = if options.conducts.is_empty() { [:honest] } else { options.conducts }
-  if options.files.is_empty() { upload(setup, conducts, sample_name, sample_file, edit rng) }
-  for named in options.files {
-    file = io.read(named.path()) catch e { return io.report(2, "backup-sim: {e}") }
-    upload(setup, conducts, printf.replace_control_chars(named.text()), file, edit rng)
+  conducts: List<Conduct> = if options.conducts.is_empty() {
+    [:honest]
+  } else {
+    copy options.conducts
   }
 
-  0
+  var rng = random.new(options.seed)
+  setup = make_setup(options, edit rng)
+  print_lines(report.setup_lines(setup))
+  if options.files.is_empty() {
+    return exit_code(upload(setup, conducts, sample_name, sample_file, edit rng))
+  }
+
+  var verdicts = List<Verdict>()
+  for named in options.files {
+    file = io.read(named.path()) catch e { return io.report(2, "backup-sim: {e}") }
+    verdicts += upload(setup, conducts, printf.replace_control_chars(named.text()), file, edit rng)
+  }
+
+  exit_code(verdicts)
 }

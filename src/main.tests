@@ -36,8 +36,18 @@ test "a file is uploaded once in each way that's named" with scenarios {
 test "an upload that never arrives has no certificate" with scenarios {
   with_tool(() => {
     run = run_command("--loss 100 --rounds 3")
+    expect run.exit_code == 3 and run.stdout.contains("audit        UNFINISHED")
     expect run.stdout.contains("certificate  none\n")
     expect run.stdout.count("unfinished, with no certificate") == 3
+  })
+}
+
+test "too many liars break a rule, which exits with 1" with scenarios {
+  with_tool(() => {
+    run = run_command("--nodes 4 --liars 2 --lie hollow --uploader stingy --uploader honest")
+    expect run.exit_code == 1
+    expect run.stdout.count("BROKEN: a certificate has too few honest holders") == 1
+    expect run.stdout.contains("unfinished, with 1 of 2 pieces")
   })
 }
 

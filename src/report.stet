@@ -1,5 +1,7 @@
 // Puts a simulation's results into words.
 import codec
+import sha256
+import ./audit { Verdict }
 import ./committee { NodeId }
 import ./conduct { Conduct }
 import ./messages { Certificate }
@@ -35,6 +37,14 @@ pub fn upload_lines(name: Str, file: [u8], conduct: Conduct, run: Simulation) ->
   lines
 }
 
+pub fn verdict_lines(verdict: Verdict) -> List<Text> {
+  match verdict {
+    :held => [row("audit", "every rule held")]
+    :unfinished => [row("audit", "UNFINISHED: the rounds ran out, though no rule was broken")]
+    :broken(breaches) => breaches.map(breach => row("audit", "BROKEN: {breach.description}"))
+  }
+}
+
 fn certificate_lines(run: Simulation, certificate: Certificate) -> List<Text> {
   fingerprint = certificate.fingerprint
   holders = id_list(certificate.holders.keys())
@@ -42,7 +52,7 @@ fn certificate_lines(run: Simulation, certificate: Certificate) -> List<Text> {
   agreed = run.cluster.nodes.count(place => place?.certificate?.fingerprint == fingerprint)
   holding = run.cluster.honest_holders(fingerprint)
   [
-    row("certificate", "{codec.hex(fingerprint[..8])}, signed by nodes {holders}"),
+    row("certificate", "{short_hex(fingerprint)}, signed by nodes {holders}"),
     row("stored", "declared by {agreed} of {honest} honest nodes, held by {holding}"),
   ]
 }
@@ -56,9 +66,10 @@ fn reading(reader: Reader, file: [u8]) -> Text {
   "{finding(answer, file)}, from pieces {sources}"
 }
 
-fn finding(answer: Answer, file: [u8]) -> Str {
+fn finding(answer: Answer, file: [u8]) -> Text {
   match answer {
-    :file(bytes) => if bytes == file { "the file, byte for byte" } else { "a different file" }
+    :file(bytes) if bytes == file => "the file, byte for byte"
+    :file(bytes) => "a different file (SHA-256 {short_hex(sha256.sha256(bytes))})"
     :invalid => "invalid"
   }
 }
@@ -70,5 +81,7 @@ fn traffic(run: Simulation) -> Text {
 }
 
 fn row(heading: Str, text: Str) -> Text { "{heading.pad_end(12)} {text}" }
+
+fn short_hex(hash: [u8; 32]) -> Text { codec.hex(hash[..8]) }
 
 fn id_list(ids: [NodeId]) -> Text { ids.sorted().map(id => "{id}").join(" ") }

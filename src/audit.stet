@@ -1,0 +1,45 @@
+// Judges a finished run against the rules in NOTES.md. It sees what no party does: who lied, what
+// each node really holds, and the original file.
+import ./conduct { Conduct }
+import ./simulation { Simulation }
+
+pub table Breach       | description: Str {
+  too_few_holders      | "a certificate has too few honest holders"
+  rival_certificates   | "two different uploads were certified"
+  honest_file_lost     | "an honest upload didn't come back byte for byte"
+  inconsistency_missed | "an inconsistent upload wasn't reported invalid"
+  readers_disagree     | "the readers got different answers"
+}
+
+pub type Verdict =
+  | held
+  | unfinished  // Nothing wrong was said, but the rounds ran out while something was still owed.
+  | broken(List<Breach>)
+
+pub fn verdict(run: Simulation, conduct: Conduct, file: [u8]) -> Verdict {
+  breaches = Breach.all.filter(breach => breach.happened(run, conduct, file))
+  if not breaches.is_empty() { return :broken(breaches) }
+
+  // A cheat is owed nothing, but once anyone honest has a certificate, the rest are owed theirs.
+  is_owed = conduct is :honest or not run.certificates().is_empty()
+  if is_owed and not run.is_finished() { :unfinished } else { :held }
+}
+
+fn Breach.happened(self, run: Simulation, conduct: Conduct, file: [u8]) -> Bool {
+  certified = Set.of(run.certificates().map(certificate => certificate.fingerprint))
+  needed = run.cluster.committee.pieces_needed()
+  readers = run.cluster.readers
+  match self {
+    :too_few_holders =>
+      certified.any(fingerprint => run.cluster.honest_holders(fingerprint) < needed)
+    :rival_certificates => certified.size > 1
+    :honest_file_lost => conduct is :honest
+      and readers.any(
+        reader => reader.answer is some(answer) and not (answer is :file(bytes) and bytes == file)
+      )
+    :inconsistency_missed =>
+      conduct is :inconsistent and readers.any(reader => reader.answer is some(:file(_)))
+    :readers_disagree => readers.first_where(reader => reader.answer is not none) is some(first)
+      and readers.any(reader => reader.answer is not none and reader.answer != first.answer)
+  }
+}
