@@ -22,16 +22,19 @@ fn stripe(file: [u8], index: NodeId, size: Size) -> Share {
   Share { index, bytes: Frozen.of(bytes) }
 }
 
-// Lagrange's weight: how much the share with index `source` adds to the one with index `target`.
-fn weight(known: [Share], source: NodeId, target: NodeId) -> u8 {
+// The value at `x` of a polynomial that's zero at each known index, except for `source`.
+fn basis(known: [Share], source: NodeId, x: NodeId) -> u8 {
   var product: u8 = 1
   for other in known {
-    if other.index == source { continue }
-    gap = u8(source) ^ u8(other.index)
-    product = field.times(product, field.times(u8(target) ^ u8(other.index), field.inverse(gap)))
+    if other.index != source { product = field.times(product, u8(x) ^ u8(other.index)) }
   }
 
   product
+}
+
+// Lagrange's weight: how much the share with index `source` adds to the one with index `target`.
+fn weight(known: [Share], source: NodeId, target: NodeId) -> u8 {
+  field.times(field.inverse(basis(known, source, source)), basis(known, source, target))
 }
 
 // Works out any share from the known ones, each of which has `size` bytes.
@@ -59,6 +62,7 @@ pub fn rebuild(committee: Committee, shares: [Share], file_size: Size) -> List<u
 
   size = share_size(committee, file_size)
   var file = List<u8>()
+  file.reserve(committee.pieces_needed() * size)
   for index in 0..committee.pieces_needed() {
     file.extend(interpolate(shares, index, size).bytes.value)
   }

@@ -28,10 +28,27 @@ pub fn inverse(a: u8) -> u8 {
 
 // Adds `factor` times each byte of `bytes` to the same byte of `total`. Coding a file spends its
 // time here.
-pub fn add_multiple(edit total: [u8], factor: u8, bytes: [u8]) {
+pub simd fn add_multiple(edit total: [u8], factor: u8, bytes: [u8]) {
   require total.size == bytes.size
   claim every at in 0..total.size { total[at] == (old total)[at] ^ times(factor, bytes[at]) }
 
-  products = List.filled_by(256, byte => times(factor, u8(byte)))
-  for at, byte in bytes { total[at] ^= products[byte] }
+  // Tables of 16 bytes fit in vector registers, so look up each half of a byte separately.
+  var low = [u8(0); 16], high = [u8(0); 16]
+  for half in 0..16 {
+    invariant every done in 0..half {
+      low[done] == times(factor, u8(done)) and high[done] == times(factor, u8(done) << 4)
+    }
+
+    low[half] = times(factor, u8(half))
+    high[half] = times(factor, u8(half) << 4)
+  }
+
+  for at, byte in bytes {
+    proof halves_add_up(factor, byte)
+    total[at] ^= low[byte & 15] ^ high[byte >> 4]
+  }
+}
+
+proof fn halves_add_up(factor: u8, byte: u8) {
+  claim times(factor, byte) == times(factor, byte & 15) ^ times(factor, (byte >> 4) << 4) by bits
 }

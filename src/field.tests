@@ -17,3 +17,12 @@ test "adding a multiple works byte by byte" {
   add_multiple(edit total, 2, [0, 1, 128])
   expect total == [1, 0, 30]
 }
+
+test "adding a multiple agrees with multiplying, for every factor and byte" {
+  bytes = List.filled_by(256, byte => u8(byte))
+  for factor in bytes {
+    var total = List.filled(256, u8(7))
+    add_multiple(edit total, factor, bytes)
+    expect total == bytes.map(byte => 7 ^ times(factor, byte))
+  }
+}
