@@ -52,3 +52,23 @@ pub simd fn add_multiple(edit total: [u8], factor: u8, bytes: [u8]) {
 proof fn halves_add_up(factor: u8, byte: u8) {
   claim times(factor, byte) == times(factor, byte & 15) ^ times(factor, (byte >> 4) << 4) by bits
 }
+
+// The laws of a field, which the erasure code's proof rests on.
+
+pub proof fn zero_and_one(a: u8) {
+  claim times(a, 0) == 0 and times(0, a) == 0 and times(a, 1) == a and times(1, a) == a by bits
+}
+
+pub proof fn commutes(a: u8, b: u8) { claim times(a, b) == times(b, a) by bits }
+
+pub proof fn associates(a: u8, b: u8, c: u8) {
+  claim times(times(a, b), c) == times(a, times(b, c)) by bits
+}
+
+pub proof fn distributes(a: u8, b: u8, c: u8) {
+  claim times(a, b ^ c) == times(a, b) ^ times(a, c) by bits
+}
+
+pub proof fn inverts(a: u8) { claim a == 0 or times(inverse(a), a) == 1 by bits }
+
+pub proof fn zero_product(a: u8, b: u8) { claim (times(a, b) == 0) == (a == 0 or b == 0) by bits }
