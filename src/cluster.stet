@@ -43,6 +43,10 @@ fn is_signed(nodes: [Node?], ack: Ack) -> Bool {
 }
 
 pub fn Cluster.new(committee: Committee, liars: [NodeId], reader_count: Size) -> Cluster {
+  claim every id, place in result.nodes {
+    (place is none) == liars.has(id) and place?.piece is none
+  }
+
   Cluster {
     committee,
     nodes: List.filled_by(committee.size, id => if liars.has(id) {
@@ -71,6 +75,16 @@ pub fn Cluster.is_authentic(self, message: Message) -> Bool {
 // Hands a message to an honest node or reader, and returns its reply.
 pub fn Cluster.deliver(edit self, envelope: Envelope) -> Message? {
   proved require @is_authentic(envelope.message)
+
+  // The liars stay the same, and a node's piece changes only to one that the uploader sent it.
+  claim @committee == old @committee
+  claim every id, place in @nodes {
+    (place is none) == ((old @nodes)[id] is none)
+      and (identical(place?.piece, (old @nodes)[id]?.piece)
+        or (envelope.from is :uploader
+          and envelope.message is :store(piece)
+          and identical(place?.piece, some(piece))))
+  }
 
   match envelope.to {
     :node(id) => {

@@ -41,6 +41,14 @@ pub fn manifest_of(committee: Committee, file: [u8]) -> Manifest {
   Manifest.new(file.size, erasure.split(committee, file))
 }
 
+pub spec fn has_fingerprint(
+  committee: Committee,
+  file: List<u8>,
+  fingerprint: Fingerprint,
+) -> Bool {
+  manifest_of(committee, file) returns _ and manifest_of(committee, file).fingerprint == fingerprint
+}
+
 pub data Piece { share: Share, manifest: Frozen<Manifest> }
 
 pub fn labeled(file_size: Size, shares: [Share]) -> List<Piece> {
@@ -50,6 +58,12 @@ pub fn labeled(file_size: Size, shares: [Share]) -> List<Piece> {
 
 // The pieces that an honest uploader sends, in the order of the nodes.
 pub fn pieces_of(committee: Committee, file: [u8]) -> List<Piece> {
+  claim result.size == committee.size
+  claim every index, piece in result {
+    piece.share.index == index
+      and piece.is_labeled_for(committee, manifest_of(committee, file).fingerprint)
+  }
+
   labeled(file.size, erasure.split(committee, file))
 }
 
@@ -59,13 +73,61 @@ pub fn Piece.matches_label(self, committee: Committee) -> Bool {
     and @manifest.labels.get(@share.index) == label_of(@share)
 }
 
+pub fn Piece.is_labeled_for(self, committee: Committee, fingerprint: Fingerprint) -> Bool {
+  @manifest.fingerprint == fingerprint and @matches_label(committee)
+}
+
+// What "unforgeable" assumes of SHA-256: this piece's manifest and bytes don't collide with the
+// file's own. No hash is free of collisions, so the claims ask this only of the pieces at hand.
+pub spec fn Piece.has_no_collision(self, committee: Committee, file: [u8]) -> Bool {
+  manifest = manifest_of(committee, file)
+  (@manifest.fingerprint != manifest.fingerprint
+      or (@manifest.file_size == manifest.file_size and @manifest.labels == manifest.labels))
+    and (erasure.split(committee, file).get(@share.index) is not some(share)
+      or label_of(share) != label_of(@share)
+      or share.bytes.value == @share.bytes.value)
+}
+
+pub spec fn Piece.belongs_to(self, committee: Committee, file: [u8]) -> Bool {
+  @manifest.file_size == file.size and erasure.is_share_of(committee, file, @share)
+}
+
+// A piece that passes the check against a file's fingerprint is that file's piece.
+pub proof fn labels_bind(committee: Committee, file: List<u8>, piece: Piece) {
+  require has_fingerprint(committee, file, piece.manifest.fingerprint),
+    piece.matches_label(committee)
+  require piece.has_no_collision(committee, file)
+  claim piece.belongs_to(committee, file)
+}
+
 pub type Answer = file(List<u8>) | invalid
+
+// A file is only answered if it has the fingerprint, and always is if these are its pieces.
+pub spec fn Answer.is_due(
+  self,
+  committee: Committee,
+  fingerprint: Fingerprint,
+  pieces: [Piece],
+) -> Bool {
+  (self is not :file(file) or has_fingerprint(committee, file, fingerprint))
+    and every original: List<u8> {
+      if has_fingerprint(committee, original, fingerprint)
+          and are_pieces_of(committee, original, pieces) {
+        self is :file(file) and file == original
+      }
+    }
+}
+
+spec fn are_pieces_of(committee: Committee, file: [u8], pieces: [Piece]) -> Bool {
+  pieces.all_distinct(piece => piece.share.index)
+    and every piece in pieces { piece.belongs_to(committee, file) }
+}
 
 // Rebuilds the file and encodes it again. If that gives the upload's fingerprint, all its pieces
 // are this file's, even those that weren't fetched, so every other subset gives the same answer.
 pub fn retrieve(committee: Committee, fingerprint: Fingerprint, pieces: [Piece]) -> Answer {
   require pieces.size == committee.pieces_needed()
-  claim if result is :file(file) { manifest_of(committee, file).fingerprint == fingerprint }
+  claim result.is_due(committee, fingerprint, pieces)
 
   shares = pieces.map(piece => piece.share)
   file = erasure.rebuild(committee, shares, pieces[0].manifest.file_size)

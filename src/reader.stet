@@ -15,9 +15,8 @@ pub type Reader {
   pub readonly answer: Answer? = none,
 }
   claim if @certificate is some(certificate) {
-    certificate.value.has_quorum(@committee) and every piece in @fetched {
-      piece.matches_label(@committee) and piece.manifest.fingerprint == certificate.fingerprint
-    }
+    certificate.value.has_quorum(@committee)
+      and every piece in @fetched { piece.is_labeled_for(@committee, certificate.fingerprint) }
   } else {
     @fetched.is_empty()
   }
@@ -26,7 +25,7 @@ pub type Reader {
   claim if @answer is some(answer) {
     @fetched.size == @committee.pieces_needed()
       and @certificate is some(certificate)
-      and answer == pieces.retrieve(@committee, certificate.fingerprint, @fetched)
+      and answer.is_due(@committee, certificate.fingerprint, @fetched)
   } else {
     @fetched.size < @committee.pieces_needed()
   }
@@ -68,9 +67,7 @@ fn Reader.has_piece(self, index: NodeId) -> Bool {
 fn Reader.keep(edit self, piece: Piece) {
   certificate = @certificate else return
   if @answer is not none or @has_piece(piece.share.index) { return }
-  if piece.manifest.fingerprint != certificate.fingerprint or not piece.matches_label(@committee) {
-    return
-  }
+  if not piece.is_labeled_for(@committee, certificate.fingerprint) { return }
 
   @fetched.push(piece)
   if @fetched.size == @committee.pieces_needed() {

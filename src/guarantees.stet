@@ -1,0 +1,79 @@
+// What the readers of an upload answer, in any state that a cluster can reach. None of this runs.
+import ./cluster { Cluster }
+import ./pieces { Piece, has_fingerprint }
+import ./reader { Reader }
+
+spec fn has_reader(state: Cluster, reader: Reader) -> Bool {
+  any member in state.readers { identical(member, reader) }
+}
+
+// SHA-256 has no collision between this file's pieces and those that the reader fetched.
+spec fn saw_no_collision(reader: Reader, file: [u8]) -> Bool {
+  every piece in reader.fetched { piece.has_no_collision(reader.committee, file) }
+}
+
+// If the honest nodes were given only this file's pieces, every reader who finishes gets the file.
+pub proof fn honest_upload_comes_back(state: Cluster, file: List<u8>, reader: Reader) {
+  require state.has_few_liars(), has_reader(state, reader), saw_no_collision(reader, file)
+  require every place in state.nodes {
+    if place?.piece is some(piece) {
+      has_fingerprint(state.committee, file, piece.manifest.fingerprint)
+    }
+  }
+
+  claim if reader.answer is some(answer) { answer == :file(file) }
+
+  if reader.answer is not none and reader.certificate is some(certificate) {
+    cluster.certified_survives_the_liars(state, certificate.value)
+    certified_file_is_read(reader, file)
+  }
+}
+
+// If the certified pieces aren't all one file's, a reader who finishes reports them invalid.
+pub proof fn inconsistent_upload_is_invalid(reader: Reader, upload: [Piece]) {
+  require reader.certificate is some(certificate) and every piece in upload {
+    piece.is_labeled_for(reader.committee, certificate.fingerprint)
+  }
+
+  require every file: List<u8> {
+    any piece in upload { not piece.belongs_to(reader.committee, file) }
+  }
+
+  require if reader.answer is some(:file(file)) {
+    every piece in upload { piece.has_no_collision(reader.committee, file) }
+  }
+
+  claim reader.answer is none or reader.answer is some(:invalid)
+
+  if reader.answer is some(:file(file)) {
+    prove every piece in upload { piece.belongs_to(reader.committee, file) } by {
+      pieces.labels_bind(reader.committee, file, piece)
+    }
+  }
+}
+
+// Any two readers who finish have the same answer, whatever the uploader did.
+pub proof fn readers_agree(state: Cluster, first: Reader, second: Reader) {
+  require state.has_few_liars(), has_reader(state, first), has_reader(state, second)
+  require first.answer is not none, second.answer is not none
+  require if first.answer is some(:file(file)) { saw_no_collision(second, file) }
+  require if second.answer is some(:file(file)) { saw_no_collision(first, file) }
+  claim first.answer == second.answer
+
+  if first.certificate is some(one) and second.certificate is some(other) {
+    cluster.certificates_agree(state, one.value, other.value)
+    if first.answer is some(:file(file)) { certified_file_is_read(second, file) }
+    if second.answer is some(:file(file)) { certified_file_is_read(first, file) }
+  }
+}
+
+proof fn certified_file_is_read(reader: Reader, file: List<u8>) {
+  require reader.answer is not none, saw_no_collision(reader, file)
+  require reader.certificate is some(certificate)
+    and has_fingerprint(reader.committee, file, certificate.fingerprint)
+  claim reader.answer is some(:file(bytes)) and bytes == file
+
+  prove every piece in reader.fetched { piece.belongs_to(reader.committee, file) } by {
+    pieces.labels_bind(reader.committee, file, piece)
+  }
+}
