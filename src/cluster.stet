@@ -153,7 +153,6 @@ proof fn certified_by_quorum(cluster: Cluster, certificate: Certificate) {
   require cluster.has_accepted(certificate)
   claim signers(cluster.nodes, certificate.fingerprint) >= cluster.committee.quorum()
 
-  prove certificate.has_quorum(cluster.committee)
   prove every id in 0..cluster.nodes.size {
     if certificate.holders.has(id) {
       is_signed(cluster.nodes, Ack { holder: id, fingerprint: certificate.fingerprint })

@@ -83,9 +83,9 @@ fn stripe(file: [u8], index: NodeId, size: Size) -> Share {
 fn basis(known: [Share], source: NodeId, x: NodeId) -> u8 {
   claim result == polynomial.value(lagrange.vanishing(indexes(known), u8(source)), u8(x))
 
-  proof lagrange.value_of_vanishing([], u8(source), u8(x))
   var product: u8 = 1
   for done, other in known {
+    // The product so far is zero at the indexes so far.
     invariant product
       == polynomial.value(lagrange.vanishing(indexes(known)[..done], u8(source)), u8(x))
 
@@ -142,7 +142,6 @@ pub fn split(committee: Committee, file: [u8]) -> List<Share> {
 
   size = share_size(committee, file.size)
   stripes = List.filled_by(committee.pieces_needed(), index => stripe(file, index, size))
-  prove are_usable(stripes, size)
   prove indexes(stripes) == stripe_indexes(committee)
   prove every at in 0..size { column(stripes, at) == stripe_column(committee, file, at) }
   List.filled_by(committee.size, index => interpolate(stripes, index, size))

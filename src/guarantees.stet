@@ -46,6 +46,7 @@ pub proof fn inconsistent_upload_is_invalid(reader: Reader, upload: [Piece]) {
   claim reader.answer is none or reader.answer is some(:invalid)
 
   if reader.answer is some(:file(file)) {
+    // Every piece would then be that file's, and one of them isn't.
     prove every piece in upload { piece.belongs_to(reader.committee, file) } by {
       pieces.labels_bind(reader.committee, file, piece)
     }
@@ -73,6 +74,7 @@ proof fn certified_file_is_read(reader: Reader, file: List<u8>) {
     and has_fingerprint(reader.committee, file, certificate.fingerprint)
   claim reader.answer is some(:file(bytes)) and bytes == file
 
+  // The labels show that these are the file's pieces, and any such pieces rebuild it.
   prove every piece in reader.fetched { piece.belongs_to(reader.committee, file) } by {
     pieces.labels_bind(reader.committee, file, piece)
   }

@@ -22,7 +22,6 @@ pub proof fn value_of_vanishing(xs: [u8], source: u8, x: u8) {
       1
     }
 
-  field.zero_and_one(x)
   if xs.last() is some(last) {
     polynomial.value_with_root(vanishing(xs[..xs.size - 1], source), last, x)
   }
@@ -63,7 +62,6 @@ proof fn indicator_indicates(xs: [u8], source: u8, x: u8) {
   value_of_indicator(xs, source, x)
   roots_of_vanishing(xs, source, x)
   field.inverts(value(vanishing(xs, source), source))
-  field.zero_and_one(inverse(value(vanishing(xs, source), source)))
 }
 
 // The sum of the terms for the first `count` points.

@@ -30,7 +30,6 @@ proof fn factors_swap(a: u8, b: u8, c: u8) {
   claim times(a, times(b, c)) == times(b, times(a, c))
 
   field.associates(a, b, c)
-  field.associates(b, a, c)
   field.commutes(a, b)
 }
 
@@ -43,10 +42,8 @@ pub spec fn scaled(factor: u8, p: [u8]) -> [u8] {
 pub proof fn value_of_scaled(factor: u8, p: [u8], x: u8) {
   claim value(scaled(factor, p), x) == times(factor, value(p, x))
 
-  field.zero_and_one(factor)
   if not p.is_empty() {
     value_of_scaled(factor, p[1..], x)
-    value_of_prefixed(times(factor, p[0]), scaled(factor, p[1..]), x)
     field.distributes(factor, p[0], times(x, value(p[1..], x)))
     factors_swap(x, factor, value(p[1..], x))
   }
@@ -63,7 +60,6 @@ pub proof fn value_with_root(p: [u8], root: u8, x: u8) {
   claim value(with_root(p, root), x) == times(value(p, x), x ^ root)
 
   value_of_plus([0] + p, scaled(root, p), x)
-  value_of_prefixed(0, p, x)
   value_of_scaled(root, p, x)
   field.distributes(value(p, x), x, root)
   field.commutes(value(p, x), x)
@@ -95,13 +91,9 @@ proof fn division_step(x: u8, root: u8, remainder: u8, rest: u8) {
   claim times(x, remainder ^ times(x ^ root, rest))
     == times(root, remainder) ^ times(x ^ root, remainder ^ times(x, rest))
 
-  field.distributes(x, remainder, times(x ^ root, rest))
-  field.distributes(x ^ root, remainder, times(x, rest))
   factors_swap(x, x ^ root, rest)
   field.distributes(remainder, x, root)
   field.commutes(remainder, x ^ root)
-  field.commutes(remainder, x)
-  field.commutes(remainder, root)
 }
 
 // A polynomial with as many roots as coefficients is zero.
@@ -132,7 +124,7 @@ pub proof fn agree_everywhere(p: [u8], q: [u8], xs: [u8], x: u8) {
   require every point in xs { value(p, point) == value(q, point) }
   claim value(p, x) == value(q, x)
 
-  prove every point in xs { value(plus(p, q), point) == 0 } by { value_of_plus(p, q, point) }
+  prove every point in xs { value(plus(p, q), point) == 0 }
 
   zero_everywhere(plus(p, q), xs, x)
   value_of_plus(p, q, x)
