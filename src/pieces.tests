@@ -41,6 +41,16 @@ test "files that differ only by a trailing zero have different fingerprints" {
   expect manifest_of(seven, [1]).fingerprint != manifest_of(seven, [1, 0]).fingerprint
 }
 
+// The claims assume that labels and fingerprints don't collide, so they can't see a skipped byte.
+test "every byte of every share changes its label and the fingerprint" {
+  piece = pieces_of(seven, letter)[each(0..7)]
+  for at in 0..piece.share.bytes.value.size {
+    share = with_byte_flipped(piece.share, at)
+    expect not Piece { ..piece, share }.matches_label(seven)
+    expect piece.manifest.value.relabeled(share).fingerprint != piece.manifest.fingerprint
+  }
+}
+
 test "every subset of an honest upload gives the file" {
   expect all_answers(pieces_of(seven, letter)) == List.filled(35, Answer.file(copy letter.bytes))
 }
