@@ -1,8 +1,42 @@
 // These tests run the real main on a simulated machine.
-import server/scenarios { run_command }
+import server/scenarios { CommandResult, run_command }
 
 fn with_tool(scene: fn()) {
   scenarios.run(main, autostart: false, files: [("diary", "Dear diary\n"), ("empty", "")], scene)
+}
+
+const readme_report = """
+  nodes        7, of which 2 may lie
+  thresholds   5 to certify, 3 to rebuild
+  liars        0 corrupt, 4 fickle
+
+  upload       (sample), 64 bytes, honest
+  certificate  b84b8bd791f5d5e2, signed by nodes 0 1 4 5 6
+  stored       declared by 5 of 5 honest nodes, held by 5
+  uploader     has a certificate
+  reader 0     the file, byte for byte, from pieces 1 2 6
+  reader 1     the file, byte for byte, from pieces 2 5 6
+  reader 2     the file, byte for byte, from pieces 2 3 6
+  network      9 rounds, 589 messages, 99 lost, 0 forged
+  audit        every rule held
+
+  upload       (sample), 64 bytes, inconsistent
+  certificate  d9ff4b8de0242189, signed by nodes 1 2 3 5 6
+  stored       declared by 5 of 5 honest nodes, held by 5
+  uploader     has a certificate
+  reader 0     invalid, from pieces 1 3 4
+  reader 1     invalid, from pieces 2 3 4
+  reader 2     invalid, from pieces 1 4 6
+  network      8 rounds, 535 messages, 105 lost, 0 forged
+  audit        every rule held
+
+  """
+
+test "the README's example" with scenarios {
+  with_tool(() => {
+    expect run_command("--uploader honest --uploader inconsistent")
+      == CommandResult { stdout: readme_report }
+  })
 }
 
 test "each file gets a report" with scenarios {
@@ -37,7 +71,7 @@ test "an upload that never arrives has no certificate" with scenarios {
   with_tool(() => {
     run = run_command("--loss 100 --rounds 3")
     expect run.exit_code == 3 and run.stdout.contains("audit        UNFINISHED")
-    expect run.stdout.contains("certificate  none\n")
+    expect run.stdout.contains("certificate  none\nuploader     has no certificate\n")
     expect run.stdout.count("unfinished, with no certificate") == 3
   })
 }
