@@ -20,3 +20,17 @@ They hold while fewer than a third of the nodes lie, whatever the network and th
 5. Every reader of an upload gets the same answer, whichever nodes it hears from.
 6. Lost messages and liars only delay me. An honest upload gets its certificate, and once an honest
    node has a certificate, every honest node gets one and every reader finishes.
+
+## Other rules
+- There are 1 to 256 nodes, since the erasure code has 256 points. Nodes and readers count from 0.
+- Each upload is a run of its own, with the same liars. Uploads share no messages or state.
+- Nobody can send under another's name, and a message with a forged signature is dropped and counted.
+- Besides `--loss`, the network repeats 5% of messages, and holds back 30% in each round.
+- Readers start with the upload. A run ends when the uploader and every honest node have a
+  certificate and every reader has an answer, or else after `--rounds`.
+- A cheat's upload that's never certified breaks no rule, so it exits with 0.
+- Nodes may issue certificates with different holders for one upload. The report shows one for each
+  fingerprint, and prefers the uploader's.
+- Pieces whose padding isn't zero are inconsistent, even if they rebuild a file.
+- Files are held in memory, which takes about ten times a file's size with the default options.
+- An unreadable file ends the command, after the reports of the files before it.
