@@ -1,4 +1,4 @@
-// All the honest nodes and readers of one upload, and what's true of them together.
+// The uploader, the honest nodes and the readers of one upload, and what's true of them together.
 //
 // `deliver` is the only way to change them, and it takes any message from anyone at any time, so
 // long as no honest node's signature is forged. So the claims here cover every liar, every uploader
@@ -8,13 +8,16 @@ import ./messages { Ack, Certificate, Envelope, Message }
 import ./node { Node }
 import ./pieces { Fingerprint }
 import ./reader { Reader }
+import ./uploader { Delivery, Uploader }
 
 pub type Cluster {
   pub readonly committee: Committee,
+  pub readonly uploader: Uploader,
   // A liar's place holds none, since it follows no rules.
   pub readonly nodes: List<Node?>,
   pub readonly readers: List<Reader>,
 }
+  claim @uploader.committee == @committee
   claim @nodes.size == @committee.size
   claim every id, place in @nodes {
     if place is some(node) { node.id == id and node.committee == @committee }
@@ -35,6 +38,11 @@ pub type Cluster {
       }
     }
   }
+  claim if @uploader.certificate is some(certificate) {
+    every ack: Ack {
+      if certificate.value.includes(ack) { is_signed(@nodes, ack) }
+    }
+  }
 
 // This stands in for checking a signature. An honest node signs for the piece that it holds, and a
 // liar may sign anything.
@@ -42,13 +50,19 @@ fn is_signed(nodes: [Node?], ack: Ack) -> Bool {
   ack.holder < nodes.size and (nodes[ack.holder] is not some(node) or node.holds(ack.fingerprint))
 }
 
-pub fn Cluster.new(committee: Committee, liars: [NodeId], reader_count: Size) -> Cluster {
+pub fn Cluster.new(
+  committee: Committee,
+  deliveries: [Delivery],
+  liars: [NodeId],
+  reader_count: Size,
+) -> Cluster {
   claim every id, place in result.nodes {
     (place is none) == liars.has(id) and place?.piece is none
   }
 
   Cluster {
     committee,
+    uploader: Uploader.new(committee, deliveries),
     nodes: List.filled_by(committee.size, id => if liars.has(id) {
       none
     } else {
@@ -72,7 +86,7 @@ pub fn Cluster.is_authentic(self, message: Message) -> Bool {
   }
 }
 
-// Hands a message to an honest node or reader, and returns its reply.
+// Hands a message to the uploader, an honest node or a reader, and returns its reply.
 pub fn Cluster.deliver(edit self, envelope: Envelope) -> Message? {
   proved require @is_authentic(envelope.message)
 
@@ -95,24 +109,30 @@ pub fn Cluster.deliver(edit self, envelope: Envelope) -> Message? {
       @readers[id].receive(envelope.from, envelope.message)
       none
     }
-    :uploader => panic("the cluster doesn't run the uploader")
+    :uploader => {
+      @uploader.receive(envelope.message)
+      none
+    }
   }
 }
 
-// What the honest nodes and the readers send in a round.
+// What the uploader, the honest nodes and the readers send in a round.
 pub fn Cluster.outbox(self) -> List<Envelope> {
-  @nodes.flat_map(place => place?.outbox() else []) + @readers.flat_map(reader => reader.outbox())
+  @uploader.outbox()
+    + @nodes.flat_map(place => place?.outbox() else [])
+    + @readers.flat_map(reader => reader.outbox())
 }
 
 pub spec fn Cluster.has_few_liars(self) -> Bool {
   3 * @nodes.count(place => place is none) < @nodes.size
 }
 
-// Whether an honest node or a reader has accepted this certificate.
+// Whether the uploader, an honest node or a reader has accepted this certificate.
 pub spec fn Cluster.has_accepted(self, certificate: Certificate) -> Bool {
-  (any place in @nodes {
-    place is some(node) and node.certificate is some(held) and identical(held.value, certificate)
-  })
+  (@uploader.certificate is some(held) and identical(held.value, certificate))
+    or (any place in @nodes {
+      place is some(node) and node.certificate is some(held) and identical(held.value, certificate)
+    })
     or any reader in @readers {
       reader.certificate is some(held) and identical(held.value, certificate)
     }

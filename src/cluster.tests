@@ -1,8 +1,15 @@
 import ./messages { Party }
+import ./pieces
 import ./samples { Sample, four }
 
 const diary = Sample.diary
 const will = Sample.will
+
+// The uploader has both samples to hand out.
+fn cluster_of(liars: [NodeId], reader_count: Size) -> Cluster {
+  uploaded = Sample.all.flat_map(sample => pieces.pieces_of(four, sample.file))
+  Cluster.new(four, uploader.deliveries_of(uploaded), liars, reader_count)
+}
 
 fn Cluster.send(edit self, from: Party, to: Party, message: Message) -> Message? {
   if @is_authentic(message) { @deliver(Envelope { from, to, message }) } else { none }
@@ -12,11 +19,12 @@ fn Cluster.store(edit self, sample: Sample, id: NodeId) {
   _ = @send(:uploader, :node(id), :store(sample.piece(id)))
 }
 
-// Runs a few rounds with nothing lost. The liars hear nothing and say nothing.
+// Runs a few rounds in which only the uploader's pieces are lost, so that a test can choose who
+// gets one. The liars hear nothing and say nothing.
 fn Cluster.settle(edit self) {
   for _ in 0..4 {
     for sent in @outbox() {
-      if sent.to is :node(id) and @nodes[id] is none { continue }
+      if sent.message is :store(_) or (sent.to is :node(id) and @nodes[id] is none) { continue }
       if @send(sent.from, sent.to, sent.message) is some(reply) {
         _ = @send(sent.to, sent.from, reply)
       }
@@ -25,7 +33,7 @@ fn Cluster.settle(edit self) {
 }
 
 test "a liar can sign anything in its own name, and nothing false in an honest node's" {
-  var cluster = Cluster.new(four, [3], 0)
+  var cluster = cluster_of([3], 0)
   for id in [0, 1] { cluster.store(diary, id) }
   expect cluster.is_authentic(will.ack(3))
   expect cluster.is_authentic(:certified(diary.certificate([0, 1, 3])))
@@ -36,14 +44,14 @@ test "a liar can sign anything in its own name, and nothing false in an honest n
 }
 
 test "the honest nodes certify and serve an upload without the liar" {
-  var cluster = Cluster.new(four, [3], 2)
+  var cluster = cluster_of([3], 2)
   for id in 0..3 { cluster.store(diary, id) }
   cluster.settle()
   expect cluster.readers.all(reader => reader.answer == :file(copy diary.file.bytes))
 }
 
 test "a certificate that a liar shows to one reader reaches everyone" {
-  var cluster = Cluster.new(four, [3], 2)
+  var cluster = cluster_of([3], 2)
   for id in [0, 1] { cluster.store(diary, id) }
   cluster.settle()
   expect cluster.readers.all(reader => reader.certificate is none)
@@ -56,10 +64,23 @@ test "a certificate that a liar shows to one reader reaches everyone" {
 }
 
 test "two liars of four are enough to certify two files" {
-  var cluster = Cluster.new(four, [2, 3], 0)
+  var cluster = cluster_of([2, 3], 0)
   for id, sample in Sample.all {
     cluster.store(sample, id)
     for liar in [2, 3] { _ = cluster.send(:node(liar), :node(id), sample.ack(liar)) }
     expect cluster.nodes[id]?.certificate == sample.certificate([id, 2, 3])
   }
+}
+
+test "the uploader takes no forged or short certificate for its own file, and then a true one" {
+  var cluster = cluster_of([3], 0)
+  cluster.store(diary, 0)
+  for certificate in [diary.certificate([0, 1, 3]), diary.certificate([0, 3])] {
+    _ = cluster.send(:node(3), :uploader, :certified(certificate))
+    expect cluster.uploader.certificate is none
+  }
+
+  cluster.store(diary, 1)
+  _ = cluster.send(:node(3), :uploader, :certified(diary.certificate([0, 1, 3])))
+  expect cluster.uploader.certificate == diary.certificate([0, 1, 3])
 }

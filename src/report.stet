@@ -32,7 +32,7 @@ pub fn upload_lines(name: Str, file: [u8], conduct: Conduct, run: Simulation) ->
     if shown.add(certificate.fingerprint) { lines += certificate_lines(run, certificate.value) }
   }
 
-  is_assured = run.uploader.certificate is not none
+  is_assured = run.cluster.uploader.certificate is not none
   lines.push(row("uploader", if is_assured { "has a certificate" } else { "has no certificate" }))
   for reader in run.cluster.readers { lines.push(row("reader {reader.id}", reading(reader, file))) }
   lines.push(row("network", traffic(run)))

@@ -7,7 +7,6 @@ import ./conduct { Conduct }
 import ./liars { Gang, Liar }
 import ./messages { Certificate, Envelope, Message }
 import ./network { Network, Percent }
-import ./uploader { Uploader }
 
 pub data Setup {
   committee: Committee,
@@ -19,7 +18,6 @@ pub data Setup {
 
 pub type Simulation {
   pub readonly cluster: Cluster,
-  pub readonly uploader: Uploader,
   gang: Gang,
   pub readonly network: Network,
   pub readonly rounds: Int = 0,
@@ -33,8 +31,7 @@ pub fn run(setup: Setup, conduct: Conduct, file: [u8], seed: u64) -> Simulation 
   var rng = random.stream(seed, 2)
   deliveries = conduct.deliveries(setup.committee, liar_ids, file, edit rng)
   var simulation = Simulation {
-    cluster: Cluster.new(setup.committee, liar_ids, setup.reader_count),
-    uploader: Uploader.new(setup.committee, deliveries),
+    cluster: Cluster.new(setup.committee, deliveries, liar_ids, setup.reader_count),
     gang: Gang.new(setup.committee, setup.liars, random.stream(seed, 0)),
     network: Network.new(random.stream(seed, 1), setup.loss),
   }
@@ -48,23 +45,21 @@ pub fn run(setup: Setup, conduct: Conduct, file: [u8], seed: u64) -> Simulation 
 
 // Whether the uploader and every honest node has a certificate, and every reader an answer.
 pub fn Simulation.is_finished(self) -> Bool {
-  @uploader.certificate is not none
+  @cluster.uploader.certificate is not none
     and @cluster.nodes.all(place => place is not some(node) or node.certificate is not none)
     and @cluster.readers.all(reader => reader.answer is not none)
 }
 
 // Every certificate that the uploader, an honest node or a reader has accepted, in that order.
 pub fn Simulation.certificates(self) -> List<Frozen<Certificate>> {
-  [@uploader.certificate].filter_map(certificate => certificate)
+  [@cluster.uploader.certificate].filter_map(certificate => certificate)
     + @cluster.nodes.filter_map(place => place?.certificate)
     + @cluster.readers.filter_map(reader => reader.certificate)
 }
 
 fn Simulation.play_round(edit self) {
   @rounds += 1
-  for envelope in @uploader.outbox() + @cluster.outbox() + @gang.outbox() {
-    @network.send(envelope)
-  }
+  for envelope in @cluster.outbox() + @gang.outbox() { @network.send(envelope) }
 
   for envelope in @network.arrivals() {
     if @deliver(envelope) is some(reply) {
@@ -81,11 +76,7 @@ fn Simulation.deliver(edit self, envelope: Envelope) -> Message? {
   }
 
   match envelope.to {
-    :uploader => {
-      @uploader.receive(envelope.message)
-      none
-    }
     :node(id) if @cluster.nodes[id] is none => @gang.receive(id, envelope.from, envelope.message)
-    :node(_) | :reader(_) => @cluster.deliver(envelope)
+    :uploader | :node(_) | :reader(_) => @cluster.deliver(envelope)
   }
 }

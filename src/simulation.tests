@@ -38,7 +38,7 @@ test "nothing is certified if every message is lost, or a third of the nodes are
   setup = each(Setup { ..seven, loss: 100 }, Setup { ..seven, liars: silent([0, 1, 2]) })
   simulation = run(setup, :honest, "lost", 1)
   expect simulation.rounds == 300
-  expect simulation.uploader.certificate is none
+  expect simulation.cluster.uploader.certificate is none
   expect simulation.cluster.nodes.all(place => place is not some(node) or node.certificate is none)
   expect simulation.cluster.readers.all(reader => reader.answer is none)
 }

@@ -12,7 +12,7 @@ pub fn deliveries_of(labeled: [Piece]) -> List<Delivery> {
 }
 
 pub type Uploader {
-  committee: Committee,
+  pub readonly committee: Committee,
   unacknowledged: List<Delivery>,
   fingerprints: Set<Fingerprint>,  // An honest uploader has just one.
   pub readonly certificate: Frozen<Certificate>? = none,
@@ -28,6 +28,12 @@ pub fn Uploader.new(committee: Committee, deliveries: [Delivery]) -> Uploader {
 
 // Handles a message whose signatures have been checked.
 pub fn Uploader.receive(edit self, message: Message) {
+  claim @committee == old @committee
+  claim identical(@certificate, old @certificate)
+    or (old @certificate is none
+      and message is :certified(sent)
+      and identical(@certificate, some(sent)))
+
   match message {
     :ack(ack) => @unacknowledged.retain(
       delivery => delivery.to != ack.holder
