@@ -25,6 +25,8 @@ They hold while fewer than a third of the nodes lie, whatever the network and th
 - There are 1 to 256 nodes, since the erasure code has 256 points. Nodes and readers count from 0.
 - Each upload is a run of its own, with the same liars. Uploads share no messages or state.
 - Nobody can send under another's name, and a message with a forged signature is dropped and counted.
+- A node counts as having signed for a piece from the moment that it holds it. So a forgery passes
+  if all that it says has come true by the time it arrives.
 - Besides `--loss`, the network repeats 5% of messages, and holds back 30% in each round.
 - Readers start with the upload. A run ends when the uploader and every honest node have a
   certificate and every reader has an answer, or else after `--rounds`.

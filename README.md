@@ -63,7 +63,7 @@ The second has too many liars, and shows the rules breaking. The exit code is 0 
 | `corrupt` | Acknowledges anything, and serves damaged pieces |
 | `fickle` | Acknowledges anything, and serves whichever upload a reader believes in |
 | `sly` | Keeps its signature from the nodes, and shows a certificate to the first reader alone |
-| `forger` | Pushes a made-up file, with forged signatures and certificates that fall short |
+| `forger` | Pushes a made-up file, and forges signatures and certificates for it and for the real one |
 
 The protocol is in src/node.stet, src/reader.stet and src/uploader.stet.
 

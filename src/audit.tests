@@ -35,6 +35,12 @@ test "every rule holds for each lie with each kind of uploader" {
   expect judged(setup_of(7, [lie, lie], 1), each(Conduct.all), "deeds", 1) == :held
 }
 
+test "a forger doesn't complete a stingy upload's quorum by chance, just as the rounds run out" {
+  setup = Setup { ..setup_of(11, [:corrupt, :forger, :fickle], 19), loss: 24 }
+  run = simulation.run(setup, :stingy, "", 19)
+  expect run.certificates() == [] and verdict(run, :stingy, "") == :held
+}
+
 test "running out of rounds is a fault only if something is owed" {
   setup = Setup { ..setup_of(4, [], 1), loss: 100 }
   expect judged(setup, :honest, "deeds", 1) == :unfinished

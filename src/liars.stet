@@ -11,7 +11,7 @@ pub type Lie =
   | corrupt  // acknowledges anything, and serves damaged pieces
   | fickle  // acknowledges anything, and serves whichever upload a reader believes in
   | sly  // keeps its signature from the nodes, and shows a certificate to the first reader alone
-  | forger  // pushes a made-up file, with forged signatures and certificates that fall short
+  | forger  // pushes a made-up file, and forges signatures and certificates for it and the real one
 
 pub data Liar { id: NodeId, lie: Lie }
 
@@ -102,17 +102,36 @@ fn Gang.secret_certificate(self) -> Frozen<Certificate>? {
   none
 }
 
-// Either the gang signs it alone, or it has everyone's name.
+// What to forge for next: the made-up file, or an upload that the gang has heard of.
+fn Gang.target(edit self) -> Fingerprint {
+  targets = [@made_up[0].manifest.fingerprint] + @overheard.keys()
+  targets[@rng.below(targets.size)]
+}
+
+// It has either everyone's name, or only real signatures and too few of them.
 fn Gang.false_certificate(edit self) -> Frozen<Certificate> {
-  holders = if @rng.below(2) == 0 { @lies.keys() } else { @committee.ids() }
-  Frozen.of(Certificate { fingerprint: @made_up[0].manifest.fingerprint, holders: Set.of(holders) })
+  fingerprint = @target()
+  holders = if @rng.below(2) == 0 { @nearly_a_quorum(fingerprint) } else { @committee.ids() }
+  Frozen.of(Certificate { fingerprint, holders: Set.of(holders) })
+}
+
+// The whole gang, and as many of the honest signers as will still leave it short.
+fn Gang.nearly_a_quorum(self, fingerprint: Fingerprint) -> List<NodeId> {
+  honest = (@overheard.get(fingerprint)?.keys() else []).filter(id => not @lies.has(id))
+  @lies.keys() + honest.first_items(max(@committee.quorum() - 1 - @lies.size, 0))
+}
+
+// The gang's own signature on a real upload would be no forgery, and would help to certify it.
+fn Gang.false_ack(edit self) -> Ack {
+  holder = @rng.below(@committee.size)
+  fingerprint = if @lies.has(holder) { @made_up[0].manifest.fingerprint } else { @target() }
+  Ack { holder, fingerprint }
 }
 
 fn Gang.forgery(edit self, victim: NodeId) -> Message {
-  fingerprint = @made_up[0].manifest.fingerprint
   match @rng.below(3) {
     0 => :store(@made_up[victim])
-    1 => :ack(Ack { holder: @rng.below(@committee.size), fingerprint })
+    1 => :ack(@false_ack())
     else => :certified(@false_certificate())
   }
 }

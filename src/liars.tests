@@ -44,3 +44,22 @@ test "a forger pesters every honest node" {
   var gang = gang_of_one(:forger)
   expect gang.outbox().map(sent => sent.to) == [:node(0), :node(1), :node(2)]
 }
+
+test "a forger offers the uploader false certificates for its own file too" {
+  var gang = gang_of_one(:forger), offered = Set<(Bool, List<NodeId>)>()
+  for id in 0..3 { _ = gang.receive(3, :node(id), diary.ack(id)) }
+  for _ in 0..40 {
+    some(:certified(certificate)) = gang.receive(3, :uploader, :ask) else panic("it answers")
+    offered.add(
+      (certificate.fingerprint == diary.fingerprint(), certificate.holders.keys().sorted())
+    )
+  }
+
+  expected: List<(Bool, List<NodeId>)> = [
+    (true, [0, 3]),
+    (true, [0, 1, 2, 3]),
+    (false, [3]),
+    (false, [0, 1, 2, 3]),
+  ]
+  expect offered == Set.of(expected)
+}

@@ -71,6 +71,12 @@ test "too few pieces, or mislabeled ones, never get a certificate" {
   expect run(helpful, each(:short, :mislabeled), "a will", 1).certificates() == []
 }
 
+test "forgers can't get anyone a certificate for an upload that reached too few" (seed: u64) {
+  liars = [Liar { id: 0, lie: :forger }, Liar { id: 5, lie: :forger }]
+  simulation = run(Setup { ..seven, liars, max_rounds: 30 }, :short, "a will", seed)
+  expect simulation.certificates() == [] and simulation.forgeries > 0
+}
+
 test "a seed repeats its run" {
   expect run(seven, :honest, "again", 5).network.sent
     == run(seven, :honest, "again", 5).network.sent
