@@ -20,6 +20,8 @@ pub fn Conduct.deliveries(
   file: [u8],
   edit rng: random.Rng,
 ) -> List<Delivery> {
+  claim if self is :honest { uploader.are_honest(result, committee, file) }
+
   true_pieces = pieces.pieces_of(committee, file)
   just_enough = committee.quorum() - liars.size
   deliveries_of(match self {

@@ -8,27 +8,65 @@ pub data Delivery { to: NodeId, piece: Piece }
 
 // Each piece goes to the node that it was made for.
 pub fn deliveries_of(labeled: [Piece]) -> List<Delivery> {
+  claim result.size == labeled.size
+  claim every at, delivery in result {
+    delivery.to == labeled[at].share.index and identical(delivery.piece, labeled[at])
+  }
+
   labeled.map(piece => Delivery { to: piece.share.index, piece })
+}
+
+// Whether these give each node its own piece of the upload with this fingerprint, and no more.
+pub spec fn reach_every_node(
+  deliveries: [Delivery],
+  committee: Committee,
+  fingerprint: Fingerprint,
+) -> Bool {
+  deliveries.size == committee.size and every id, delivery in deliveries {
+    delivery.to == id
+      and delivery.piece.share.index == id
+      and delivery.piece.is_labeled_for(committee, fingerprint)
+  }
+}
+
+// Whether these give each node its own piece of this file, and no more.
+pub spec fn are_honest(deliveries: [Delivery], committee: Committee, file: List<u8>) -> Bool {
+  deliveries.first() is some(first)
+    and pieces.has_fingerprint(committee, file, first.piece.manifest.fingerprint)
+    and reach_every_node(deliveries, committee, first.piece.manifest.fingerprint)
 }
 
 pub type Uploader {
   pub readonly committee: Committee,
+  pub readonly deliveries: List<Delivery>,
   unacknowledged: List<Delivery>,
-  fingerprints: Set<Fingerprint>,  // An honest uploader has just one.
   pub readonly certificate: Frozen<Certificate>? = none,
 }
   claim if @certificate is some(certificate) {
-    certificate.value.has_quorum(@committee) and @fingerprints.has(certificate.fingerprint)
+    certificate.value.has_quorum(@committee) and @uploads(certificate.fingerprint)
+  }
+  claim every waiting in @unacknowledged {
+    any delivery in @deliveries { identical(delivery, waiting) }
   }
 
 pub fn Uploader.new(committee: Committee, deliveries: [Delivery]) -> Uploader {
-  fingerprints = Set.of(deliveries.map(delivery => delivery.piece.manifest.fingerprint))
-  Uploader { committee, unacknowledged: copy deliveries, fingerprints }
+  claim result.committee == committee and identical(result.deliveries, deliveries)
+
+  Uploader { committee, deliveries: copy deliveries, unacknowledged: copy deliveries }
+}
+
+// Whether this is the fingerprint of its upload. A cheat may have several.
+pub fn Uploader.uploads(self, fingerprint: Fingerprint) -> Bool {
+  @deliveries.any(delivery => delivery.piece.manifest.fingerprint == fingerprint)
+}
+
+pub spec fn Uploader.hands_out(self, piece: Piece) -> Bool {
+  any delivery in @deliveries { identical(delivery.piece, piece) }
 }
 
 // Handles a message whose signatures have been checked.
 pub fn Uploader.receive(edit self, message: Message) {
-  claim @committee == old @committee
+  claim @committee == old @committee and identical(@deliveries, old @deliveries)
   claim identical(@certificate, old @certificate)
     or (old @certificate is none
       and message is :certified(sent)
@@ -40,7 +78,7 @@ pub fn Uploader.receive(edit self, message: Message) {
         or delivery.piece.manifest.fingerprint != ack.fingerprint
     )
     :certified(certificate) => {
-      is_mine = @fingerprints.has(certificate.fingerprint)
+      is_mine = @uploads(certificate.fingerprint)
       if @certificate is none and is_mine and certificate.value.has_quorum(@committee) {
         @certificate = certificate
       }
@@ -50,6 +88,12 @@ pub fn Uploader.receive(edit self, message: Message) {
 }
 
 pub fn Uploader.outbox(self) -> List<Envelope> {
+  // It sends no piece but those that it was made with.
+  claim every sent in result {
+    sent.from is :uploader
+      and (sent.message is :ask or (sent.message is :store(piece) and @hands_out(piece)))
+  }
+
   stores = @unacknowledged.map(delivery => envelope_to(delivery.to, :store(delivery.piece)))
   if @certificate is none {
     stores + @committee.ids().map(id => envelope_to(id, :ask))
