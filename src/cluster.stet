@@ -1,10 +1,10 @@
 // The uploader, the honest nodes and the readers of one upload, and what's true of them together.
 //
 // `deliver` is the only way to change them, and it takes any message from anyone at any time, so
-// long as no honest node's signature is forged. So the claims here cover every liar, every uploader
-// and every way that a network can lose, repeat or reorder messages.
+// long as no signature and no sender's name is forged. So the claims here cover every liar, every
+// uploader and every way that a network can lose, repeat or reorder messages.
 import ./committee { Committee, NodeId }
-import ./messages { Ack, Certificate, Envelope, Message }
+import ./messages { Ack, Certificate, Envelope, Message, Party }
 import ./node { Node }
 import ./pieces { Fingerprint }
 import ./reader { Reader }
@@ -23,6 +23,10 @@ pub type Cluster {
     if place is some(node) { node.id == id and node.committee == @committee }
   }
   claim every reader in @readers { reader.committee == @committee }
+  // The honest nodes hold only what the uploader handed out.
+  claim every place in @nodes {
+    if place?.piece is some(piece) { @uploader.hands_out(piece) }
+  }
   // Every acknowledgment that anyone honest has was really signed.
   claim every place in @nodes {
     if place is some(node) {
@@ -56,6 +60,7 @@ pub fn Cluster.new(
   liars: [NodeId],
   reader_count: Size,
 ) -> Cluster {
+  claim result.committee == committee and identical(result.uploader.deliveries, deliveries)
   claim every id, place in result.nodes {
     (place is none) == liars.has(id) and place?.piece is none
   }
@@ -86,12 +91,19 @@ pub fn Cluster.is_authentic(self, message: Message) -> Bool {
   }
 }
 
+// What it means here that nobody can send under another's name.
+pub spec fn Cluster.could_have_sent(self, from: Party, message: Message) -> Bool {
+  if from is :uploader and message is :store(piece) { @uploader.hands_out(piece) } else { true }
+}
+
 // Hands a message to the uploader, an honest node or a reader, and returns its reply.
 pub fn Cluster.deliver(edit self, envelope: Envelope) -> Message? {
-  proved require @is_authentic(envelope.message)
+  proved require @is_authentic(envelope.message), @could_have_sent(envelope.from, envelope.message)
+
+  claim if result is some(reply) { @could_have_sent(envelope.to, reply) }
 
   // The liars stay the same, and a node's piece changes only to one that the uploader sent it.
-  claim @committee == old @committee
+  claim @committee == old @committee and identical(@uploader.deliveries, old @uploader.deliveries)
   claim every id, place in @nodes {
     (place is none) == ((old @nodes)[id] is none)
       and (identical(place?.piece, (old @nodes)[id]?.piece)
@@ -118,6 +130,8 @@ pub fn Cluster.deliver(edit self, envelope: Envelope) -> Message? {
 
 // What the uploader, the honest nodes and the readers send in a round.
 pub fn Cluster.outbox(self) -> List<Envelope> {
+  claim every sent in result { @could_have_sent(sent.from, sent.message) }
+
   @uploader.outbox()
     + @nodes.flat_map(place => place?.outbox() else [])
     + @readers.flat_map(reader => reader.outbox())
@@ -150,6 +164,14 @@ pub proof fn certified_survives_the_liars(cluster: Cluster, certificate: Certifi
 
   certified_by_quorum(cluster, certificate)
   signers_hold_or_lie(cluster.nodes, certificate.fingerprint)
+}
+
+// No certificate is accepted for anything that the uploader didn't upload.
+pub proof fn only_uploads_are_certified(cluster: Cluster, certificate: Certificate) {
+  require cluster.has_few_liars(), cluster.has_accepted(certificate)
+  claim cluster.uploader.uploads(certificate.fingerprint)
+
+  certified_survives_the_liars(cluster, certificate)
 }
 
 // All of an upload's certificates have the same fingerprint.

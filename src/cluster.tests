@@ -1,4 +1,3 @@
-import ./messages { Party }
 import ./pieces
 import ./samples { Sample, four }
 

@@ -2,6 +2,8 @@
 import ./cluster { Cluster }
 import ./pieces { Piece, has_fingerprint }
 import ./reader { Reader }
+import ./simulation { Setup }
+import ./uploader
 
 spec fn has_reader(state: Cluster, reader: Reader) -> Bool {
   any member in state.readers { identical(member, reader) }
@@ -26,6 +28,23 @@ pub proof fn honest_upload_comes_back(state: Cluster, file: List<u8>, reader: Re
   if reader.answer is not none and reader.certificate is some(certificate) {
     cluster.certified_survives_the_liars(state, certificate.value)
     certified_file_is_read(reader, file)
+  }
+}
+
+// The same, from the file that's given to an honest uploader to the answers at the end of the run.
+pub proof fn honest_run_comes_back(setup: Setup, file: List<u8>, seed: u64) {
+  claim if simulation.run(setup, :honest, file, seed) returns run and run.cluster.has_few_liars() {
+    every reader in run.cluster.readers {
+      if reader.answer is some(answer) and saw_no_collision(reader, file) { answer == :file(file) }
+    }
+  }
+
+  if simulation.run(setup, :honest, file, seed) returns run and run.cluster.has_few_liars() {
+    prove every reader in run.cluster.readers {
+      if reader.answer is some(answer) and saw_no_collision(reader, file) { answer == :file(file) }
+    } by {
+      honest_upload_comes_back(run.cluster, file, reader)
+    }
   }
 }
 

@@ -19,7 +19,7 @@ const made_up_file = "Send the ransom to the usual account."
 
 pub type Gang {
   committee: Committee,
-  lies: Map<NodeId, Lie>,
+  pub readonly lies: Map<NodeId, Lie>,
   rng: random.Rng,
   made_up: List<Piece>,
   kept: Map<(NodeId, Fingerprint), Piece> = Map(),
@@ -55,6 +55,9 @@ pub fn Gang.receive(edit self, id: NodeId, from: Party, message: Message) -> Mes
 
 // What the forgers send to the honest nodes in each round.
 pub fn Gang.outbox(edit self) -> List<Envelope> {
+  // Even a forger sends under its own name.
+  claim every sent in result { sent.from is :node(id) and @lies.has(id) }
+
   var envelopes = List<Envelope>()
   for forger in @committee.ids().filter(id => @lies.get(id) == :forger) {
     for victim in @committee.ids().filter(id => not @lies.has(id)) {

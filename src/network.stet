@@ -11,14 +11,22 @@ const delay_chance: Percent = 30  // A message that's held back may be held back
 pub type Network {
   rng: random.Rng,
   loss: Percent,
-  in_flight: List<Envelope> = [],
+  pub readonly in_flight: List<Envelope> = [],
   pub readonly sent: Int = 0,
   pub readonly lost: Int = 0,
+}
+
+spec fn is_among(envelope: Envelope, envelopes: [Envelope]) -> Bool {
+  any other in envelopes { identical(other, envelope) }
 }
 
 pub fn Network.new(take rng: random.Rng, loss: Percent) -> Network { Network { rng, loss } }
 
 pub fn Network.send(edit self, take envelope: Envelope) {
+  claim every carried in @in_flight {
+    identical(carried, old envelope) or is_among(carried, old @in_flight)
+  }
+
   @sent += 1
   if @happens(@loss) {
     @lost += 1
@@ -31,6 +39,10 @@ pub fn Network.send(edit self, take envelope: Envelope) {
 
 // Takes out the messages that arrive in this round, in a random order.
 pub fn Network.arrivals(edit self) -> List<Envelope> {
+  // It makes up no message, and changes none.
+  claim every envelope in result { is_among(envelope, old @in_flight) }
+  claim every envelope in @in_flight { is_among(envelope, old @in_flight) }
+
   var arrived = List<Envelope>()
   for envelope in replace(edit @in_flight, []) {
     if @happens(delay_chance) { @in_flight.push(envelope) } else { arrived.push(envelope) }

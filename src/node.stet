@@ -94,6 +94,8 @@ pub fn Node.receive(edit self, from: Party, message: Message) -> Message? {
 // What the node sends in each round. Any message may be lost, so it repeats itself until it's
 // heard.
 pub fn Node.outbox(self) -> List<Envelope> {
+  claim every sent in result { sent.from == :node(@id) }
+
   message = @announcement() else return []
   listeners = @committee.ids()
     .filter(id => id != @id and not (message is :certified(_) and @informed.has(id)))

@@ -54,6 +54,8 @@ pub fn Reader.receive(edit self, from: Party, message: Message) {
 
 // What the reader sends in each round, until it has its answer.
 pub fn Reader.outbox(self) -> List<Envelope> {
+  claim every sent in result { sent.from == :reader(@id) }
+
   if @answer is not none { return [] }
   message: Message = if @certificate is some(certificate) { :fetch(certificate) } else { :ask }
   unheard = @committee.ids().filter(id => not @has_piece(id))

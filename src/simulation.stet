@@ -7,6 +7,7 @@ import ./conduct { Conduct }
 import ./liars { Gang, Liar }
 import ./messages { Certificate, Envelope, Message }
 import ./network { Network, Percent }
+import ./uploader
 
 pub data Setup {
   committee: Committee,
@@ -24,9 +25,27 @@ pub type Simulation {
   // The messages that were refused for a forged signature.
   pub readonly forgeries: Int = 0,
 }
+  // Nobody sends under another's name.
+  claim every sent in @network.in_flight { @cluster.could_have_sent(sent.from, sent.message) }
+  claim every method {
+    @cluster.committee == old @cluster.committee
+      and identical(@cluster.uploader.deliveries, old @cluster.uploader.deliveries)
+      and every id, place in @cluster.nodes {
+        (place is none) == ((old @cluster.nodes)[id] is none)
+      }
+  }
 
 // Runs until everyone honest is done, or the rounds run out. The same seed gives the same run.
 pub fn run(setup: Setup, conduct: Conduct, file: [u8], seed: u64) -> Simulation {
+  claim result.cluster.committee == setup.committee
+  claim every id, place in result.cluster.nodes {
+    (place is none) == setup.liars.any(liar => liar.id == id)
+  }
+
+  claim if conduct is :honest {
+    uploader.are_honest(result.cluster.uploader.deliveries, setup.committee, file)
+  }
+
   liar_ids = setup.liars.map(liar => liar.id)
   var rng = random.stream(seed, 2)
   deliveries = conduct.deliveries(setup.committee, liar_ids, file, edit rng)
@@ -70,6 +89,9 @@ fn Simulation.play_round(edit self) {
 
 // Hands a message to whoever it's for, and returns the reply.
 fn Simulation.deliver(edit self, envelope: Envelope) -> Message? {
+  proved require @cluster.could_have_sent(envelope.from, envelope.message)
+  claim if result is some(reply) { @cluster.could_have_sent(envelope.to, reply) }
+
   if not @cluster.is_authentic(envelope.message) {
     @forgeries += 1
     return none
