@@ -40,3 +40,7 @@ pub spec fn Message.carries(self, ack: Ack) -> Bool {
 pub type Party = uploader | node(NodeId) | reader(Size)
 
 pub data Envelope { from: Party, to: Party, message: Message }
+
+pub spec fn Envelope.is_among(self, envelopes: [Envelope]) -> Bool {
+  any other in envelopes { identical(other, self) }
+}

@@ -16,15 +16,11 @@ pub type Network {
   pub readonly lost: Int = 0,
 }
 
-spec fn is_among(envelope: Envelope, envelopes: [Envelope]) -> Bool {
-  any other in envelopes { identical(other, envelope) }
-}
-
 pub fn Network.new(take rng: random.Rng, loss: Percent) -> Network { Network { rng, loss } }
 
 pub fn Network.send(edit self, take envelope: Envelope) {
   claim every carried in @in_flight {
-    identical(carried, old envelope) or is_among(carried, old @in_flight)
+    identical(carried, old envelope) or carried.is_among(old @in_flight)
   }
 
   @sent += 1
@@ -40,8 +36,8 @@ pub fn Network.send(edit self, take envelope: Envelope) {
 // Takes out the messages that arrive in this round, in a random order.
 pub fn Network.arrivals(edit self) -> List<Envelope> {
   // It makes up no message, and changes none.
-  claim every envelope in result { is_among(envelope, old @in_flight) }
-  claim every envelope in @in_flight { is_among(envelope, old @in_flight) }
+  claim every envelope in result { envelope.is_among(old @in_flight) }
+  claim every envelope in @in_flight { envelope.is_among(old @in_flight) }
 
   var arrived = List<Envelope>()
   for envelope in replace(edit @in_flight, []) {

@@ -15,12 +15,24 @@ pub type Node {
   pub readonly piece: Piece? = none,
   pub readonly certificate: Frozen<Certificate>? = none,
   // Each node's first acknowledgment. Only a liar signs a second.
-  acks: Map<NodeId, Fingerprint> = Map(),
+  pub readonly acks: Map<NodeId, Fingerprint> = Map(),
   // The nodes that say they have a certificate.
-  informed: Set<NodeId> = Set(),
+  pub readonly informed: Set<NodeId> = Set(),
 }
   claim if @piece is some(piece) { piece.share.index == @id and piece.matches_label(@committee) }
   claim if @certificate is some(certificate) { certificate.value.has_quorum(@committee) }
+  // It counts its own piece, and is never without a certificate once a quorum has acknowledged.
+  claim if @certificate is none {
+    (@piece is none or @acks.has(@id))
+      and every fingerprint: Fingerprint { @tally(fingerprint) < @committee.quorum() }
+  }
+  // Whatever anyone says, it forgets no acknowledgment, and no node that has noted a certificate.
+  claim every method {
+    every id: NodeId {
+      (not (old @acks).has(id) or @acks.get(id) == (old @acks).get(id))
+        and (not (old @informed).has(id) or @informed.has(id))
+    }
+  }
   // A node never drops or swaps its piece, or its certificate.
   claim every method {
     (old @piece is none or identical(@piece, old @piece))
@@ -39,9 +51,60 @@ pub spec fn Node.knows(self, ack: Ack) -> Bool {
     or (@certificate is some(certificate) and certificate.value.includes(ack))
 }
 
+// How many of the committee it has heard acknowledge this fingerprint.
+pub spec fn Node.tally(self, fingerprint: Fingerprint) -> Int {
+  range_list(0, @committee.size).count(id => @acks.get(id) == fingerprint)
+}
+
+// Whether the node has nothing more to learn from this message.
+pub spec fn Node.has_heard(self, from: Party, message: Message) -> Bool {
+  match message {
+    :store(piece) => @piece is not none
+      or not (from is :uploader and piece.share.index == @id and piece.matches_label(@committee))
+    :ack(ack) => @certificate is not none or @acks.has(ack.holder)
+    :certified(certificate) | :fetch(certificate) =>
+      @certificate is not none or not certificate.value.has_quorum(@committee)
+    :noted => from is not :node(id) or @informed.has(id)
+    :ask | :piece(_) => true
+  }
+}
+
+// The reply that it owes to a message that it has heard.
+pub spec fn Node.reply_to(self, message: Message) -> Message? {
+  match message {
+    :store(_) => :ack(Ack { holder: @id, fingerprint: (try @piece).manifest.fingerprint })
+    :certified(_) => if @certificate is none { none } else { :noted }
+    :ask => :certified(try @certificate)
+    :fetch(certificate) => if @holds(certificate.fingerprint) { :piece(try @piece) } else { none }
+    :ack(_) | :noted | :piece(_) => none
+  }
+}
+
+// Whether it has to send this in each round: its acknowledgment to every other node until it has a
+// certificate, and then that to each one that hasn't noted it.
+pub spec fn Node.must_send(self, envelope: Envelope) -> Bool {
+  :node(to) = envelope.to else return false
+  envelope.from == :node(@id) and to != @id and to < @committee.size and match envelope.message {
+    :ack(ack) => @certificate is none and ack.holder == @id and @holds(ack.fingerprint)
+    :certified(certificate) => identical(@certificate, some(certificate)) and not @informed.has(to)
+    :store(_) | :noted | :ask | :fetch(_) | :piece(_) => false
+  }
+}
+
 // Handles a message whose signatures have been checked, and returns the reply to its sender.
 pub fn Node.receive(edit self, from: Party, message: Message) -> Message? {
   claim @committee == old @committee and @id == old @id
+
+  // No message that came before can make it deaf or mute.
+  claim @has_heard(from, message)
+  claim identical(result, @reply_to(message))
+
+  // Only a node's own word stops the certificate from being sent to it.
+  claim every id: NodeId {
+    if @informed.has(id) {
+      (old @informed).has(id) or (from == :node(id) and message is :noted)
+    }
+  }
 
   // Only the uploader can give a node its piece, and a good first piece is always kept.
   claim if old @piece is none {
@@ -94,12 +157,23 @@ pub fn Node.receive(edit self, from: Party, message: Message) -> Message? {
 // What the node sends in each round. Any message may be lost, so it repeats itself until it's
 // heard.
 pub fn Node.outbox(self) -> List<Envelope> {
-  claim every sent in result { sent.from == :node(@id) }
+  claim every envelope: Envelope { envelope.is_among(result) == @must_send(envelope) }
 
   message = @announcement() else return []
   listeners = @committee.ids()
     .filter(id => id != @id and not (message is :certified(_) and @informed.has(id)))
-  listeners.map(id => Envelope { from: :node(@id), to: :node(id), message })
+  envelopes = listeners.map(id => Envelope { from: :node(@id), to: :node(id), message })
+  prove every envelope: Envelope {
+    if @must_send(envelope) { envelope.is_among(envelopes) }
+  } by {
+    if envelope.to is :node(to) {
+      prove @committee.ids()[to] == to
+      prove listeners.has(to)
+      prove identical(envelope.message, message)
+    }
+  }
+
+  envelopes
 }
 
 fn Node.announcement(self) -> Message? {
@@ -113,8 +187,8 @@ fn Node.own_ack(self) -> Ack? {
 
 fn Node.keep(edit self, piece: Piece) {
   if @piece is none and piece.share.index == @id and piece.matches_label(@committee) {
-    @piece = piece
     @count(Ack { holder: @id, fingerprint: piece.manifest.fingerprint })
+    @piece = piece
   }
 }
 
@@ -122,7 +196,8 @@ fn Node.count(edit self, ack: Ack) {
   if @certificate is not none or @acks.has(ack.holder) { return }
   @acks[ack.holder] = ack.fingerprint
   holders = @committee.ids().filter(id => @acks.get(id) == ack.fingerprint)
-  @adopt(Frozen.of(Certificate { fingerprint: ack.fingerprint, holders: Set.of(holders) }))
+  certificate = Certificate { fingerprint: ack.fingerprint, holders: Set.of(holders) }
+  if certificate.has_quorum(@committee) { @certificate = Frozen.of(certificate) }
 }
 
 fn Node.adopt(edit self, certificate: Frozen<Certificate>) {

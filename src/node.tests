@@ -46,6 +46,25 @@ test "repeats, strangers and other fingerprints don't count toward a certificate
   expect node.certificate == diary.certificate([0, 1, 3])
 }
 
+test "a node keeps the acknowledgments that it has, whatever a liar says in between" {
+  var node = holder()
+  node.hear_ack(diary, 1)
+  short = will.certificate([3])
+  lie: Message = each(
+    :noted,
+    :ask,
+    will.ack(3),
+    :certified(short),
+    :fetch(short),
+    :store(will.piece(0)),
+    :piece(will.piece(3)),
+  )
+  _ = node.receive(:node(3), lie)
+  node.hear_ack(diary, 2)
+  expect node.certificate == diary.certificate([0, 1, 2])
+  expect node.sends().has((:node(1), :certified(diary.certificate([0, 1, 2]))))
+}
+
 test "a node adopts a certificate only if it has a quorum" {
   var node = Node.new(four, 0)
   expect node.receive(:node(3), :certified(diary.certificate([2, 3, 4, 5]))) is none
