@@ -29,12 +29,51 @@ pub type Reader {
   } else {
     @fetched.size < @committee.pieces_needed()
   }
+  // Whatever anyone says, it keeps its pieces and its answer.
+  claim every method {
+    (old @fetched).size <= @fetched.size
+      and identical(@fetched[..(old @fetched).size], old @fetched)
+      and (old @answer is none or identical(@answer, old @answer))
+  }
 
 pub fn Reader.new(committee: Committee, id: Size) -> Reader { Reader { committee, id } }
 
+pub spec fn Reader.has_fetched(self, index: Int) -> Bool {
+  any piece in @fetched { piece.share.index == index }
+}
+
+// Whether the reader has nothing to learn from this message, as things stand.
+pub spec fn Reader.has_heard(self, from: Party, message: Message) -> Bool {
+  match message {
+    :certified(certificate) =>
+      @certificate is not none or not certificate.value.has_quorum(@committee)
+    :piece(piece) => @answer is not none
+      or @has_fetched(piece.share.index)
+      or not (from == :node(piece.share.index)
+        and @certificate is some(certificate)
+        and piece.is_labeled_for(@committee, certificate.fingerprint))
+    :store(_) | :ack(_) | :noted | :ask | :fetch(_) => true
+  }
+}
+
+// Whether it has to send this in each round. Until it has its answer, it asks every node for a
+// certificate, and then for each piece that it lacks.
+pub spec fn Reader.must_send(self, envelope: Envelope) -> Bool {
+  :node(to) = envelope.to else return false
+  envelope.from == :reader(@id)
+    and to < @committee.size
+    and @answer is none
+    and match envelope.message {
+      :ask => @certificate is none
+      :fetch(certificate) => identical(@certificate, some(certificate)) and not @has_fetched(to)
+      :store(_) | :ack(_) | :certified(_) | :noted | :piece(_) => false
+    }
+}
+
 // Handles a message whose signatures have been checked.
 pub fn Reader.receive(edit self, from: Party, message: Message) {
-  claim @committee == old @committee
+  claim @committee == old @committee and @id == old @id
+  claim @has_heard(from, message)
   claim identical(@certificate, old @certificate)
     or (old @certificate is none
       and message is :certified(sent)
@@ -54,12 +93,23 @@ pub fn Reader.receive(edit self, from: Party, message: Message) {
 
 // What the reader sends in each round, until it has its answer.
 pub fn Reader.outbox(self) -> List<Envelope> {
-  claim every sent in result { sent.from == :reader(@id) }
+  claim every envelope: Envelope { envelope.is_among(result) == @must_send(envelope) }
 
   if @answer is not none { return [] }
   message: Message = if @certificate is some(certificate) { :fetch(certificate) } else { :ask }
   unheard = @committee.ids().filter(id => not @has_piece(id))
-  unheard.map(id => Envelope { from: :reader(@id), to: :node(id), message })
+  envelopes = unheard.map(id => Envelope { from: :reader(@id), to: :node(id), message })
+  prove every envelope: Envelope {
+    if @must_send(envelope) { envelope.is_among(envelopes) }
+  } by {
+    if envelope.to is :node(to) {
+      prove @committee.ids()[to] == to
+      prove unheard.has(to)
+      prove identical(envelope.message, message)
+    }
+  }
+
+  envelopes
 }
 
 fn Reader.has_piece(self, index: NodeId) -> Bool {

@@ -38,3 +38,15 @@ test "a liar's pieces neither count nor make an honest upload look invalid" {
   reader.hear_piece(diary.piece(2))
   expect reader.answer == :file(copy diary.file.bytes)
 }
+
+test "a reader keeps its pieces and its answer, whatever a liar says" {
+  var reader = certified_reader()
+  other = Sample.will.certificate([1, 2, 3])
+  lie: Message = each(:noted, :ask, :certified(other), :fetch(other), :piece(Sample.will.piece(3)))
+  for index in [0, 1] {
+    reader.hear_piece(diary.piece(index))
+    reader.receive(:node(3), lie)
+  }
+
+  expect reader.answer == :file(copy diary.file.bytes)
+}

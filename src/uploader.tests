@@ -22,3 +22,10 @@ test "the uploader asks until it's shown a quorum for its own file" {
   expect uploader.certificate == diary.certificate([0, 1, 2])
   expect uploader.outbox().count(sent => sent.message is :ask) == 0
 }
+
+test "a certificate doesn't stop the pieces that are still unacknowledged" {
+  var uploader = diary_uploader()
+  for id in 0..3 { uploader.receive(diary.ack(id)) }
+  uploader.receive(:certified(diary.certificate([0, 1, 2])))
+  expect uploader.outbox() == [envelope_to(3, :store(diary.piece(3)))]
+}
