@@ -22,7 +22,7 @@ pub type Cluster {
   claim every id, place in @nodes {
     if place is some(node) { node.id == id and node.committee == @committee }
   }
-  claim every reader in @readers { reader.committee == @committee }
+  claim every id, reader in @readers { reader.id == id and reader.committee == @committee }
   // The honest nodes hold only what the uploader handed out.
   claim every place in @nodes {
     if place?.piece is some(piece) { @uploader.hands_out(piece) }
@@ -47,6 +47,38 @@ pub type Cluster {
       if certificate.value.includes(ack) { is_signed(@nodes, ack) }
     }
   }
+  // No liar can stop a piece or a certificate from being sent to an honest node that lacks it.
+  claim every delivery in @uploader.deliveries {
+    delivery.is_among(@uploader.unacknowledged) or is_signed(@nodes, delivery.receipt())
+  }
+  claim every place in @nodes {
+    if place is some(node) {
+      every id: NodeId {
+        if node.informed.has(id) { not lacks_certificate(@nodes, id) }
+      }
+    }
+  }
+  // Nobody honest ever loses ground.
+  claim every method { @has_kept(old self) }
+
+pub spec fn Cluster.has_kept(self, earlier: Cluster) -> Bool {
+  @uploader.has_kept(earlier.uploader)
+    and @nodes.size == earlier.nodes.size
+    and @readers.size == earlier.readers.size
+    and (every id, place in earlier.nodes {
+      if place is some(was) {
+        @nodes[id] is some(node) and node.has_kept(was)
+      } else {
+        @nodes[id] is none
+      }
+    })
+    and every id, reader in @readers { reader.has_kept(earlier.readers[id]) }
+}
+
+// Whether this is an honest node with no certificate.
+spec fn lacks_certificate(nodes: [Node?], id: NodeId) -> Bool {
+  id < nodes.size and nodes[id] is some(node) and node.certificate is none
+}
 
 // This stands in for checking a signature. An honest node signs for the piece that it holds, and a
 // liar may sign anything.
@@ -93,14 +125,60 @@ pub fn Cluster.is_authentic(self, message: Message) -> Bool {
 
 // What it means here that nobody can send under another's name.
 pub spec fn Cluster.could_have_sent(self, from: Party, message: Message) -> Bool {
-  if from is :uploader and message is :store(piece) { @uploader.hands_out(piece) } else { true }
+  match from {
+    :uploader => message is not :store(piece) or @uploader.hands_out(piece)
+    :node(id) => message is not :noted or not lacks_certificate(@nodes, id)
+    :reader(_) => true
+  }
+}
+
+// Whether the party that it's for has nothing to learn from it. Nothing is asked of a liar.
+pub spec fn Cluster.has_heard(self, envelope: Envelope) -> Bool {
+  Envelope { from, to, message } = envelope
+  match to {
+    :uploader => @uploader.has_heard(message)
+    :node(id) => id >= @nodes.size or @nodes[id] is not some(node) or node.has_heard(from, message)
+    :reader(id) => id >= @readers.size or @readers[id].has_heard(from, message)
+  }
+}
+
+// The reply that an honest party owes to it. Only nodes reply.
+pub spec fn Cluster.reply_to(self, envelope: Envelope) -> Message? {
+  if envelope.to is :node(id) and id < @nodes.size and @nodes[id] is some(node) {
+    node.reply_to(envelope.message)
+  } else {
+    none
+  }
+}
+
+// Whether the uploader, an honest node or a reader has to send it in each round.
+pub spec fn Cluster.must_send(self, envelope: Envelope) -> Bool {
+  match envelope.from {
+    :uploader => @uploader.must_send(envelope)
+    :node(id) => id < @nodes.size and @nodes[id] is some(node) and node.must_send(envelope)
+    :reader(id) => id < @readers.size and @readers[id].must_send(envelope)
+  }
 }
 
 // Hands a message to the uploader, an honest node or a reader, and returns its reply.
 pub fn Cluster.deliver(edit self, envelope: Envelope) -> Message? {
   proved require @is_authentic(envelope.message), @could_have_sent(envelope.from, envelope.message)
 
-  claim if result is some(reply) { @could_have_sent(envelope.to, reply) }
+  claim @has_heard(envelope) and identical(result, @reply_to(envelope))
+  claim if result is some(reply) {
+    @could_have_sent(envelope.to, reply) and @is_authentic(reply)
+  }
+
+  // A message that's true stays true, however long the network holds it back.
+  claim every message: Message {
+    if (old self).is_authentic(message) { @is_authentic(message) }
+  }
+
+  claim every from: Party {
+    every message: Message {
+      if (old self).could_have_sent(from, message) { @could_have_sent(from, message) }
+    }
+  }
 
   // The liars stay the same, and a node's piece changes only to one that the uploader sent it.
   claim @committee == old @committee and identical(@uploader.deliveries, old @uploader.deliveries)
@@ -130,7 +208,14 @@ pub fn Cluster.deliver(edit self, envelope: Envelope) -> Message? {
 
 // What the uploader, the honest nodes and the readers send in a round.
 pub fn Cluster.outbox(self) -> List<Envelope> {
-  claim every sent in result { @could_have_sent(sent.from, sent.message) }
+  claim every envelope: Envelope {
+    if @must_send(envelope) { envelope.is_among(result) }
+  }
+
+  // Nothing that they send is ever dropped as a forgery.
+  claim every sent in result {
+    @could_have_sent(sent.from, sent.message) and @is_authentic(sent.message)
+  }
 
   @uploader.outbox()
     + @nodes.flat_map(place => place?.outbox() else [])

@@ -26,18 +26,18 @@ pub type Node {
     (@piece is none or @acks.has(@id))
       and every fingerprint: Fingerprint { @tally(fingerprint) < @committee.quorum() }
   }
-  // Whatever anyone says, it forgets no acknowledgment, and no node that has noted a certificate.
-  claim every method {
-    every id: NodeId {
-      (not (old @acks).has(id) or @acks.get(id) == (old @acks).get(id))
-        and (not (old @informed).has(id) or @informed.has(id))
+  claim every method { @has_kept(old self) }
+
+// It hasn't dropped or swapped its piece, its certificate or any acknowledgment, and hasn't
+// forgotten a node that noted a certificate.
+pub spec fn Node.has_kept(self, earlier: Node) -> Bool {
+  (earlier.piece is none or identical(@piece, earlier.piece))
+    and (earlier.certificate is none or identical(@certificate, earlier.certificate))
+    and every id: NodeId {
+      (not earlier.acks.has(id) or @acks.get(id) == earlier.acks.get(id))
+        and (not earlier.informed.has(id) or @informed.has(id))
     }
-  }
-  // A node never drops or swaps its piece, or its certificate.
-  claim every method {
-    (old @piece is none or identical(@piece, old @piece))
-      and (old @certificate is none or identical(@certificate, old @certificate))
-  }
+}
 
 pub fn Node.new(committee: Committee, id: NodeId) -> Node { Node { committee, id } }
 

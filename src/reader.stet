@@ -29,12 +29,15 @@ pub type Reader {
   } else {
     @fetched.size < @committee.pieces_needed()
   }
-  // Whatever anyone says, it keeps its pieces and its answer.
-  claim every method {
-    (old @fetched).size <= @fetched.size
-      and identical(@fetched[..(old @fetched).size], old @fetched)
-      and (old @answer is none or identical(@answer, old @answer))
-  }
+  claim every method { @has_kept(old self) }
+
+// It hasn't dropped or swapped its certificate, any piece or its answer.
+pub spec fn Reader.has_kept(self, earlier: Reader) -> Bool {
+  (earlier.certificate is none or identical(@certificate, earlier.certificate))
+    and earlier.fetched.size <= @fetched.size
+    and identical(@fetched[..earlier.fetched.size], earlier.fetched)
+    and (earlier.answer is none or identical(@answer, earlier.answer))
+}
 
 pub fn Reader.new(committee: Committee, id: Size) -> Reader { Reader { committee, id } }
 

@@ -26,13 +26,10 @@ pub type Simulation {
   pub readonly forgeries: Int = 0,
 }
   // Nobody sends under another's name.
+  claim every id, place in @cluster.nodes { (place is none) == @gang.lies.has(id) }
   claim every sent in @network.in_flight { @cluster.could_have_sent(sent.from, sent.message) }
   claim every method {
-    @cluster.committee == old @cluster.committee
-      and identical(@cluster.uploader.deliveries, old @cluster.uploader.deliveries)
-      and every id, place in @cluster.nodes {
-        (place is none) == ((old @cluster.nodes)[id] is none)
-      }
+    @cluster.committee == old @cluster.committee and @cluster.has_kept(old @cluster)
   }
 
 // Runs until everyone honest is done, or the rounds run out. The same seed gives the same run.
@@ -80,7 +77,11 @@ fn Simulation.play_round(edit self) {
   @rounds += 1
   for envelope in @cluster.outbox() + @gang.outbox() { @network.send(envelope) }
 
-  for envelope in @network.arrivals() {
+  arrivals = @network.arrivals()
+  for envelope in arrivals {
+    invariant every sent in arrivals { @cluster.could_have_sent(sent.from, sent.message) }
+    invariant @cluster.has_kept(old @cluster)
+
     if @deliver(envelope) is some(reply) {
       @network.send(Envelope { from: envelope.to, to: envelope.from, message: reply })
     }
@@ -91,6 +92,17 @@ fn Simulation.play_round(edit self) {
 fn Simulation.deliver(edit self, envelope: Envelope) -> Message? {
   proved require @cluster.could_have_sent(envelope.from, envelope.message)
   claim if result is some(reply) { @cluster.could_have_sent(envelope.to, reply) }
+  claim every sent: Envelope {
+    if (old @cluster).could_have_sent(sent.from, sent.message) {
+      @cluster.could_have_sent(sent.from, sent.message)
+    }
+  }
+
+  // Only a forgery is dropped.
+  claim if (old @cluster).is_authentic(envelope.message) {
+    @cluster.has_heard(envelope)
+      and (@cluster.reply_to(envelope) is none or identical(result, @cluster.reply_to(envelope)))
+  }
 
   if not @cluster.is_authentic(envelope.message) {
     @forgeries += 1

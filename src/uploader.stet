@@ -55,6 +55,14 @@ pub type Uploader {
     certificate.value.has_quorum(@committee) and @uploads(certificate.fingerprint)
   }
   claim every waiting in @unacknowledged { waiting.is_among(@deliveries) }
+  claim every method { @has_kept(old self) }
+
+// It has the same upload, hasn't dropped or swapped its certificate, and has forgotten no receipt.
+pub spec fn Uploader.has_kept(self, earlier: Uploader) -> Bool {
+  identical(@deliveries, earlier.deliveries)
+    and (earlier.certificate is none or identical(@certificate, earlier.certificate))
+    and every waiting in @unacknowledged { waiting.is_among(earlier.unacknowledged) }
+}
 
 pub fn Uploader.new(committee: Committee, deliveries: [Delivery]) -> Uploader {
   claim result.committee == committee and identical(result.deliveries, deliveries)
