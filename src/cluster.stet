@@ -222,6 +222,15 @@ pub fn Cluster.outbox(self) -> List<Envelope> {
     + @readers.flat_map(reader => reader.outbox())
 }
 
+// Whether the uploader and every honest node has a certificate, and every reader an answer.
+pub spec fn Cluster.is_finished(self) -> Bool {
+  @uploader.certificate is not none
+    and (every place in @nodes {
+      if place is some(node) { node.certificate is not none }
+    })
+    and every reader in @readers { reader.answer is not none }
+}
+
 pub spec fn Cluster.has_few_liars(self) -> Bool {
   3 * @nodes.count(place => place is none) < @nodes.size
 }

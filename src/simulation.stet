@@ -34,6 +34,7 @@ pub type Simulation {
 
 // Runs until everyone honest is done, or the rounds run out. The same seed gives the same run.
 pub fn run(setup: Setup, conduct: Conduct, file: [u8], seed: u64) -> Simulation {
+  claim result.cluster.is_finished() or result.rounds >= setup.max_rounds
   claim result.cluster.committee == setup.committee
   claim every id, place in result.cluster.nodes {
     (place is none) == setup.liars.any(liar => liar.id == id)
@@ -59,8 +60,9 @@ pub fn run(setup: Setup, conduct: Conduct, file: [u8], seed: u64) -> Simulation 
   simulation
 }
 
-// Whether the uploader and every honest node has a certificate, and every reader an answer.
 pub fn Simulation.is_finished(self) -> Bool {
+  claim result == @cluster.is_finished()
+
   @cluster.uploader.certificate is not none
     and @cluster.nodes.all(place => place is not some(node) or node.certificate is not none)
     and @cluster.readers.all(reader => reader.answer is not none)
