@@ -93,6 +93,8 @@ pub spec fn Node.must_send(self, envelope: Envelope) -> Bool {
 
 // Handles a message whose signatures have been checked, and returns the reply to its sender.
 pub fn Node.receive(edit self, from: Party, message: Message) -> Message? {
+  claim never panics
+  claim terminates
   claim @committee == old @committee and @id == old @id
 
   // No message that came before can make it deaf or mute.

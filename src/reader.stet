@@ -75,6 +75,7 @@ pub spec fn Reader.must_send(self, envelope: Envelope) -> Bool {
 
 // Handles a message whose signatures have been checked.
 pub fn Reader.receive(edit self, from: Party, message: Message) {
+  claim terminates
   claim @committee == old @committee and @id == old @id
   claim @has_heard(from, message)
   claim identical(@certificate, old @certificate)

@@ -76,13 +76,49 @@ pub fn Simulation.certificates(self) -> List<Frozen<Certificate>> {
 }
 
 fn Simulation.play_round(edit self) {
-  @rounds += 1
-  for envelope in @cluster.outbox() + @gang.outbox() { @network.send(envelope) }
+  claim Simulation.send_outboxes called
+  claim any Network.arrivals(_) returned arrived {
+    any Simulation.deliver_all(_, given) returned _ { identical(given, arrived) }
+  }
 
-  arrivals = @network.arrivals()
-  for envelope in arrivals {
+  @rounds += 1
+  @send_outboxes()
+  @deliver_all(@network.arrivals())
+}
+
+fn Simulation.send_outboxes(edit self) {
+  // All that the honest parties have to send is given to the network.
+  claim every envelope: Envelope {
+    if (old @cluster).must_send(envelope) {
+      any Network.send(_, sent) returned _ { identical(sent, envelope) }
+    }
+  }
+
+  for envelope in @cluster.outbox() + @gang.outbox() { @network.send(envelope) }
+}
+
+fn Simulation.deliver_all(edit self, arrivals: [Envelope]) {
+  proved require every sent in arrivals { @cluster.could_have_sent(sent.from, sent.message) }
+
+  // Each is delivered, and each reply is sent back to its sender.
+  claim every envelope in arrivals {
+    any Simulation.deliver(_, given) returned _ { identical(given, envelope) }
+  }
+
+  claim after Simulation.deliver(_, given) returned answer {
+    if answer is some(reply) {
+      any Network.send(_, sent) returned _ {
+        sent.from == given.to and sent.to == given.from and identical(sent.message, reply)
+      }
+    }
+  }
+
+  for done, envelope in arrivals {
     invariant every sent in arrivals { @cluster.could_have_sent(sent.from, sent.message) }
     invariant @cluster.has_kept(old @cluster)
+    invariant every earlier in arrivals[..done] {
+      any Simulation.deliver(_, given) returned _ { identical(given, earlier) }
+    }
 
     if @deliver(envelope) is some(reply) {
       @network.send(Envelope { from: envelope.to, to: envelope.from, message: reply })

@@ -103,6 +103,8 @@ pub spec fn Uploader.must_send(self, envelope: Envelope) -> Bool {
 
 // Handles a message whose signatures have been checked.
 pub fn Uploader.receive(edit self, message: Message) {
+  claim never panics
+  claim terminates
   claim @committee == old @committee and identical(@deliveries, old @deliveries)
   claim identical(@certificate, old @certificate)
     or (old @certificate is none
