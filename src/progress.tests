@@ -1,0 +1,104 @@
+// The built-in lies are only six. Here the liars say anything that they can sign, to anyone,
+// between any two honest messages, and never stop.
+import random
+import ./committee { Committee }
+import ./conduct { Conduct }
+import ./messages { Certificate, Message, Party }
+import ./pieces { Answer }
+
+const deeds = "the deeds to the house"
+const reader_count = 2
+
+type Siege {
+  cluster: Cluster,
+  liars: List<NodeId>,
+  // The pieces that the liars can show: the upload's, and those of another file.
+  stock: List<Piece>,
+  rng: random.Rng,
+}
+
+fn Siege.new(committee: Committee, conduct: Conduct, seed: u64) -> Siege {
+  var rng = random.new(seed)
+  liars = rng.sample(committee.ids(), committee.max_liars())
+  deliveries = conduct.deliveries(committee, liars, deeds, edit rng)
+  stock = deliveries.map(delivery => delivery.piece) + pieces.pieces_of(committee, "a forgery")
+  Siege { cluster: Cluster.new(committee, deliveries, liars, reader_count), liars, stock, rng }
+}
+
+fn Siege.any_message(edit self) -> Message {
+  piece = @stock[@rng.below(@stock.size)]
+  fingerprint = piece.manifest.fingerprint
+
+  // One of these names is a stranger's.
+  names = Committee { size: @cluster.committee.size + 1 }.ids()
+  holders = @rng.sample(names, @rng.between(1, names.size))
+  certificate = Frozen.of(Certificate { fingerprint, holders: Set.of(holders) })
+  match @rng.below(7) {
+    0 => :store(piece)
+    1 => :ack(Ack { holder: holders[0], fingerprint })
+    2 => :certified(certificate)
+    3 => :noted
+    4 => :ask
+    5 => :fetch(certificate)
+    else => :piece(piece)
+  }
+}
+
+// Delivers a message, unless it's forged or for a liar, and returns the reply.
+fn Siege.hand(edit self, envelope: Envelope) -> Message? {
+  if envelope.to is :node(id) and @liars.has(id) { return none }
+  if @cluster.is_authentic(envelope.message) { @cluster.deliver(envelope) } else { none }
+}
+
+// The liars have their say first, and then the message is lost one time in four.
+fn Siege.carry(edit self, envelope: Envelope) -> Message? {
+  for _ in 0..5 {
+    from = Party.node(@liars[@rng.below(@liars.size)])
+    _ = @hand(Envelope { from, to: envelope.to, message: @any_message() })
+  }
+
+  if @rng.below(4) == 0 { none } else { @hand(envelope) }
+}
+
+fn Siege.answers(self) -> List<Answer?> { @cluster.readers.map(reader => reader.answer) }
+
+// The fingerprint that the uploader and each honest node has a certificate for.
+fn Siege.certified(self) -> List<Fingerprint?> {
+  nodes = @cluster.nodes.filter_map(place => place)
+  nodes.map(node => node.certificate?.fingerprint) + [@cluster.uploader.certificate?.fingerprint]
+}
+
+fn Siege.play(edit self, max_rounds: Size) {
+  for _ in 0..max_rounds {
+    if not @answers().has(none) and not @certified().has(none) { return }
+    for sent in @cluster.outbox() {
+      if @carry(sent) is some(reply) {
+        _ = @carry(Envelope { from: sent.to, to: sent.from, message: reply })
+      }
+    }
+  }
+}
+
+type SmallCount = Int where 4 <= it <= 10
+
+test "an upload to every node finishes, whatever the liars keep saying" (
+  size: SmallCount,
+  is_honest: Bool,
+  seed: u64,
+) {
+  var siege = Siege.new(Committee { size }, if is_honest { :honest } else { :inconsistent }, seed)
+  siege.play(40)
+  due: Answer = if is_honest { :file(copy deeds.bytes) } else { :invalid }
+  expect siege.answers() == [due, due]
+  expect siege.certified().all(fingerprint => fingerprint == siege.stock[0].manifest.fingerprint)
+}
+
+test "an upload that can't be rebuilt is never certified, whatever the liars keep saying" (
+  size: SmallCount,
+  seed: u64,
+) {
+  var siege = Siege.new(Committee { size }, :short, seed)
+  siege.play(5)
+  expect siege.certified().all(fingerprint => fingerprint is none)
+  expect siege.cluster.readers.all(reader => reader.certificate is none)
+}
