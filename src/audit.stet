@@ -1,6 +1,8 @@
 // Judges a finished run against the rules in NOTES.md. It sees what no party does: who lied, what
 // each node really holds, and the original file.
+import ./cluster { Cluster }
 import ./conduct { Conduct }
+import ./messages { Certificate }
 import ./simulation { Simulation }
 
 pub table Breach       | description: Str {
@@ -16,7 +18,47 @@ pub type Verdict =
   | unfinished  // Nothing wrong was said, but the rounds ran out while something was still owed.
   | broken(List<Breach>)
 
+// What each breach means.
+spec fn Breach.is_real(self, state: Cluster, conduct: Conduct, file: [u8]) -> Bool {
+  match self {
+    :too_few_holders => any certificate: Certificate {
+      state.has_accepted(certificate)
+        and state.honest_holders(certificate.fingerprint) < state.committee.pieces_needed()
+    }
+    :rival_certificates => any first: Certificate {
+      state.has_accepted(first) and any second: Certificate {
+        state.has_accepted(second) and first.fingerprint != second.fingerprint
+      }
+    }
+    :honest_file_lost => conduct is :honest and any reader in state.readers {
+      reader.answer is some(:invalid) or (reader.answer is some(:file(bytes)) and bytes != file)
+    }
+    :inconsistency_missed => conduct is :inconsistent
+      and any reader in state.readers { reader.answer is some(answer) and answer is not :invalid }
+    :readers_disagree => any first in state.readers {
+      any second in state.readers {
+        first.answer is some(one) and second.answer is some(other) and one != other
+      }
+    }
+  }
+}
+
 pub fn verdict(run: Simulation, conduct: Conduct, file: [u8]) -> Verdict {
+  // It names every breach that there is, and no other.
+  claim every breach: Breach {
+    breach.is_real(run.cluster, conduct, file) == (result is :broken(named) and named.has(breach))
+  }
+
+  claim if result is :broken(named) { not named.is_empty() }
+
+  // Otherwise a run is unfinished just when something is still owed.
+  claim if result is not :broken(_) {
+    (result is :unfinished)
+      == (not run.cluster.is_finished()
+        and (conduct is :honest
+          or any certificate: Certificate { run.cluster.has_accepted(certificate) }))
+  }
+
   breaches = Breach.all.filter(breach => breach.happened(run, conduct, file))
   if not breaches.is_empty() { return :broken(breaches) }
 
@@ -26,6 +68,8 @@ pub fn verdict(run: Simulation, conduct: Conduct, file: [u8]) -> Verdict {
 }
 
 fn Breach.happened(self, run: Simulation, conduct: Conduct, file: [u8]) -> Bool {
+  claim result == @is_real(run.cluster, conduct, file)
+
   certified = Set.of(run.certificates().map(certificate => certificate.fingerprint))
   needed = run.cluster.committee.pieces_needed()
   readers = run.cluster.readers

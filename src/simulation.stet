@@ -70,6 +70,11 @@ pub fn Simulation.is_finished(self) -> Bool {
 
 // Every certificate that the uploader, an honest node or a reader has accepted, in that order.
 pub fn Simulation.certificates(self) -> List<Frozen<Certificate>> {
+  claim every certificate: Certificate {
+    @cluster.has_accepted(certificate)
+      == any listed in result { identical(listed.value, certificate) }
+  }
+
   [@cluster.uploader.certificate].filter_map(certificate => certificate)
     + @cluster.nodes.filter_map(place => place?.certificate)
     + @cluster.readers.filter_map(reader => reader.certificate)
