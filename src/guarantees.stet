@@ -1,6 +1,6 @@
 // What the readers of an upload answer, in any state that a cluster can reach. None of this runs.
 import ./cluster { Cluster }
-import ./pieces { Piece, has_fingerprint }
+import ./pieces { Fingerprint, Piece, has_fingerprint }
 import ./reader { Reader }
 import ./simulation { Setup }
 import ./uploader
@@ -69,6 +69,32 @@ pub proof fn inconsistent_upload_is_invalid(reader: Reader, upload: [Piece]) {
     prove every piece in upload { piece.belongs_to(reader.committee, file) } by {
       pieces.labels_bind(reader.committee, file, piece)
     }
+  }
+}
+
+// The same, of what the uploader handed out under one fingerprint. No reader is led to another.
+pub proof fn inconsistent_uploader_is_caught(
+  state: Cluster,
+  fingerprint: Fingerprint,
+  reader: Reader,
+) {
+  spec upload = state.uploader.deliveries.map(delivery => delivery.piece)
+
+  require state.has_few_liars(), has_reader(state, reader)
+  require every piece in upload { piece.is_labeled_for(state.committee, fingerprint) }
+  require every file: List<u8> {
+    any piece in upload { not piece.belongs_to(state.committee, file) }
+  }
+
+  require if reader.answer is some(:file(file)) {
+    every piece in upload { piece.has_no_collision(state.committee, file) }
+  }
+
+  claim reader.answer is none or reader.answer is some(:invalid)
+
+  if reader.certificate is some(certificate) {
+    cluster.only_uploads_are_certified(state, certificate.value)
+    inconsistent_upload_is_invalid(reader, upload)
   }
 }
 

@@ -42,6 +42,12 @@ pub spec fn Node.has_kept(self, earlier: Node) -> Bool {
 pub fn Node.new(committee: Committee, id: NodeId) -> Node { Node { committee, id } }
 
 pub fn Node.holds(self, fingerprint: Fingerprint) -> Bool {
+  // Signatures and the count of honest holders both rest on this. What's held is a usable piece.
+  claim result
+    == (@piece is some(piece)
+      and piece.share.index == @id
+      and piece.is_labeled_for(@committee, fingerprint))
+
   @piece is some(piece) and piece.manifest.fingerprint == fingerprint
 }
 
