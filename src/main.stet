@@ -68,6 +68,11 @@ fn print_lines(lines: [Text]) {
 }
 
 fn exit_code(verdicts: [Verdict]) -> u8 {
+  // A breach in any upload outweighs the rest, and 0 means that every one held.
+  claim (result == 1) == any verdict in verdicts { verdict is :broken(_) }
+  claim (result == 0) == every verdict in verdicts { verdict is :held }
+  claim result is 0 | 1 | 3
+
   if verdicts.any(verdict => verdict is :broken(_)) { return 1 }
   if verdicts.has(:unfinished) { 3 } else { 0 }
 }

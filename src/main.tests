@@ -97,3 +97,48 @@ test "a bad option or a missing file exits with 2" with scenarios {
     expect missing.stderr == "backup-sim: \"nowhere\": no such file or folder\n"
   })
 }
+
+const rivals_report = """
+  nodes        4, of which 1 may lie
+  thresholds   3 to certify, 2 to rebuild
+  liars        1 fickle, 3 fickle
+
+  upload       (sample), 64 bytes, twofold
+  certificate  452f85cb3fda15d0, signed by nodes 1 2 3
+  stored       declared by 1 of 2 honest nodes, held by 1
+  certificate  caf938dc18e02927, signed by nodes 0 1 3
+  stored       declared by 1 of 2 honest nodes, held by 1
+  uploader     has a certificate
+  reader 0     a different file (SHA-256 e59469c68e81e243), from pieces 1 2
+  reader 1     a different file (SHA-256 e59469c68e81e243), from pieces 2 3
+  reader 2     a different file (SHA-256 e59469c68e81e243), from pieces 1 3
+  network      11 rounds, 334 messages, 72 lost, 0 forged
+  audit        BROKEN: a certificate has too few honest holders
+  audit        BROKEN: two different uploads were certified
+
+  """
+
+test "the README's broken run shows both certificates, and that the file isn't the one sent"
+    with scenarios {
+  with_tool(() => {
+    expect run_command("--nodes 4 --liars 2 --lie fickle --uploader twofold --seed 4")
+      == CommandResult { exit_code: 1, stdout: rivals_report }
+  })
+}
+
+test "an upload that's unfinished sets the exit code, though a later one holds" with scenarios {
+  with_tool(() => {
+    expect run_command(
+      "diary empty --loss 100 --rounds 2 --uploader honest --uploader short"
+    ).exit_code == 3
+    expect run_command("diary --rounds 20 --uploader short").exit_code == 0
+  })
+}
+
+test "a missing file ends the command, after the reports of the files before it" with scenarios {
+  with_tool(() => {
+    run = run_command("diary nowhere empty --nodes 3")
+    expect run.exit_code == 2 and run.stdout.contains("liars        none\n")
+    expect run.stdout.count("upload       ") == 1 and run.stdout.ends_with("every rule held\n")
+  })
+}

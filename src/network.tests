@@ -32,3 +32,14 @@ test "it loses about the share that it's told to, and counts them" {
   expect network.sent == 1000 and network.lost == 1000 - arrived
   expect (network.lost - 10 * loss).abs() < 40
 }
+
+test "it repeats about 5% of messages, and holds back about 30% in each round" {
+  var network = Network.new(random.new(1), 0)
+  rounds = carry(edit network)
+  total = rounds.sum(round => round.size)
+  expect 1030 <= total <= 1070
+  for round in 0..2 {
+    waiting = rounds[round..].sum(later => later.size)
+    expect 25 <= 100 * (waiting - rounds[round].size) / waiting <= 35
+  }
+}
