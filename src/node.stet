@@ -174,11 +174,7 @@ pub fn Node.outbox(self) -> List<Envelope> {
   prove every envelope: Envelope {
     if @must_send(envelope) { envelope.is_among(envelopes) }
   } by {
-    if envelope.to is :node(to) {
-      prove @committee.ids()[to] == to
-      prove listeners.has(to)
-      prove identical(envelope.message, message)
-    }
+    if envelope.to is :node(to) { prove @committee.ids()[to] == to }
   }
 
   envelopes

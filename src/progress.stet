@@ -124,6 +124,8 @@ proof fn holders_certify(state: Cluster, fingerprint: Fingerprint, id: NodeId) {
     }
 
     honest_acks_add_up(state.nodes, node, fingerprint, state.nodes.size)
+
+    // A node that has no certificate can't have so many.
     prove node.tally(fingerprint) >= state.committee.quorum()
   }
 }
@@ -175,10 +177,5 @@ proof fn fetched_pieces_add_up(
   claim nodes[..end].count(place => place is some(node) and node.holds(fingerprint))
     <= fetched.count(piece => piece.share.index < end)
 
-  if end > 0 {
-    fetched_pieces_add_up(nodes, fetched, fingerprint, end - 1)
-    prove fetched.count(piece => piece.share.index < end)
-      == fetched.count(piece => piece.share.index < end - 1)
-        + fetched.count(piece => piece.share.index == end - 1)
-  }
+  if end > 0 { fetched_pieces_add_up(nodes, fetched, fingerprint, end - 1) }
 }

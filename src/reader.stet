@@ -106,11 +106,7 @@ pub fn Reader.outbox(self) -> List<Envelope> {
   prove every envelope: Envelope {
     if @must_send(envelope) { envelope.is_among(envelopes) }
   } by {
-    if envelope.to is :node(to) {
-      prove @committee.ids()[to] == to
-      prove unheard.has(to)
-      prove identical(envelope.message, message)
-    }
+    if envelope.to is :node(to) { prove @committee.ids()[to] == to }
   }
 
   envelopes

@@ -118,12 +118,8 @@ fn Simulation.deliver_all(edit self, arrivals: [Envelope]) {
     }
   }
 
-  for done, envelope in arrivals {
-    invariant every sent in arrivals { @cluster.could_have_sent(sent.from, sent.message) }
+  for envelope in arrivals {
     invariant @cluster.has_kept(old @cluster)
-    invariant every earlier in arrivals[..done] {
-      any Simulation.deliver(_, given) returned _ { identical(given, earlier) }
-    }
 
     if @deliver(envelope) is some(reply) {
       @network.send(Envelope { from: envelope.to, to: envelope.from, message: reply })

@@ -154,11 +154,7 @@ pub fn Uploader.outbox(self) -> List<Envelope> {
     if @must_send(envelope) { envelope.is_among(stores + asks) }
   } by {
     if envelope.to is :node(to) {
-      if envelope.message is :ask {
-        prove identical((stores + asks)[stores.size + to], envelope)
-      } else {
-        prove envelope.is_among(stores)
-      }
+      if envelope.message is :ask { prove identical((stores + asks)[stores.size + to], envelope) }
     }
   }
 
