@@ -71,22 +71,48 @@ The protocol is in src/node.stet, src/reader.stet and src/uploader.stet.
 
 These are proved of the code that runs, for any messages in any order, so for every kind of liar and
 loss, and not just those above. They suppose that fewer than a third of the nodes lie, that nobody
-can forge an honest node's signature, and that SHA-256 has no collision among the pieces involved.
+can forge an honest node's signature or send under another's name, and that SHA-256 has no collision
+among the pieces involved. The rules have their numbers from NOTES.md.
 
-- No honest node or reader accepts a certificate unless enough honest nodes hold pieces to rebuild
-  the file without the liars, and all that they accept are for the same upload (src/cluster.stet).
+- **Rules 1 and 2.** No uploader, honest node or reader accepts a certificate unless enough honest
+  nodes hold pieces to rebuild the file without the liars. All that they accept have the same
+  fingerprint, which is one that the uploader uploaded (src/cluster.stet).
 - An honest node takes its piece only from the uploader, and never drops or swaps it.
 - Any n - 2f of a file's pieces rebuild it, in any order (src/erasure.stet).
-- If the honest nodes were sent only one file's pieces, every reader who finishes gets that file,
-  byte for byte (src/guarantees.stet, as are the next two).
-- If the certified pieces aren't all one file's, every reader who finishes reports it invalid.
-- Any two readers who finish have the same answer.
+- **Rule 3.** An honest uploader sends only the file's pieces, and every reader who finishes gets
+  that file, byte for byte. This covers a whole simulated run, from the file to the readers' answers
+  (src/guarantees.stet, as are the next two).
+- **Rule 4.** If an upload's labeled pieces aren't all one file's, every reader who finishes reports
+  it invalid.
+- **Rule 5.** Any two readers who finish have the same answer.
+- **Rule 6: nobody loses ground.** Whatever a liar says, no honest party loses a piece, an
+  acknowledgment, a certificate or an answer. Each takes in every good message, gives the reply that
+  it owes, and in every round sends again whatever may still be needed (src/cluster.stet and
+  src/simulation.stet).
+- **Rule 6: nothing stalls.** Suppose that the upload is honest, or an honest node has a certificate.
+  Then until everyone is done, some message that an honest party keeps sending, or its reply, would
+  get someone further (src/progress.stet). The proof stops there. That a run therefore ends, if what's
+  repeated gets through at last, is argued in that file's comment, and no number of rounds is proved.
+- No message makes a node or the uploader panic as it's handled, or hangs them or a reader.
+- The audit names each breach that it looks for just when it has happened, for any number of nodes
+  or liars (src/audit.stet). The exit code follows from the verdicts.
+
+Signatures aren't real. The proofs take `is_signed` and `honest_holders` in src/cluster.stet as the
+meaning of "signed" and "hold", so those two are only tested.
 
 ## What's only tested
 
-- That anything finishes: an honest upload is certified, a certificate reaches every honest node,
-  and readers get their pieces. The proofs don't rule out a panic either.
+- That runs finish within their rounds. That's tried with the six lies, and with liars that send
+  random messages of every kind before each honest one (src/progress.tests).
+- That a certificate which a liar shows to one reader alone reaches the nodes.
+- That nothing else panics, such as a reader while it rebuilds a file.
 - That labels and fingerprints hash every byte that they should.
-- The uploader's sending, the network, the liars, the report and the command.
+- That the network delivers anything, and how much it loses, repeats and delays. It's proved to make
+  up no message and to change none.
+- That the liars and the cheating uploaders do what the tables above say.
+- The report, the options and the reading of files.
 
-Each run is also audited against the rules in NOTES.md, which gives the report's last line.
+## What's checked at run time
+
+Each message is checked for forged signatures as it arrives. Each run is also audited against the
+rules in NOTES.md, which gives the report's last line.

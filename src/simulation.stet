@@ -25,8 +25,8 @@ pub type Simulation {
   // The messages that were refused for a forged signature.
   pub readonly forgeries: Int = 0,
 }
-  // Nobody sends under another's name.
   claim every id, place in @cluster.nodes { (place is none) == @gang.lies.has(id) }
+  // Nobody sends a piece in the uploader's name, or notes a certificate in an honest node's.
   claim every sent in @network.in_flight { @cluster.could_have_sent(sent.from, sent.message) }
   claim every method {
     @cluster.committee == old @cluster.committee and @cluster.has_kept(old @cluster)
