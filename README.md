@@ -89,10 +89,11 @@ among the pieces involved. The rules have their numbers from NOTES.md.
   acknowledgment, a certificate or an answer. Each takes in every good message, gives the reply that
   it owes, and in every round sends again whatever may still be needed (src/cluster.stet and
   src/simulation.stet).
-- **Rule 6: nothing stalls.** Suppose that the upload is honest, or an honest node has a certificate.
-  Then until everyone is done, some message that an honest party keeps sending, or its reply, would
-  get someone further (src/progress.stet). The proof stops there. That a run therefore ends, if what's
-  repeated gets through at last, is argued in that file's comment, and no number of rounds is proved.
+- **Rule 6: nothing stalls.** Suppose that the upload is honest, or an honest node has a
+  certificate. Then until everyone is done, some message that an honest party keeps sending, or its
+  reply, would get someone further (src/progress.stet). The proof stops there. That a run therefore
+  ends, if what's repeated gets through at last, is argued in that file's comment, and no number of
+  rounds is proved.
 - No message makes a node or the uploader panic as it's handled, or hangs them or a reader.
 - The audit names each breach that it looks for just when it has happened, for any number of nodes
   or liars (src/audit.stet). The exit code follows from the verdicts.
