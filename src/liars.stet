@@ -33,6 +33,9 @@ pub fn Gang.new(committee: Committee, liars: [Liar], take rng: random.Rng) -> Ga
 
 // Handles a message to one of the liars, and returns its reply.
 pub fn Gang.receive(edit self, id: NodeId, from: Party, message: Message) -> Message? {
+  // It hashes a piece only when it first gets it.
+  claim if @kept.size == old @kept.size { pieces.label_of never called }
+
   lie = @lies.get(id) else panic("only a liar's messages come to the gang")
   match message {
     :store(piece) => {

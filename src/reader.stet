@@ -83,6 +83,9 @@ pub fn Reader.receive(edit self, from: Party, message: Message) {
       and message is :certified(sent)
       and identical(@certificate, some(sent)))
 
+  // It hashes pieces only to give its answer.
+  claim if old @answer is not none or @answer is none { pieces.label_of never called }
+
   match message {
     :certified(certificate) => if @certificate is none
         and certificate.value.has_quorum(@committee) {

@@ -7,6 +7,8 @@ import ./conduct { Conduct }
 import ./liars { Gang, Liar }
 import ./messages { Certificate, Envelope, Message }
 import ./network { Network, Percent }
+import ./pieces
+import ./reader { Reader }
 import ./uploader
 
 pub data Setup {
@@ -85,6 +87,10 @@ fn Simulation.play_round(edit self) {
   claim any Network.arrivals(_) returned arrived {
     any Simulation.deliver_all(_, given) returned _ { identical(given, arrived) }
   }
+
+  // Messages are repeated in every round, so a piece mustn't be hashed each time that it's sent.
+  // These two claim that they hash only once for each answer, and for each piece that they keep.
+  claim never uses pieces.label_of except [Reader.receive, Gang.receive]
 
   @rounds += 1
   @send_outboxes()
