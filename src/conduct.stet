@@ -27,7 +27,7 @@ pub fn Conduct.deliveries(
   deliveries_of(match self {
     :honest => true_pieces
     :inconsistent => pieces.labeled(file.size, spoiled(committee, true_pieces, edit rng))
-    :mislabeled => true_pieces.map(piece => Piece { ..piece, share: altered(piece.share) })
+    :mislabeled => true_pieces.map(piece => piece.with_share(altered(piece.share)))
     :twofold => true_pieces + pieces.pieces_of(committee, concat([file, "P.S."]))
     :stingy => rationed(true_pieces, liars, just_enough, edit rng)
     :short => rationed(true_pieces, liars, just_enough - 1, edit rng)

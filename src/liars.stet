@@ -22,7 +22,8 @@ pub type Gang {
   pub readonly lies: Map<NodeId, Lie>,
   rng: random.Rng,
   made_up: List<Piece>,
-  kept: Map<(NodeId, Fingerprint), Piece> = Map(),
+  // The versions of its piece that each liar has to choose from when it serves one.
+  kept: Map<(NodeId, Fingerprint), List<Piece>> = Map(),
   overheard: Map<Fingerprint, Set<NodeId>> = Map(),
 }
 
@@ -39,7 +40,7 @@ pub fn Gang.receive(edit self, id: NodeId, from: Party, message: Message) -> Mes
   lie = @lies.get(id) else panic("only a liar's messages come to the gang")
   match message {
     :store(piece) => {
-      @kept[(id, piece.manifest.fingerprint)] = piece
+      @keep(id, lie, piece)
       endorsement(id, lie, piece.manifest.fingerprint)
     }
     :ack(ack) => {
@@ -79,23 +80,27 @@ fn endorsement(id: NodeId, lie: Lie, fingerprint: Fingerprint) -> Message? {
   }
 }
 
+fn Gang.keep(edit self, id: NodeId, lie: Lie, piece: Piece) {
+  key = (id, piece.manifest.fingerprint)
+  if @kept.has(key) { return }
+  @kept[key] = if lie is :corrupt { @damaged(piece) } else { [piece] }
+}
+
 fn Gang.serve(edit self, id: NodeId, lie: Lie, fingerprint: Fingerprint) -> Piece? {
   match lie {
     :silent | :hollow | :sly => none
-    :fickle => @kept.get((id, fingerprint))
-    :corrupt => @damaged(try @kept.get((id, fingerprint)))
+    :fickle | :corrupt => @rng.choice(try @kept.get((id, fingerprint)))
     :forger => @made_up[id]
   }
 }
 
-fn Gang.damaged(edit self, piece: Piece) -> Piece {
+fn Gang.damaged(edit self, piece: Piece) -> List<Piece> {
   var bytes = copy piece.share.bytes.value
   bytes[@rng.below(bytes.size)] ^= 0xff
-  share = Share { ..piece.share, bytes: Frozen.of(bytes) }
-  if @rng.below(2) == 0 { return Piece { ..piece, share } }
+  mislabeled = piece.with_share(Share { ..piece.share, bytes: Frozen.of(bytes) })
 
-  // This one matches its label, but the labels aren't the uploader's.
-  Piece { share, manifest: Frozen.of(piece.manifest.value.relabeled(share)) }
+  // The second matches its label, but the labels aren't the uploader's.
+  [mislabeled, mislabeled.relabeled()]
 }
 
 // A true certificate, made of overheard acknowledgments and the gang's own.

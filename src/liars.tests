@@ -63,3 +63,10 @@ test "a forger offers the uploader false certificates for its own file too" {
   ]
   expect offered == Set.of(expected)
 }
+
+test "a forger never lends the gang's signature to a real upload's acknowledgments" {
+  var gang = gang_of_one(:forger)
+  _ = gang.receive(3, :node(0), diary.ack(0))
+  forged = List.filled_by(200, _ => gang.forgery(0))
+  expect forged.has(diary.ack(1)) and not forged.has(diary.ack(3))
+}

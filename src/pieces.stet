@@ -24,21 +24,14 @@ fn fingerprint_of(file_size: Size, labels: [Label]) -> Fingerprint {
 
 fn label_of(share: Share) -> Label { sha256.sha256(share.bytes.value) }
 
-pub fn Manifest.new(file_size: Size, shares: [Share]) -> Manifest {
-  labels = shares.map(label_of)
-  Manifest { file_size, labels, fingerprint: fingerprint_of(file_size, labels) }
-}
-
-// Anyone can give a share a label, but that makes another manifest, with its own fingerprint.
-pub fn Manifest.relabeled(self, share: Share) -> Manifest {
-  var labels = @labels
-  labels[share.index] = label_of(share)
-  Manifest { file_size: @file_size, labels, fingerprint: fingerprint_of(@file_size, labels) }
+fn Manifest.new(file_size: Size, take labels: List<Label>) -> Manifest {
+  fingerprint = fingerprint_of(file_size, labels)
+  Manifest { file_size, labels, fingerprint }
 }
 
 // The manifest that an honest uploader makes for a file.
 pub fn manifest_of(committee: Committee, file: [u8]) -> Manifest {
-  Manifest.new(file.size, erasure.split(committee, file))
+  Manifest.new(file.size, erasure.split(committee, file).map(label_of))
 }
 
 pub spec fn has_fingerprint(
@@ -49,11 +42,30 @@ pub spec fn has_fingerprint(
   manifest_of(committee, file) returns _ and manifest_of(committee, file).fingerprint == fingerprint
 }
 
-pub data Piece { share: Share, manifest: Frozen<Manifest> }
+pub type Piece {
+  pub readonly share: Share,
+  pub readonly manifest: Frozen<Manifest>,
+  // The label that its bytes really have. A refused piece may be checked again in every round.
+  true_label: Label,
+}
+  claim @true_label == label_of(@share)
+
+// Anyone can send other bytes with a piece's manifest, but they won't match their label.
+pub fn Piece.with_share(self, share: Share) -> Piece {
+  Piece { share, manifest: @manifest, true_label: label_of(share) }
+}
+
+// Anyone can give those bytes a label, but that makes another manifest, with its own fingerprint.
+pub fn Piece.relabeled(self) -> Piece {
+  var labels = @manifest.labels
+  labels[@share.index] = @true_label
+  Piece { ..self, manifest: Frozen.of(Manifest.new(@manifest.file_size, labels)) }
+}
 
 pub fn labeled(file_size: Size, shares: [Share]) -> List<Piece> {
-  manifest = Frozen.of(Manifest.new(file_size, shares))
-  shares.map(share => Piece { share, manifest })
+  labels = shares.map(label_of)
+  manifest = Frozen.of(Manifest.new(file_size, labels))
+  List.filled_by(shares.size, at => Piece { share: shares[at], manifest, true_label: labels[at] })
 }
 
 // The pieces that an honest uploader sends, in the order of the nodes.
@@ -70,7 +82,7 @@ pub fn pieces_of(committee: Committee, file: [u8]) -> List<Piece> {
 pub fn Piece.matches_label(self, committee: Committee) -> Bool {
   @manifest.labels.size == committee.size
     and @share.bytes.value.size == erasure.share_size(committee, @manifest.file_size)
-    and @manifest.labels.get(@share.index) == label_of(@share)
+    and @manifest.labels.get(@share.index) == @true_label
 }
 
 pub fn Piece.is_labeled_for(self, committee: Committee, fingerprint: Fingerprint) -> Bool {

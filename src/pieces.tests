@@ -26,9 +26,9 @@ test "an honest upload's pieces match their labels" (file: List<u8>) {
 
 test "a piece doesn't match if it's altered, moved or meant for other nodes" {
   piece = pieces_of(seven, letter)[2]
-  expect not Piece { ..piece, share: with_byte_flipped(piece.share, 0) }.matches_label(seven)
+  expect not piece.with_share(with_byte_flipped(piece.share, 0)).matches_label(seven)
   moved = Share { ..piece.share, index: each(3, 7) }
-  expect not Piece { ..piece, share: moved }.matches_label(seven)
+  expect not piece.with_share(moved).matches_label(seven)
   expect not pieces_of(Committee { size: 10 }, "a")[0].matches_label(seven)
 }
 
@@ -45,9 +45,9 @@ test "files that differ only by a trailing zero have different fingerprints" {
 test "every byte of every share changes its label and the fingerprint" {
   piece = pieces_of(seven, letter)[each(0..7)]
   for at in 0..piece.share.bytes.value.size {
-    share = with_byte_flipped(piece.share, at)
-    expect not Piece { ..piece, share }.matches_label(seven)
-    expect piece.manifest.value.relabeled(share).fingerprint != piece.manifest.fingerprint
+    altered = piece.with_share(with_byte_flipped(piece.share, at))
+    expect not altered.matches_label(seven)
+    expect altered.relabeled().manifest.fingerprint != piece.manifest.fingerprint
   }
 }
 

@@ -1,5 +1,6 @@
 // Two uploads to four nodes, which the tests share. A quorum is three, and two pieces are needed.
 import ./committee { Committee, NodeId }
+import ./erasure { Share }
 import ./messages { Ack, Certificate, Message }
 import ./pieces { Fingerprint, Piece }
 
@@ -14,9 +15,10 @@ pub fn Sample.piece(self, index: NodeId) -> Piece { pieces.pieces_of(four, @file
 
 // The same piece with other bytes, which don't match its label.
 pub fn Sample.damaged_piece(self, index: NodeId) -> Piece {
-  var piece = @piece(index)
-  piece.share.bytes.edit_value(bytes => bytes[0] ^= 1)
-  piece
+  piece = @piece(index)
+  var bytes = copy piece.share.bytes.value
+  bytes[0] ^= 1
+  piece.with_share(Share { ..piece.share, bytes: Frozen.of(bytes) })
 }
 
 pub fn Sample.fingerprint(self) -> Fingerprint { pieces.manifest_of(four, @file).fingerprint }
