@@ -1,3 +1,5 @@
+import random
+import ./erasure { Share }
 import ./samples { Sample, four }
 
 const diary = Sample.diary
@@ -49,4 +51,37 @@ test "a reader keeps its pieces and its answer, whatever a liar says" {
   }
 
   expect reader.answer == :file(copy diary.file.bytes)
+}
+
+type SmallCount = Int where 1 <= it <= 10
+type SmallSize = Int where 0 <= it <= 40
+
+// The built-in cheat only flips a last bit. This one labels any bytes at all.
+test "readers of any labeled pieces finish and agree, and get a file only if they're its pieces" (
+  size: SmallCount,
+  file_size: SmallSize,
+  seed: u64,
+) {
+  committee = Committee { size }
+  var rng = random.new(seed)
+  share_size = erasure.share_size(committee, file_size)
+  shares = committee.ids().map(index => {
+    Share { index, bytes: Frozen.of(List.filled_by(share_size, _ => u8(rng.below(256)))) }
+  })
+
+  upload = pieces.labeled(file_size, shares)
+  certificate = Certificate {
+    fingerprint: upload[0].manifest.fingerprint,
+    holders: Set.of(committee.ids()),
+  }
+
+  answers = List.filled_by(3, id => {
+    var reader = Reader.new(committee, id)
+    reader.receive(:node(0), :certified(Frozen.of(certificate)))
+    for piece in rng.sample(upload, size) { reader.hear_piece(piece) }
+    reader.answer else panic("it has heard every piece")
+  })
+
+  expect answers.all(answer => answer == answers[0])
+  expect answers[0] is not :file(file) or erasure.split(committee, file) == shares
 }
