@@ -8,6 +8,13 @@
   get a certificate. It's the readers who find it out, as the spec describes.
 - **How many messages may be lost?** Any number, without a wrong answer. To finish, a message that's
   sent again and again has to arrive in the end.
+- **Is sending two files as one upload "inconsistent"?** Not here. Each file has its own labels and
+  fingerprint, and at most one is certified. Readers get that one, though it may not be the file
+  that was named, and the audit passes. To call it invalid, a reader would have to hear of both,
+  and one that had already finished would then disagree with it.
+- **Should a cheat's upload that's cut short count as unfinished?** Here it exits with 0 if it has
+  no certificate, even when more rounds would have given it one, as with
+  `--uploader inconsistent --rounds 2`. So 0 doesn't show that any reader caught the cheat.
 
 ## Rules that must always hold
 They hold while fewer than a third of the nodes lie, whatever the network and the uploader do.
@@ -27,6 +34,7 @@ They hold while fewer than a third of the nodes lie, whatever the network and th
 - Nobody can send under another's name, and a message with a forged signature is dropped and counted.
 - A node counts as having signed for a piece from the moment that it holds it. So a forgery passes
   if all that it says has come true by the time it arrives.
+- The liars sign for each other, so a certificate may name a `silent` node.
 - Besides `--loss`, the network repeats 5% of messages, and holds back 30% in each round.
 - Readers start with the upload. A run ends when the uploader and every honest node have a
   certificate and every reader has an answer, or else after `--rounds`.
@@ -35,4 +43,5 @@ They hold while fewer than a third of the nodes lie, whatever the network and th
   fingerprint, and prefers the uploader's.
 - Pieces whose padding isn't zero are inconsistent, even if they rebuild a file.
 - Files are held in memory, which takes about ten times a file's size with the default options.
-- An unreadable file ends the command, after the reports of the files before it.
+- An unreadable file ends the command, after the reports of the files before it. It exits with 2,
+  even if one of those broke a rule.

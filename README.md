@@ -82,8 +82,9 @@ among the pieces involved. The rules have their numbers from NOTES.md.
 - **Rule 3.** An honest uploader sends only the file's pieces, and every reader who finishes gets
   that file, byte for byte. This covers a whole simulated run, from the file to the readers' answers
   (src/guarantees.stet, as are the next two).
-- **Rule 4.** If an upload's labeled pieces aren't all one file's, every reader who finishes reports
-  it invalid.
+- **Rule 4.** If the pieces that are labeled under the certified fingerprint aren't all one file's,
+  every reader who finishes reports the upload invalid. A `twofold` upload has a fingerprint for
+  each of its files, so this doesn't apply: its readers all get whichever file was certified.
 - **Rule 5.** Any two readers who finish have the same answer.
 - **Rule 6: nobody loses ground.** Whatever a liar says, no honest party loses a piece, an
   acknowledgment, a certificate or an answer. Each takes in every good message, gives the reply that
@@ -96,7 +97,7 @@ among the pieces involved. The rules have their numbers from NOTES.md.
   rounds is proved.
 - No message makes a node or the uploader panic as it's handled, or hangs them or a reader.
 - The audit names each breach that it looks for just when it has happened, for any number of nodes
-  or liars (src/audit.stet). The exit code follows from the verdicts.
+  or liars (src/audit.stet). A list of verdicts gives the right exit code, of 0, 1 and 3.
 
 Signatures aren't real. The proofs take `is_signed` and `honest_holders` in src/cluster.stet as the
 meaning of "signed" and "hold", so those two are only tested.
@@ -106,12 +107,15 @@ meaning of "signed" and "hold", so those two are only tested.
 - That runs finish within their rounds. That's tried with the six lies, and with liars that send
   random messages of every kind before each honest one (src/progress.tests).
 - That a certificate which a liar shows to one reader alone reaches the nodes.
-- That nothing else panics, such as a reader while it rebuilds a file.
+- That nothing else panics, such as a reader while it rebuilds a file. A collision in SHA-256 could
+  make one panic.
+- That the rounds of an upload that never finishes take no longer for a large file (test/stuck.sh).
+  It's proved that a piece isn't hashed again each time that it's sent.
 - That labels and fingerprints hash every byte that they should.
 - That the network delivers anything, and how much it loses, repeats and delays. It's proved to make
   up no message and to change none.
 - That the liars and the cheating uploaders do what the tables above say.
-- The report, the options and the reading of files.
+- The report, the options, the reading of files, and that every verdict counts toward the exit code.
 
 ## What's checked at run time
 
