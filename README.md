@@ -46,6 +46,7 @@ Name your own files to upload those. `--help` lists every option, and a seed rep
 
 The second has too many liars, and shows the rules breaking. The exit code is 0 if every rule held,
 1 if one broke, 2 for a bad option or an unreadable file, and 3 if the rounds ran out too soon.
+A broken rule outweighs the rest, even a later file that can't be read.
 
 | `--uploader` | What it does |
 |-|-|

@@ -94,7 +94,11 @@ fn main() -> u8 {
 
   var verdicts = List<Verdict>()
   for named in options.files {
-    file = io.read(named.path()) catch e { return io.report(2, "backup-sim: {e}") }
+    file = io.read(named.path()) catch e {
+      // A breach outweighs this too, or it would pass for a typing mistake.
+      return io.report(if exit_code(verdicts) == 1 { 1 } else { 2 }, "backup-sim: {e}")
+    }
+
     verdicts += upload(setup, conducts, printf.replace_control_chars(named.text()), file, edit rng)
   }
 

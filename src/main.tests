@@ -2,7 +2,12 @@
 import server/scenarios { CommandResult, run_command }
 
 fn with_tool(scene: fn()) {
-  scenarios.run(main, autostart: false, files: [("diary", "Dear diary\n"), ("empty", "")], scene)
+  scenarios.run(
+    main,
+    autostart: false,
+    files: [("diary", "Dear diary\n"), ("empty", ""), ("monday", "first backup\n")],
+    scene,
+  )
 }
 
 const readme_report = """
@@ -140,5 +145,39 @@ test "a missing file ends the command, after the reports of the files before it"
     run = run_command("diary nowhere empty --nodes 3")
     expect run.exit_code == 2 and run.stdout.contains("liars        none\n")
     expect run.stdout.count("upload       ") == 1 and run.stdout.ends_with("every rule held\n")
+  })
+}
+
+const fickle_pair = "--nodes 4 --liars 2 --lie fickle --uploader twofold --readers 1 --seed 2"
+
+const monday_report = """
+  nodes        4, of which 1 may lie
+  thresholds   3 to certify, 2 to rebuild
+  liars        0 fickle, 3 fickle
+
+  upload       monday, 13 bytes, twofold
+  certificate  fd966603b9f260d6, signed by nodes 0 1 3
+  stored       declared by 2 of 2 honest nodes, held by 1
+  uploader     has a certificate
+  reader 0     a different file (SHA-256 a21e1d3ff616464a), from pieces 0 1
+  network      9 rounds, 191 messages, 33 lost, 0 forged
+  audit        BROKEN: a certificate has too few honest holders
+
+  """
+
+test "a missing file doesn't hide a rule that an earlier upload broke" with scenarios {
+  with_tool(() => {
+    expect run_command("monday nowhere {each("", "diary")} {fickle_pair}") == CommandResult {
+      exit_code: 1,
+      stdout: monday_report,
+      stderr: "backup-sim: \"nowhere\": no such file or folder\n",
+    }
+  })
+}
+
+test "a missing file exits with 2 after an upload that's only unfinished" with scenarios {
+  with_tool(() => {
+    run = run_command("diary nowhere --rounds 1")
+    expect run.exit_code == 2 and run.stdout.contains("audit        UNFINISHED")
   })
 }
