@@ -98,7 +98,10 @@ among the pieces involved. The rules have their numbers from NOTES.md.
   rounds is proved.
 - No message makes a node or the uploader panic as it's handled, or hangs them or a reader.
 - The audit names each breach that it looks for just when it has happened, for any number of nodes
-  or liars (src/audit.stet). A list of verdicts gives the right exit code, of 0, 1 and 3.
+  or liars (src/audit.stet).
+- **Rule 8.** Every verdict that's reported counts toward the exit code, for any number of liars.
+  The command returns 1 just when one of them is a breach, and 0 only if every one held
+  (src/main.stet).
 
 Signatures aren't real. The proofs take `is_signed` and `honest_holders` in src/cluster.stet as the
 meaning of "signed" and "hold", so those two are only tested.
@@ -116,7 +119,7 @@ meaning of "signed" and "hold", so those two are only tested.
 - That the network delivers anything, and how much it loses, repeats and delays. It's proved to make
   up no message and to change none.
 - That the liars and the cheating uploaders do what the tables above say.
-- The report, the options, the reading of files, and that every verdict counts toward the exit code.
+- The report's words, the options, the reading of files, and that each file is uploaded in each way.
 
 ## What's checked at run time
 

@@ -54,6 +54,15 @@ fn upload(
   file: [u8],
   edit rng: random.Rng,
 ) -> List<Verdict> {
+  // It returns just the verdicts that it reports, and reports every one that the audit gives.
+  claim result.size == conducts.size
+  claim every report.verdict_lines(reported) returned _ { result.has(reported) }
+  claim every verdict in result {
+    any report.verdict_lines(reported) returned _ { reported == verdict }
+  }
+
+  claim every audit.verdict(_, _, _) returned verdict { result.has(verdict) }
+
   conducts.map(conduct => {
     run = simulation.run(setup, conduct, file, rng.next())
     verdict = audit.verdict(run, conduct, file)
@@ -78,6 +87,18 @@ fn exit_code(verdicts: [Verdict]) -> u8 {
 }
 
 fn main() -> u8 {
+  // Every verdict that's reported counts. A breach outweighs the rest, even an unreadable file.
+  claim (result == 1) == any report.verdict_lines(verdict) returned _ { verdict is :broken(_) }
+  claim if result == 0 {
+    every report.verdict_lines(verdict) returned _ { verdict is :held }
+  }
+
+  claim if result == 3 {
+    any report.verdict_lines(verdict) returned _ { verdict is :unfinished }
+  }
+
+  claim result <= 3
+
   options = cli.read<Options>("backup-sim") catch e { return cli.report(e) }
   conducts: List<Conduct> = if options.conducts.is_empty() {
     [:honest]
@@ -94,6 +115,11 @@ fn main() -> u8 {
 
   var verdicts = List<Verdict>()
   for named in options.files {
+    invariant every report.verdict_lines(reported) returned _ { verdicts.has(reported) }
+    invariant every verdict in verdicts {
+      any report.verdict_lines(reported) returned _ { reported == verdict }
+    }
+
     file = io.read(named.path()) catch e {
       // A breach outweighs this too, or it would pass for a typing mistake.
       return io.report(if exit_code(verdicts) == 1 { 1 } else { 2 }, "backup-sim: {e}")

@@ -5,7 +5,12 @@ fn with_tool(scene: fn()) {
   scenarios.run(
     main,
     autostart: false,
-    files: [("diary", "Dear diary\n"), ("empty", ""), ("monday", "first backup\n")],
+    files: [
+      ("diary", "Dear diary\n"),
+      ("empty", ""),
+      ("monday", "first backup\n"),
+      ("tuesday", "second backup\n"),
+    ],
     scene,
   )
 }
@@ -179,5 +184,43 @@ test "a missing file exits with 2 after an upload that's only unfinished" with s
   with_tool(() => {
     run = run_command("diary nowhere --rounds 1")
     expect run.exit_code == 2 and run.stdout.contains("audit        UNFINISHED")
+  })
+}
+
+const tuesday_report = """
+  upload       tuesday, 14 bytes, twofold
+  certificate  42aa4ff3320893bb, signed by nodes 0 1 2
+  stored       declared by 2 of 2 honest nodes, held by 2
+  uploader     has a certificate
+  reader 0     the file, byte for byte, from pieces 0 1
+  network      7 rounds, 182 messages, 36 lost, 0 forged
+  audit        every rule held
+
+  """
+
+test "a rule that's broken sets the exit code, though a later file's upload holds" with scenarios {
+  with_tool(() => {
+    expect run_command("monday tuesday {fickle_pair}")
+      == CommandResult { exit_code: 1, stdout: "{monday_report}\n{tuesday_report}" }
+  })
+}
+
+test "any one upload can set the exit code, whichever file and way it is" with scenarios {
+  (options, word, code) = each(
+    ("--liars 2 --lie fickle --uploader twofold --uploader twofold", "BROKEN", 1),
+    ("--liars 0 --uploader honest --uploader honest --rounds 8", "UNFINISHED", 3),
+  )
+
+  with_tool(() => {
+    // The uploads that were the only one with this verdict, in some run.
+    var deciders = Set<Int>()
+    for seed in 0..150 {
+      run = run_command("monday tuesday diary --nodes 4 --readers 1 --seed {seed} {options}")
+      reports = run.stdout.split_text("\nupload  ").map(report => report.contains(word))
+      expect run.exit_code == if reports.has(true) { code } else { 0 }
+      if reports.count(has_word => has_word) == 1 { deciders.extend([reports.find(true) else 0]) }
+    }
+
+    expect deciders == Set.of([1, 2, 3, 4, 5, 6])
   })
 }
