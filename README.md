@@ -66,6 +66,21 @@ A broken rule outweighs the rest, even a later file that can't be read.
 | `sly` | Keeps its signature from the nodes, and shows a certificate to the first reader alone |
 | `forger` | Pushes a made-up file, and forges signatures and certificates for it and for the real one |
 
+A forgery passes if all that it says is true when it arrives. So a report may show a forger's
+certificate, with every node's name on it.
+
+A cheat's upload with no certificate is UNFINISHED if it could still get one when the rounds run
+out. It could if, for any one of the uploader's fingerprints, these together are enough to certify:
+
+- the honest nodes that hold their piece of it;
+- the honest nodes that hold no piece yet, and to which the uploader sends their piece of it,
+  matching its label;
+- the `hollow`, `corrupt` and `fickle` liars, or all of the liars if one is `sly` and there's a
+  reader.
+
+Otherwise every rule held. The count takes no notice of `--loss`, even at 100, and it may call an
+upload unfinished that the liars would block for ever.
+
 The protocol is in src/node.stet, src/reader.stet and src/uploader.stet.
 
 ## What's proved

@@ -15,7 +15,7 @@ pub table Breach       | description: Str {
 
 pub type Verdict =
   | held
-  | unfinished  // Nothing wrong was said, but the rounds ran out while something was still owed.
+  | unfinished  // Nothing wrong was said, but the rounds ran out before the upload was settled.
   | broken(List<Breach>)
 
 // What each breach means.
@@ -51,19 +51,21 @@ pub fn verdict(run: Simulation, conduct: Conduct, file: [u8]) -> Verdict {
 
   claim if result is :broken(named) { not named.is_empty() }
 
-  // Otherwise a run is unfinished just when something is still owed.
+  // Otherwise a run is unfinished just when something is still owed, or could come to be.
   claim if result is not :broken(_) {
     (result is :unfinished)
       == (not run.cluster.is_finished()
         and (conduct is :honest
+          or run.could_be_certified()
           or any certificate: Certificate { run.cluster.has_accepted(certificate) }))
   }
 
   breaches = Breach.all.filter(breach => breach.happened(run, conduct, file))
   if not breaches.is_empty() { return :broken(breaches) }
 
-  // A cheat is owed nothing, but once anyone honest has a certificate, the rest are owed theirs.
-  is_owed = conduct is :honest or not run.certificates().is_empty()
+  // Once anyone honest has a certificate, the rest are owed theirs. Until then a cheat is owed
+  // nothing, but its upload can't be passed while it could still get one.
+  is_owed = conduct is :honest or not run.certificates().is_empty() or run.could_be_certified()
   if is_owed and not run.is_finished() { :unfinished } else { :held }
 }
 

@@ -15,6 +15,31 @@ fn judged(setup: Setup, conduct: Conduct, file: [u8], seed: u64) -> Verdict {
   verdict(simulation.run(setup, conduct, file, seed), conduct, file)
 }
 
+// The README's rule for a cheat's upload with no certificate, worked out from the setup.
+fn uncertified_verdict(setup: Setup, run: Simulation) -> Verdict {
+  lies = setup.liars.map(liar => liar.lie)
+  helpers = if lies.has(:sly) and setup.reader_count > 0 {
+    lies.size
+  } else {
+    lies.count(lie => lie is :hollow | :corrupt | :fickle)
+  }
+
+  deliveries = run.cluster.uploader.deliveries
+  for fingerprint in deliveries.map(sent => sent.piece.manifest.fingerprint) {
+    holding = run.cluster.nodes.count(place => place?.piece?.manifest.fingerprint == fingerprint)
+    waiting = deliveries.count(
+      sent => sent.piece.manifest.fingerprint == fingerprint
+        and sent.piece.matches_label(setup.committee)
+        and run.cluster.nodes[sent.to] is some(node)
+        and node.piece is none
+    )
+
+    if holding + waiting + helpers >= setup.committee.quorum() { return :unfinished }
+  }
+
+  :held
+}
+
 type SmallCount = Int where 1 <= it <= 13
 type BearableLoss = Int where 0 <= it <= 40
 
@@ -27,7 +52,14 @@ test "with under a third lying, every rule holds" (
   seed: u64,
 ) {
   setup = Setup { ..setup_of(size, lies[..(size - 1) / 3], seed), loss }
-  expect judged(setup, conduct, file, seed) == :held
+  run = simulation.run(setup, conduct, file, seed)
+
+  // Only a forger can block an upload that has enough signers, and only if it's split in two.
+  is_blocked = conduct is :twofold
+    and setup.liars.any(liar => liar.lie is :forger)
+    and run.certificates().is_empty()
+  expect verdict(run, conduct, file)
+    == if is_blocked { uncertified_verdict(setup, run) } else { :held }
 }
 
 test "every rule holds for each lie with each kind of uploader" {
@@ -41,10 +73,58 @@ test "a forger doesn't complete a stingy upload's quorum by chance, just as the 
   expect run.certificates() == [] and verdict(run, :stingy, "") == :held
 }
 
-test "running out of rounds is a fault only if something is owed" {
+test "running out of rounds is a fault only if there could be a certificate, whatever is lost" {
   setup = Setup { ..setup_of(4, [], 1), loss: 100 }
   expect judged(setup, :honest, "deeds", 1) == :unfinished
-  expect judged(setup, :inconsistent, "deeds", 1) == :held
+  expect judged(setup, each(:inconsistent, :twofold, :stingy), "deeds", 1) == :unfinished
+  expect judged(setup, each(:mislabeled, :short), "deeds", 1) == :held
+}
+
+// A stingy upload needs the signature of every liar.
+fn stingy_verdict(lies: [Lie], reader_count: Size) -> Verdict {
+  judged(Setup { ..setup_of(7, lies, 1), reader_count, max_rounds: 1 }, :stingy, "deeds", 1)
+}
+
+test stingy_verdict {
+  [:hollow, :corrupt], 0 => :unfinished
+  [:fickle, :fickle], 1  => :unfinished
+  [:hollow, :silent], 1  => :held
+  [:hollow, :forger], 1  => :held
+  [:sly, :silent], 1     => :unfinished
+  [:forger, :sly], 1     => :unfinished
+  [:sly, :hollow], 0     => :held
+}
+
+type FewReaders = Int where 0 <= it <= 2
+type FewRounds = Int where 0 <= it <= 6
+
+test "a cheat's upload that's cut short is judged by the count, however many lie" (
+  size: SmallCount,
+  lies: List<Lie>,
+  reader_count: FewReaders,
+  max_rounds: FewRounds,
+  seed: u64,
+) {
+  setup = Setup { ..setup_of(size, lies.first_items(size), seed), reader_count, max_rounds }
+  for conduct in Conduct.all.filter(conduct => conduct is not :honest) {
+    run = simulation.run(setup, conduct, "deeds", seed)
+    if run.certificates().is_empty() {
+      expect verdict(run, conduct, "deeds") == uncertified_verdict(setup, run)
+    }
+  }
+}
+
+test "more rounds never certify an upload that passed without a certificate" {
+  setup = Setup { ..setup_of(7, [each(Lie.all), each(Lie.all)], 1), reader_count: each(0, 1) }
+  for conduct in Conduct.all {
+    for seed in [u64(1), 2, 3] {
+      if simulation.run(setup, conduct, "deeds", seed).certificates().is_empty() { continue }
+      for max_rounds in 0..6 {
+        cut = simulation.run(Setup { ..setup, max_rounds }, conduct, "deeds", seed)
+        expect not cut.certificates().is_empty() or verdict(cut, conduct, "deeds") == :unfinished
+      }
+    }
+  }
 }
 
 // The breaches that the audit finds in 30 runs with these liars.

@@ -251,6 +251,14 @@ pub fn Cluster.honest_holders(self, fingerprint: Fingerprint) -> Int {
   @nodes.count(place => place is some(node) and node.holds(fingerprint))
 }
 
+// Whether this honest node holds its piece with this fingerprint, or holds none yet and is sent it.
+pub fn Cluster.could_hold(self, node: Node, fingerprint: Fingerprint) -> Bool {
+  if node.piece is not none { return node.holds(fingerprint) }
+  @uploader.deliveries.any(
+    sent => sent.piece.share.index == node.id and sent.piece.is_labeled_for(@committee, fingerprint)
+  )
+}
+
 // No certificate is accepted unless the honest nodes alone hold enough pieces to rebuild the file.
 pub proof fn certified_survives_the_liars(cluster: Cluster, certificate: Certificate) {
   require cluster.has_few_liars(), cluster.has_accepted(certificate)

@@ -72,6 +72,14 @@ pub fn Gang.outbox(edit self) -> List<Envelope> {
   envelopes
 }
 
+// Whether this liar's signature can help to certify an upload. A sly liar signs for the whole gang,
+// but only to a reader.
+pub fn Gang.could_sign(self, id: NodeId, has_reader: Bool) -> Bool {
+  @lies.get(id) is some(:hollow | :corrupt | :fickle) or (has_reader and @has_liar(:sly))
+}
+
+fn Gang.has_liar(self, lie: Lie) -> Bool { @lies.any((_, told) => told == lie) }
+
 // A liar tells each listener what it wants to hear, so it may sign for several fingerprints.
 fn endorsement(id: NodeId, lie: Lie, fingerprint: Fingerprint) -> Message? {
   match lie {

@@ -224,3 +224,148 @@ test "any one upload can set the exit code, whichever file and way it is" with s
     expect deciders == Set.of([1, 2, 3, 4, 5, 6])
   })
 }
+
+// Checks all that the command prints, and its exit code.
+fn expect_report(arguments: Str, exit_code: u8, report: Str) {
+  with_tool(() => {
+    expect run_command(arguments) == CommandResult { exit_code, stdout: report }
+  })
+}
+
+test "a cheat's upload that's cut short before any reader could catch it is unfinished"
+    with scenarios {
+  report = """
+    nodes        7, of which 2 may lie
+    thresholds   5 to certify, 3 to rebuild
+    liars        0 corrupt, 4 fickle
+
+    upload       (sample), 64 bytes, inconsistent
+    certificate  none
+    uploader     has no certificate
+    reader 0     unfinished, with no certificate
+    reader 1     unfinished, with no certificate
+    reader 2     unfinished, with no certificate
+    network      2 rounds, 92 messages, 24 lost, 0 forged
+    audit        UNFINISHED: the rounds ran out, though no rule was broken
+
+    """
+  expect_report("--uploader inconsistent --rounds 2", 3, report)
+}
+
+test "a cheat's upload whose certificate is only held up by lost messages is unfinished"
+    with scenarios {
+  report = """
+    nodes        7, of which 2 may lie
+    thresholds   5 to certify, 3 to rebuild
+    liars        0 hollow, 4 hollow
+
+    upload       (sample), 64 bytes, stingy
+    certificate  none
+    uploader     has no certificate
+    reader 0     unfinished, with no certificate
+    network      500 rounds, 17,945 messages, 17,415 lost, 0 forged
+    audit        UNFINISHED: the rounds ran out, though no rule was broken
+
+    """
+  expect_report("--uploader stingy --lie hollow --loss 97 --readers 1 --seed 1", 3, report)
+}
+
+test "an upload that a sly liar could still certify to a reader is unfinished" with scenarios {
+  report = """
+    nodes        7, of which 2 may lie
+    thresholds   5 to certify, 3 to rebuild
+    liars        0 silent, 4 sly
+
+    upload       (sample), 64 bytes, stingy
+    certificate  none
+    uploader     has no certificate
+    reader 0     unfinished, with no certificate
+    network      1 round, 20 messages, 9 lost, 0 forged
+    audit        UNFINISHED: the rounds ran out, though no rule was broken
+
+    """
+  expect_report("--uploader stingy --lie sly --lie silent --readers 1 --rounds 1", 3, report)
+}
+
+test "an upload that could never be certified passes, however soon it's cut short" with scenarios {
+  report = """
+    nodes        7, of which 2 may lie
+    thresholds   5 to certify, 3 to rebuild
+    liars        0 hollow, 4 sly
+
+    upload       (sample), 64 bytes, stingy
+    certificate  none
+    uploader     has no certificate
+    network      1 round, 14 messages, 6 lost, 0 forged
+    audit        every rule held
+
+    upload       (sample), 64 bytes, short
+    certificate  none
+    uploader     has no certificate
+    network      1 round, 12 messages, 1 lost, 0 forged
+    audit        every rule held
+
+    upload       (sample), 64 bytes, mislabeled
+    certificate  none
+    uploader     has no certificate
+    network      1 round, 14 messages, 3 lost, 0 forged
+    audit        every rule held
+
+    """
+  expect_report(
+    "--uploader stingy --uploader short --uploader mislabeled --lie sly --lie hollow --readers 0 --rounds 1",
+    0,
+    report,
+  )
+}
+
+test "either of two files sent as one upload could be certified, before any piece arrives"
+    with scenarios {
+  report = """
+    nodes        4, of which 1 may lie
+    thresholds   3 to certify, 2 to rebuild
+    liars        none
+
+    upload       (sample), 64 bytes, twofold
+    certificate  none
+    uploader     has no certificate
+    reader 0     unfinished, with no certificate
+    network      0 rounds, 0 messages, 0 lost, 0 forged
+    audit        UNFINISHED: the rounds ran out, though no rule was broken
+
+    """
+  expect_report("--uploader twofold --nodes 4 --liars 0 --readers 1 --seed 1 --rounds 0", 3, report)
+}
+
+test "two files sent as one upload pass once they've split the nodes so that neither has enough"
+    with scenarios {
+  report = """
+    nodes        4, of which 1 may lie
+    thresholds   3 to certify, 2 to rebuild
+    liars        none
+
+    upload       (sample), 64 bytes, twofold
+    certificate  none
+    uploader     has no certificate
+    reader 0     unfinished, with no certificate
+    network      50 rounds, 1,386 messages, 273 lost, 0 forged
+    audit        every rule held
+
+    """
+  expect_report(
+    "--uploader twofold --nodes 4 --liars 0 --readers 1 --seed 1 --rounds 50",
+    0,
+    report,
+  )
+}
+
+// A node counts only each signer's first acknowledgment, and here the forger's got there first.
+test "an upload that the liars block for ever may be called unfinished" with scenarios {
+  with_tool(() => {
+    run = run_command(
+      "--uploader twofold --lie forger --lie hollow --readers 1 --loss 40 --seed 15043"
+    )
+
+    expect run.exit_code == 3 and run.stdout.contains("certificate  none\n")
+  })
+}

@@ -2,12 +2,12 @@
 // race with the upload.
 import random
 import ./cluster { Cluster }
-import ./committee { Committee }
+import ./committee { Committee, NodeId }
 import ./conduct { Conduct }
 import ./liars { Gang, Liar }
 import ./messages { Certificate, Envelope, Message }
 import ./network { Network, Percent }
-import ./pieces
+import ./pieces { Fingerprint }
 import ./reader { Reader }
 import ./uploader
 
@@ -80,6 +80,23 @@ pub fn Simulation.certificates(self) -> List<Frozen<Certificate>> {
   [@cluster.uploader.certificate].filter_map(certificate => certificate)
     + @cluster.nodes.filter_map(place => place?.certificate)
     + @cluster.readers.filter_map(reader => reader.certificate)
+}
+
+// Whether enough nodes could still sign for one of the uploader's fingerprints. That doesn't mean
+// that they will, since the network may lose everything, and the liars may sign for a rival.
+pub fn Simulation.could_be_certified(self) -> Bool {
+  committee = @cluster.committee
+  Set.of(@cluster.uploader.deliveries.map(sent => sent.piece.manifest.fingerprint)).any(
+    fingerprint => committee.ids().count(id => @could_sign(id, fingerprint)) >= committee.quorum()
+  )
+}
+
+fn Simulation.could_sign(self, id: NodeId, fingerprint: Fingerprint) -> Bool {
+  if @cluster.nodes[id] is some(node) {
+    @cluster.could_hold(node, fingerprint)
+  } else {
+    @gang.could_sign(id, not @cluster.readers.is_empty())
+  }
 }
 
 fn Simulation.play_round(edit self) {
