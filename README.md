@@ -79,7 +79,9 @@ out. It could if, for any one of the uploader's fingerprints, these together are
   reader.
 
 Otherwise every rule held. The count takes no notice of `--loss`, even at 100, and it may call an
-upload unfinished that the liars would block for ever.
+upload unfinished that the liars would block for ever. It has one exception, which NOTES.md
+explains: while fewer than a third of the nodes lie and one is a `forger`, all of the liars count
+for an upload of the forgers' own made-up file.
 
 The protocol is in src/node.stet, src/reader.stet and src/uploader.stet.
 

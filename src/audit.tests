@@ -1,6 +1,7 @@
 import random
 import ./committee { Committee, NodeCount }
 import ./liars { Liar, Lie }
+import ./pieces
 import ./simulation { Setup }
 
 fn setup_of(size: NodeCount, lies: [Lie], seed: u64) -> Setup {
@@ -15,15 +16,12 @@ fn judged(setup: Setup, conduct: Conduct, file: [u8], seed: u64) -> Verdict {
   verdict(simulation.run(setup, conduct, file, seed), conduct, file)
 }
 
+const made_up_file = "Send the ransom to the usual account."
+
 // The README's rule for a cheat's upload with no certificate, worked out from the setup.
 fn uncertified_verdict(setup: Setup, run: Simulation) -> Verdict {
   lies = setup.liars.map(liar => liar.lie)
-  helpers = if lies.has(:sly) and setup.reader_count > 0 {
-    lies.size
-  } else {
-    lies.count(lie => lie is :hollow | :corrupt | :fickle)
-  }
-
+  made_up = pieces.manifest_of(setup.committee, made_up_file).fingerprint
   deliveries = run.cluster.uploader.deliveries
   for fingerprint in deliveries.map(sent => sent.piece.manifest.fingerprint) {
     holding = run.cluster.nodes.count(place => place?.piece?.manifest.fingerprint == fingerprint)
@@ -34,6 +32,9 @@ fn uncertified_verdict(setup: Setup, run: Simulation) -> Verdict {
         and node.piece is none
     )
 
+    all_sign = (lies.has(:sly) and setup.reader_count > 0)
+      or (lies.has(:forger) and fingerprint == made_up and 3 * lies.size < setup.committee.size)
+    helpers = lies.count(lie => all_sign or lie is :hollow | :corrupt | :fickle)
     if holding + waiting + helpers >= setup.committee.quorum() { return :unfinished }
   }
 
@@ -106,25 +107,36 @@ test "a cheat's upload that's cut short is judged by the count, however many lie
   seed: u64,
 ) {
   setup = Setup { ..setup_of(size, lies.first_items(size), seed), reader_count, max_rounds }
+  file = each("deeds", made_up_file)
   for conduct in Conduct.all.filter(conduct => conduct is not :honest) {
-    run = simulation.run(setup, conduct, "deeds", seed)
+    run = simulation.run(setup, conduct, file, seed)
     if run.certificates().is_empty() {
-      expect verdict(run, conduct, "deeds") == uncertified_verdict(setup, run)
+      expect verdict(run, conduct, file) == uncertified_verdict(setup, run)
     }
   }
 }
 
 test "more rounds never certify an upload that passed without a certificate" {
+  file = each("deeds", made_up_file)
   setup = Setup { ..setup_of(7, [each(Lie.all), each(Lie.all)], 1), reader_count: each(0, 1) }
   for conduct in Conduct.all {
     for seed in [u64(1), 2, 3] {
-      if simulation.run(setup, conduct, "deeds", seed).certificates().is_empty() { continue }
+      if simulation.run(setup, conduct, file, seed).certificates().is_empty() { continue }
       for max_rounds in 0..6 {
-        cut = simulation.run(Setup { ..setup, max_rounds }, conduct, "deeds", seed)
-        expect not cut.certificates().is_empty() or verdict(cut, conduct, "deeds") == :unfinished
+        cut = simulation.run(Setup { ..setup, max_rounds }, conduct, file, seed)
+        expect not cut.certificates().is_empty() or verdict(cut, conduct, file) == :unfinished
       }
     }
   }
+}
+
+test "the liars count for the forgers' own file only where rule 7 needs them to" {
+  setup = Setup { ..setup_of(7, [:forger, :silent], 1), max_rounds: 1 }
+  expect judged(setup, :stingy, made_up_file, 1) == :unfinished
+  expect judged(setup, each(:short, :mislabeled), made_up_file, 1) == :held
+
+  lies: List<Lie> = each([:silent, :silent], [:forger, :forger, :forger])
+  expect judged(Setup { ..setup_of(7, lies, 1), max_rounds: 0 }, :stingy, made_up_file, 1) == :held
 }
 
 // The breaches that the audit finds in 30 runs with these liars.

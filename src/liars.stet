@@ -72,10 +72,18 @@ pub fn Gang.outbox(edit self) -> List<Envelope> {
   envelopes
 }
 
-// Whether this liar's signature can help to certify an upload. A sly liar signs for the whole gang,
-// but only to a reader.
-pub fn Gang.could_sign(self, id: NodeId, has_reader: Bool) -> Bool {
-  @lies.get(id) is some(:hollow | :corrupt | :fickle) or (has_reader and @has_liar(:sly))
+// Whether this liar's signature counts toward a certificate for this fingerprint.
+pub fn Gang.could_sign(self, id: NodeId, fingerprint: Fingerprint, has_reader: Bool) -> Bool {
+  if @lies.get(id) is some(:hollow | :corrupt | :fickle) { return true }
+
+  // A sly liar signs for the whole gang, but only to a reader.
+  if has_reader and @has_liar(:sly) { return true }
+
+  // So does a forger for its made-up file, which someone may really upload. That only counts where
+  // rule 7 in NOTES.md needs it to.
+  @has_liar(:forger)
+    and fingerprint == @made_up[0].manifest.fingerprint
+    and @lies.size <= @committee.max_liars()
 }
 
 fn Gang.has_liar(self, lie: Lie) -> Bool { @lies.any((_, told) => told == lie) }

@@ -95,7 +95,7 @@ fn Simulation.could_sign(self, id: NodeId, fingerprint: Fingerprint) -> Bool {
   if @cluster.nodes[id] is some(node) {
     @cluster.could_hold(node, fingerprint)
   } else {
-    @gang.could_sign(id, not @cluster.readers.is_empty())
+    @gang.could_sign(id, fingerprint, not @cluster.readers.is_empty())
   }
 }
 
