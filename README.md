@@ -116,6 +116,9 @@ among the pieces involved. The rules have their numbers from NOTES.md.
 - No message makes a node or the uploader panic as it's handled, or hangs them or a reader.
 - The audit names each breach that it looks for just when it has happened, for any number of nodes
   or liars (src/audit.stet).
+- **Rule 7.** If the audit passes an upload that has no certificate, no uploader, honest node or
+  reader accepts one, however many more rounds are played (src/cutoff.stet). Unlike the rest, this is
+  about the six lies above, since the count depends on what each of them signs.
 - **Rule 8.** Every verdict that's reported counts toward the exit code, for any number of liars.
   The command returns 1 just when one of them is a breach, and 0 only if every one held
   (src/main.stet).
@@ -127,6 +130,8 @@ meaning of "signed" and "hold", so those two are only tested.
 
 - That runs finish within their rounds. That's tried with the six lies, and with liars that send
   random messages of every kind before each honest one (src/progress.tests).
+- That the count for an upload that's cut short takes in no more nodes than the rule above says, and
+  that a run with more `--rounds` begins just as the shorter one did.
 - That a certificate which a liar shows to one reader alone reaches the nodes.
 - That nothing else panics, such as a reader while it rebuilds a file. A collision in SHA-256 could
   make one panic.

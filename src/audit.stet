@@ -66,6 +66,7 @@ pub fn verdict(run: Simulation, conduct: Conduct, file: [u8]) -> Verdict {
   // Once anyone honest has a certificate, the rest are owed theirs. Until then a cheat is owed
   // nothing, but its upload can't be passed while it could still get one.
   is_owed = conduct is :honest or not run.certificates().is_empty() or run.could_be_certified()
+  prove if run.certificates().first() is some(first) { run.cluster.has_accepted(first.value) }
   if is_owed and not run.is_finished() { :unfinished } else { :held }
 }
 

@@ -132,6 +132,24 @@ pub spec fn Cluster.could_have_sent(self, from: Party, message: Message) -> Bool
   }
 }
 
+// An honest party sends no liar's acknowledgment, except in a certificate that it has accepted.
+pub spec fn Cluster.stands_behind(self, message: Message) -> Bool {
+  match message {
+    :ack(ack) => @is_honest(ack.holder)
+    :certified(certificate) | :fetch(certificate) => @has_accepted(certificate.value)
+    :store(_) | :noted | :ask | :piece(_) => true
+  }
+}
+
+pub spec fn Cluster.is_honest(self, id: NodeId) -> Bool {
+  id < @nodes.size and @nodes[id] is not none
+}
+
+// Whether an honest node has counted this toward a certificate of its own.
+pub spec fn Cluster.has_counted(self, ack: Ack) -> Bool {
+  any place in @nodes { place is some(node) and node.has_counted(ack) }
+}
+
 // Whether the party that it's for has nothing to learn from it. Nothing is asked of a liar.
 pub spec fn Cluster.has_heard(self, envelope: Envelope) -> Bool {
   Envelope { from, to, message } = envelope
@@ -167,6 +185,28 @@ pub fn Cluster.deliver(edit self, envelope: Envelope) -> Message? {
   claim @has_heard(envelope) and identical(result, @reply_to(envelope))
   claim if result is some(reply) {
     @could_have_sent(envelope.to, reply) and @is_authentic(reply)
+  }
+
+  claim if result is some(reply) { envelope.to is :node(_) and @stands_behind(reply) }
+
+  // A liar's acknowledgment has to arrive to be counted, and a certificate to arrive or be made of
+  // those that were.
+  claim every ack: Ack {
+    if @has_counted(ack) {
+      (old self).has_counted(ack)
+        or @is_honest(ack.holder)
+        or (envelope.message is :ack(sent) and sent == ack)
+    }
+  }
+
+  claim every certificate: Certificate {
+    if @has_accepted(certificate) {
+      (old self).has_accepted(certificate)
+        or envelope.message.shows(certificate)
+        or every ack: Ack {
+          if certificate.includes(ack) { @has_counted(ack) }
+        }
+    }
   }
 
   // A message that's true stays true, however long the network holds it back.
@@ -215,6 +255,10 @@ pub fn Cluster.outbox(self) -> List<Envelope> {
   // Nothing that they send is ever dropped as a forgery.
   claim every sent in result {
     @could_have_sent(sent.from, sent.message) and @is_authentic(sent.message)
+  }
+
+  claim every sent in result {
+    @stands_behind(sent.message) and (sent.from is not :reader(_) or not @readers.is_empty())
   }
 
   @uploader.outbox()

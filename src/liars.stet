@@ -18,13 +18,48 @@ pub data Liar { id: NodeId, lie: Lie }
 const made_up_file = "Send the ransom to the usual account."
 
 pub type Gang {
-  committee: Committee,
+  pub readonly committee: Committee,
   pub readonly lies: Map<NodeId, Lie>,
   rng: random.Rng,
   made_up: List<Piece>,
   // The versions of its piece that each liar has to choose from when it serves one.
   kept: Map<(NodeId, Fingerprint), List<Piece>> = Map(),
   overheard: Map<Fingerprint, Set<NodeId>> = Map(),
+}
+  claim @made_up.size == @committee.size
+  claim every method { @is_same_gang(old self) }
+
+pub spec fn Gang.is_same_gang(self, other: Gang) -> Bool {
+  @committee == other.committee
+    and identical(@lies, other.lies)
+    and identical(@made_up, other.made_up)
+}
+
+pub spec fn Gang.is_small(self) -> Bool { @lies.size <= @committee.max_liars() }
+
+// Whether `could_sign` allows for this acknowledgment. It's only meant to for a small gang.
+pub spec fn Gang.foresees_ack(self, ack: Ack, has_reader: Bool) -> Bool {
+  not @is_small()
+    or not @lies.has(ack.holder)
+    or @could_sign(ack.holder, ack.fingerprint, has_reader)
+}
+
+// A certificate may have other signatures if it's too short, or if it has every honest node's too.
+pub spec fn Gang.foresees_certificate(self, certificate: Certificate, has_reader: Bool) -> Bool {
+  not certificate.has_quorum(@committee)
+    or (every id in 0..@committee.size { certificate.holders.has(id) })
+    or every ack: Ack {
+      if certificate.includes(ack) { @foresees_ack(ack, has_reader) }
+    }
+}
+
+pub spec fn Gang.foresees(self, message: Message, has_reader: Bool) -> Bool {
+  match message {
+    :ack(ack) => @foresees_ack(ack, has_reader)
+    :certified(certificate) | :fetch(certificate) =>
+      @foresees_certificate(certificate.value, has_reader)
+    :store(_) | :noted | :ask | :piece(_) => true
+  }
 }
 
 pub fn Gang.new(committee: Committee, liars: [Liar], take rng: random.Rng) -> Gang {
@@ -36,6 +71,10 @@ pub fn Gang.new(committee: Committee, liars: [Liar], take rng: random.Rng) -> Ga
 pub fn Gang.receive(edit self, id: NodeId, from: Party, message: Message) -> Message? {
   // It hashes a piece only when it first gets it.
   claim if @kept.size == old @kept.size { pieces.label_of never called }
+
+  claim if result is some(reply) {
+    @foresees(reply, true) and (from is :reader(_) or @foresees(reply, false))
+  }
 
   lie = @lies.get(id) else panic("only a liar's messages come to the gang")
   match message {
@@ -61,6 +100,7 @@ pub fn Gang.receive(edit self, id: NodeId, from: Party, message: Message) -> Mes
 pub fn Gang.outbox(edit self) -> List<Envelope> {
   // Even a forger sends under its own name.
   claim every sent in result { sent.from is :node(id) and @lies.has(id) }
+  claim every sent in result { @foresees(sent.message, false) }
 
   var envelopes = List<Envelope>()
   for forger in @committee.ids().filter(id => @lies.get(id) == :forger) {
@@ -137,13 +177,19 @@ fn Gang.target(edit self) -> Fingerprint {
 
 // It has either everyone's name, or only real signatures and too few of them.
 fn Gang.false_certificate(edit self) -> Frozen<Certificate> {
+  claim @foresees_certificate(result.value, false)
+
   fingerprint = @target()
   holders = if @rng.below(2) == 0 { @nearly_a_quorum(fingerprint) } else { @committee.ids() }
-  Frozen.of(Certificate { fingerprint, holders: Set.of(holders) })
+  certificate = Certificate { fingerprint, holders: Set.of(holders) }
+  proof quorum_needs_names(certificate, @committee, holders)
+  Frozen.of(certificate)
 }
 
 // The whole gang, and as many of the honest signers as will still leave it short.
 fn Gang.nearly_a_quorum(self, fingerprint: Fingerprint) -> List<NodeId> {
+  claim if @is_small() { result.size < @committee.quorum() }
+
   honest = (@overheard.get(fingerprint)?.keys() else []).filter(id => not @lies.has(id))
   @lies.keys() + honest.first_items(max(@committee.quorum() - 1 - @lies.size, 0))
 }
@@ -156,9 +202,25 @@ fn Gang.false_ack(edit self) -> Ack {
 }
 
 fn Gang.forgery(edit self, victim: NodeId) -> Message {
+  claim if @has_liar(:forger) { @foresees(result, false) }
+
   match @rng.below(3) {
     0 => :store(@made_up[victim])
     1 => :ack(@false_ack())
     else => :certified(@false_certificate())
   }
+}
+
+proof fn quorum_needs_names(certificate: Certificate, committee: Committee, names: [NodeId]) {
+  require every id: NodeId {
+    if certificate.holders.has(id) { names.has(id) }
+  }
+
+  claim if certificate.has_quorum(committee) { names.size >= committee.quorum() }
+
+  pigeonhole(
+    range_list(0, committee.size).filter(id => certificate.holders.has(id)),
+    id => id,
+    names.map(id => Int(id)),
+  )
 }

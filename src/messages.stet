@@ -37,6 +37,13 @@ pub spec fn Message.carries(self, ack: Ack) -> Bool {
   }
 }
 
+pub spec fn Message.shows(self, certificate: Certificate) -> Bool {
+  match self {
+    :certified(shown) | :fetch(shown) => identical(shown.value, certificate)
+    :store(_) | :ack(_) | :noted | :ask | :piece(_) => false
+  }
+}
+
 pub type Party = uploader | node(NodeId) | reader(Size)
 
 pub data Envelope { from: Party, to: Party, message: Message }

@@ -57,6 +57,8 @@ pub spec fn Node.knows(self, ack: Ack) -> Bool {
     or (@certificate is some(certificate) and certificate.value.includes(ack))
 }
 
+pub spec fn Node.has_counted(self, ack: Ack) -> Bool { @acks.get(ack.holder) == ack.fingerprint }
+
 // How many of the committee it has heard acknowledge this fingerprint.
 pub spec fn Node.tally(self, fingerprint: Fingerprint) -> Int {
   range_list(0, @committee.size).count(id => @acks.get(id) == fingerprint)
@@ -132,6 +134,20 @@ pub fn Node.receive(edit self, from: Party, message: Message) -> Message? {
       (old self).knows(ack)
         or message.carries(ack)
         or (ack.holder == @id and @holds(ack.fingerprint))
+    }
+  }
+
+  // It counts another's acknowledgment only when that comes by itself. A new certificate is the one
+  // that it was shown, or is made of those that it has counted.
+  claim every ack: Ack {
+    if @has_counted(ack) {
+      (old self).has_counted(ack) or ack.holder == @id or (message is :ack(sent) and sent == ack)
+    }
+  }
+
+  claim if old @certificate is none and @certificate is some(certificate) {
+    message.shows(certificate.value) or every ack: Ack {
+      if certificate.value.includes(ack) { @has_counted(ack) }
     }
   }
 

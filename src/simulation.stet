@@ -5,7 +5,7 @@ import ./cluster { Cluster }
 import ./committee { Committee, NodeId }
 import ./conduct { Conduct }
 import ./liars { Gang, Liar }
-import ./messages { Certificate, Envelope, Message }
+import ./messages { Ack, Certificate, Envelope, Message }
 import ./network { Network, Percent }
 import ./pieces { Fingerprint }
 import ./reader { Reader }
@@ -21,7 +21,7 @@ pub data Setup {
 
 pub type Simulation {
   pub readonly cluster: Cluster,
-  gang: Gang,
+  pub readonly gang: Gang,
   pub readonly network: Network,
   pub readonly rounds: Int = 0,
   // The messages that were refused for a forged signature.
@@ -30,14 +30,36 @@ pub type Simulation {
   claim every id, place in @cluster.nodes { (place is none) == @gang.lies.has(id) }
   // Nobody sends a piece in the uploader's name, or notes a certificate in an honest node's.
   claim every sent in @network.in_flight { @cluster.could_have_sent(sent.from, sent.message) }
-  claim every method {
-    @cluster.committee == old @cluster.committee and @cluster.has_kept(old @cluster)
+  // No liar's signature gets about unless `could_be_certified` allows for it.
+  claim @gang.committee == @cluster.committee
+  claim every sent in @network.in_flight { @foresees(sent) }
+  claim every ack: Ack {
+    if @cluster.has_counted(ack) { @gang.foresees_ack(ack, @cluster.readers.size > 0) }
   }
+  claim every certificate: Certificate {
+    if @cluster.has_accepted(certificate) {
+      @gang.foresees_certificate(certificate, @cluster.readers.size > 0)
+    }
+  }
+  claim every method { @follows(old self) }
+
+// Whether this could be the same run, after more rounds.
+pub spec fn Simulation.follows(self, earlier: Simulation) -> Bool {
+  @cluster.committee == earlier.cluster.committee
+    and @cluster.has_kept(earlier.cluster)
+    and @gang.is_same_gang(earlier.gang)
+}
+
+spec fn Simulation.foresees(self, sent: Envelope) -> Bool {
+  has_reader = @cluster.readers.size > 0
+  @gang.foresees(sent.message, has_reader) and (has_reader or sent.from is not :reader(_))
+}
 
 // Runs until everyone honest is done, or the rounds run out. The same seed gives the same run.
 pub fn run(setup: Setup, conduct: Conduct, file: [u8], seed: u64) -> Simulation {
   claim result.cluster.is_finished() or result.rounds >= setup.max_rounds
   claim result.cluster.committee == setup.committee
+  claim if 3 * setup.liars.size < setup.committee.size { result.gang.is_small() }
   claim every id, place in result.cluster.nodes {
     (place is none) == setup.liars.any(liar => liar.id == id)
   }
@@ -85,13 +107,34 @@ pub fn Simulation.certificates(self) -> List<Frozen<Certificate>> {
 // Whether enough nodes could still sign for one of the uploader's fingerprints. That doesn't mean
 // that they will, since the network may lose everything, and the liars may sign for a rival.
 pub fn Simulation.could_be_certified(self) -> Bool {
+  claim result == any sent in @cluster.uploader.deliveries {
+    @possible_signers(sent.piece.manifest.fingerprint, @cluster.committee.size)
+      >= @cluster.committee.quorum()
+  }
+
   committee = @cluster.committee
   Set.of(@cluster.uploader.deliveries.map(sent => sent.piece.manifest.fingerprint)).any(
     fingerprint => committee.ids().count(id => @could_sign(id, fingerprint)) >= committee.quorum()
   )
 }
 
+// How many of the nodes below `end` could sign for this fingerprint.
+pub spec fn Simulation.possible_signers(self, fingerprint: Fingerprint, end: Int) -> Int {
+  range_list(0, end).count(id => @is_possible_signer(id, fingerprint))
+}
+
+pub spec fn Simulation.is_possible_signer(self, id: Int, fingerprint: Fingerprint) -> Bool {
+  0 <= id < @cluster.nodes.size
+    and if @cluster.nodes[id] is some(node) {
+      @cluster.could_hold(node, fingerprint)
+    } else {
+      @gang.could_sign(id, fingerprint, @cluster.readers.size > 0)
+    }
+}
+
 fn Simulation.could_sign(self, id: NodeId, fingerprint: Fingerprint) -> Bool {
+  claim result == @is_possible_signer(id, fingerprint)
+
   if @cluster.nodes[id] is some(node) {
     @cluster.could_hold(node, fingerprint)
   } else {
@@ -127,6 +170,7 @@ fn Simulation.send_outboxes(edit self) {
 
 fn Simulation.deliver_all(edit self, arrivals: [Envelope]) {
   proved require every sent in arrivals { @cluster.could_have_sent(sent.from, sent.message) }
+  proved require every sent in arrivals { @foresees(sent) }
 
   // Each is delivered, and each reply is sent back to its sender.
   claim every envelope in arrivals {
@@ -142,7 +186,7 @@ fn Simulation.deliver_all(edit self, arrivals: [Envelope]) {
   }
 
   for envelope in arrivals {
-    invariant @cluster.has_kept(old @cluster)
+    invariant @follows(old self)
 
     if @deliver(envelope) is some(reply) {
       @network.send(Envelope { from: envelope.to, to: envelope.from, message: reply })
@@ -152,7 +196,11 @@ fn Simulation.deliver_all(edit self, arrivals: [Envelope]) {
 
 // Hands a message to whoever it's for, and returns the reply.
 fn Simulation.deliver(edit self, envelope: Envelope) -> Message? {
-  proved require @cluster.could_have_sent(envelope.from, envelope.message)
+  proved require @cluster.could_have_sent(envelope.from, envelope.message), @foresees(envelope)
+  claim if result is some(reply) {
+    envelope.to is :node(_) and @gang.foresees(reply, @cluster.readers.size > 0)
+  }
+
   claim if result is some(reply) { @cluster.could_have_sent(envelope.to, reply) }
   claim every sent: Envelope {
     if (old @cluster).could_have_sent(sent.from, sent.message) {
