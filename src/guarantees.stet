@@ -67,7 +67,7 @@ pub proof fn inconsistent_upload_is_invalid(reader: Reader, upload: [Piece]) {
   if reader.answer is some(:file(file)) {
     // Every piece would then be that file's, and one of them isn't.
     prove every piece in upload { piece.belongs_to(reader.committee, file) } by {
-      pieces.labels_bind(reader.committee, file, piece)
+      pieces.labels_bind(reader.committee, file, piece)  // It's labeled under that fingerprint.
     }
   }
 }
@@ -94,7 +94,7 @@ pub proof fn inconsistent_uploader_is_caught(
 
   if reader.certificate is some(certificate) {
     cluster.only_uploads_are_certified(state, certificate.value)
-    inconsistent_upload_is_invalid(reader, upload)
+    inconsistent_upload_is_invalid(reader, upload)  // So these are the certified pieces.
   }
 }
 
@@ -121,6 +121,6 @@ proof fn certified_file_is_read(reader: Reader, file: List<u8>) {
 
   // The labels show that these are the file's pieces, and any such pieces rebuild it.
   prove every piece in reader.fetched { piece.belongs_to(reader.committee, file) } by {
-    pieces.labels_bind(reader.committee, file, piece)
+    pieces.labels_bind(reader.committee, file, piece)  // The reader checked its label.
   }
 }
