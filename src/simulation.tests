@@ -83,3 +83,12 @@ test "a seed repeats its run" {
   expect run(seven, :honest, "again", 5).network.sent
     != run(seven, :honest, "again", 6).network.sent
 }
+
+test "a run with more rounds goes on from where the shorter one stopped" (seed: u64) {
+  liars = [Liar { id: 0, lie: :forger }, Liar { id: 5, lie: :corrupt }]
+  var continued = run(Setup { ..seven, liars, max_rounds: 2 }, :twofold, "again", seed)
+  continued.play_round()
+  longer = run(Setup { ..seven, liars, max_rounds: 3 }, :twofold, "again", seed)
+  expect continued.network.in_flight == longer.network.in_flight
+  expect continued.cluster.outbox() == longer.cluster.outbox()
+}
