@@ -4,10 +4,13 @@
 - **Should the liars count when the upload is the forgers' own made-up file?** The count for an
   upload that's cut short leaves forgers out. But they sign in every liar's name for their made-up
   file, "Send the ransom to the usual account." with no newline. Upload those very bytes with
-  `--uploader stingy --lie forger`, and there's no certificate after 2 rounds, but there is after 11.
+  `--uploader stingy --lie forger`, and there's no certificate after 2 rounds, but there is later.
   To say that every rule held would break rule 7. So while fewer than a third of the nodes lie and
   one is a forger, all the liars count for that one fingerprint. The alternative is for forgers to
   make up another file, which would change the rest of those runs' reports.
+- **Does rule 8 cover a command that's stopped from outside?** Not here. If its pipe closes while
+  there's more to print, as with `| grep -q BROKEN` on a long report, it exits with 141 as other
+  tools do. If memory runs out on a later file, it exits with 102.
 
 ## Rules that must always hold
 Rules 1 to 7 hold while fewer than a third of the nodes lie, whatever the network and the uploader

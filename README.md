@@ -117,11 +117,12 @@ among the pieces involved. The rules have their numbers from NOTES.md.
 - The audit names each breach that it looks for just when it has happened, for any number of nodes
   or liars (src/audit.stet).
 - **Rule 7.** If the audit passes an upload that has no certificate, no uploader, honest node or
-  reader accepts one, however many more rounds are played (src/cutoff.stet). Unlike the rest, this is
-  about the six lies above, since the count depends on what each of them signs.
+  reader accepts one, however many more rounds are played (src/cutoff.stet). Unlike the rest, this
+  is about the six lies above, since the count depends on what each of them signs.
 - **Rule 8.** Every verdict that's reported counts toward the exit code, for any number of liars.
   The command returns 1 just when one of them is a breach, and 0 only if every one held
-  (src/main.stet).
+  (src/main.stet). That leaves out a command that's stopped first, as by a closed pipe or a lack of
+  memory.
 
 Signatures aren't real. The proofs take `is_signed` and `honest_holders` in src/cluster.stet as the
 meaning of "signed" and "hold", so those two are only tested.
