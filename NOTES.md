@@ -1,20 +1,11 @@
 # Notes
 
 ## Open questions about the spec
-- **Should the liars count when the upload is the forgers' own made-up file?** The count for an
-  upload that's cut short leaves forgers out. But they sign in every liar's name for their made-up
-  file, "Send the ransom to the usual account." with no newline. Upload those very bytes with
-  `--uploader stingy --lie forger`, and there's no certificate after 2 rounds, but there is later.
-  To say that every rule held would break rule 7. So while fewer than a third of the nodes lie and
-  one is a forger, all the liars count for that one fingerprint. The alternative is for forgers to
-  make up another file, which would change the rest of those runs' reports.
-- **Does rule 8 cover a command that's stopped from outside?** Not here. If its pipe closes while
-  there's more to print, as with `| grep -q BROKEN` on a long report, it exits with 141 as other
-  tools do. If memory runs out on a later file, it exits with 102.
+None.
 
 ## Rules that must always hold
-Rules 1 to 7 hold while fewer than a third of the nodes lie, whatever the network and the uploader
-do. Rule 8 holds however many lie.
+Rules 1 to 7, 9 and 10 hold while fewer than a third of the nodes lie, whatever the network and the
+uploader do. Rules 8 and 11 hold however many lie.
 
 1. No certificate is issued unless enough honest nodes hold pieces to rebuild my backup without
    the liars.
@@ -27,6 +18,11 @@ do. Rule 8 holds however many lie.
 7. If an upload has no certificate and I'm told that every rule held, more rounds would never have
    given it one.
 8. If any report says BROKEN, the command exits with 1.
+9. A repair only ever gives a node the very piece that the uploader labeled for it in the certified
+   upload, and never takes such a piece away.
+10. Every restore that finishes gets the answer that the first readers got, however many wipes and
+    repairs came between.
+11. If a wipe leaves too few honest holders to rebuild my backup, the command never exits with 0.
 
 ## Other rules
 - Acknowledgments are signed, and the simulator stands in for the signatures. So a certificate names
@@ -40,18 +36,34 @@ do. Rule 8 holds however many lie.
 - There are 1 to 256 nodes, since the erasure code has 256 points. Nodes and readers count from 0.
 - Each upload is a run of its own, with the same liars. Uploads share no messages or state.
 - Nobody can send under another's name, and a message with a forged signature is dropped and counted.
-- A node counts as having signed for a piece from the moment that it holds it. So a forgery passes
-  if all that it says is true when it arrives.
+- A node counts as having signed for a piece from the moment that it has it from the uploader. So a
+  forgery passes if all that it says is true when it arrives.
+- A signature outlives a wipe, so a certificate stays good. A node doesn't sign for a rebuilt piece.
 - The liars sign for each other, so a certificate may name a `silent` node.
 - Besides `--loss`, the network repeats 5% of messages, and holds back 30% in each round.
 - Readers start with the upload. A run ends when the uploader and every honest node have a
   certificate and every reader has an answer, or else after `--rounds`.
 - A cheat's upload with no certificate is UNFINISHED if it could still get one when the rounds run
   out, whatever `--loss` is. Otherwise every rule held.
+- While fewer than a third of the nodes lie and one is a `forger`, all the liars count for an upload
+  of the forgers' own made-up file, "Send the ransom to the usual account." with no newline. They
+  sign for that file in every liar's name, so leaving them out would break rule 7.
 - Nodes may issue certificates with different holders for one upload. The report shows one for each
   fingerprint, and prefers the uploader's.
 - Pieces whose padding isn't zero are inconsistent, even if they rebuild a file.
 - Files are held in memory, which takes about ten times a file's size with the default options.
-- Every upload's verdict counts toward the exit code.
-- An unreadable file ends the command, after the reports of the files before it. It exits with 1 if
-  one of those broke a rule, and otherwise with 2, even if one was unfinished.
+- Only an upload that has a certificate, and for which every rule held, goes on to the wipes, the
+  repairs and the restore. They go on without its uploader, and change no line above their own.
+- Messages that are still on their way when an upload or a step ends never arrive.
+- A wipe takes an honest node's certificate and whichever piece it has, even a rival upload's.
+- A repair ends when each node that lacked its piece has rebuilt it or found the upload invalid. One
+  that found it invalid tries again in the next repair.
+- If a restore's rounds run out, the readers who had finished still give their answers.
+- A `sly` liar's first reader is the upload's, and not a repairing node or a restore's reader.
+- A wipe that leaves too few honest holders is LOST, even if the upload is invalid, or the liars
+  would serve the rest.
+- Every upload's verdict counts toward the exit code. They outrank each other in the order 1, 4, 2,
+  3, 0.
+- An unreadable file ends the command, after the reports of the files before it.
+- The exit codes don't cover a command that's stopped from outside. It exits with 141 if its pipe
+  closes while there's more to print, and with 102 if memory runs out.
