@@ -1,13 +1,15 @@
 // The uploader, the honest nodes and the readers of one upload, and what's true of them together.
 //
-// `deliver` is the only way to change them, and it takes any message from anyone at any time, so
-// long as no signature and no sender's name is forged. So the claims here cover every liar, every
-// uploader and every way that a network can lose, repeat or reorder messages.
+// Only `begin` and `deliver` change them. The first takes any step after the upload, and the second
+// any message from anyone at any time, so long as no signature and no sender's name is forged. So
+// the claims here cover every liar, every uploader, every series of steps and every way that a
+// network can lose, repeat or reorder messages.
 import ./committee { Committee, NodeId }
 import ./messages { Ack, Certificate, Envelope, Message, Party }
 import ./node { Node }
 import ./pieces { Fingerprint }
 import ./reader { Reader }
+import ./steps { Step }
 import ./uploader { Delivery, Uploader }
 
 pub type Cluster {
@@ -16,6 +18,8 @@ pub type Cluster {
   // A liar's place holds none, since it follows no rules.
   pub readonly nodes: List<Node?>,
   pub readonly readers: List<Reader>,
+  // The upload is over once a later step begins, and the uploader then says nothing more.
+  pub readonly is_uploading: Bool = true,
 }
   claim @uploader.committee == @committee
   claim @nodes.size == @committee.size
@@ -23,9 +27,15 @@ pub type Cluster {
     if place is some(node) { node.id == id and node.committee == @committee }
   }
   claim every id, reader in @readers { reader.id == id and reader.committee == @committee }
-  // The honest nodes hold only what the uploader handed out.
+  // The honest nodes sign only for what the uploader handed out. While the upload lasts, that's
+  // just what they hold.
   claim every place in @nodes {
-    if place?.piece is some(piece) { @uploader.hands_out(piece) }
+    if place?.signed is some(fingerprint) { @uploader.uploads(fingerprint) }
+  }
+  claim every place in @nodes {
+    if @is_uploading and place is some(node) {
+      node.holds_what_it_signed() and (node.piece is not some(piece) or @uploader.hands_out(piece))
+    }
   }
   // Every acknowledgment that anyone honest has was really signed.
   claim every place in @nodes {
@@ -52,17 +62,18 @@ pub type Cluster {
     delivery.is_among(@uploader.unacknowledged) or is_signed(@nodes, delivery.receipt())
   }
   claim every place in @nodes {
-    if place is some(node) {
+    if @is_uploading and place is some(node) {
       every id: NodeId {
         if node.informed.has(id) { not lacks_certificate(@nodes, id) }
       }
     }
   }
-  // Nobody honest ever loses ground.
-  claim every method { @has_kept(old self) }
+  // No message makes anyone honest lose ground.
+  claim every method except [begin] { @has_kept(old self) }
 
 pub spec fn Cluster.has_kept(self, earlier: Cluster) -> Bool {
-  @uploader.has_kept(earlier.uploader)
+  @is_uploading == earlier.is_uploading
+    and @uploader.has_kept(earlier.uploader)
     and @nodes.size == earlier.nodes.size
     and @readers.size == earlier.readers.size
     and (every id, place in earlier.nodes {
@@ -80,10 +91,11 @@ spec fn lacks_certificate(nodes: [Node?], id: NodeId) -> Bool {
   id < nodes.size and nodes[id] is some(node) and node.certificate is none
 }
 
-// This stands in for checking a signature. An honest node signs for the piece that it holds, and a
-// liar may sign anything.
+// This stands in for checking a signature. An honest node signs for the piece that it takes from
+// the uploader, and a liar may sign anything.
 fn is_signed(nodes: [Node?], ack: Ack) -> Bool {
-  ack.holder < nodes.size and (nodes[ack.holder] is not some(node) or node.holds(ack.fingerprint))
+  ack.holder < nodes.size
+    and (nodes[ack.holder] is not some(node) or node.signed == ack.fingerprint)
 }
 
 pub fn Cluster.new(
@@ -93,6 +105,7 @@ pub fn Cluster.new(
   reader_count: Size,
 ) -> Cluster {
   claim result.committee == committee and identical(result.uploader.deliveries, deliveries)
+  claim result.is_uploading
   claim every id, place in result.nodes {
     (place is none) == liars.has(id) and place?.piece is none
   }
@@ -106,6 +119,16 @@ pub fn Cluster.new(
       some(Node.new(committee, id))
     }),
     readers: List.filled_by(reader_count, id => Reader.new(committee, id)),
+  }
+}
+
+// Goes on to a later step, without the uploader.
+pub fn Cluster.begin(edit self, step: Step) {
+  @is_uploading = false
+  match step {
+    :wipe(disaster) => for id in disaster.nodes {
+      if edit @nodes[id] is some(node) { node.wipe() }
+    }
   }
 }
 
@@ -126,7 +149,7 @@ pub fn Cluster.is_authentic(self, message: Message) -> Bool {
 // What it means here that nobody can send under another's name.
 pub spec fn Cluster.could_have_sent(self, from: Party, message: Message) -> Bool {
   match from {
-    :uploader => message is not :store(piece) or @uploader.hands_out(piece)
+    :uploader => @is_uploading and (message is not :store(piece) or @uploader.hands_out(piece))
     :node(id) => message is not :noted or not lacks_certificate(@nodes, id)
     :reader(_) => true
   }
@@ -172,7 +195,7 @@ pub spec fn Cluster.reply_to(self, envelope: Envelope) -> Message? {
 // Whether the uploader, an honest node or a reader has to send it in each round.
 pub spec fn Cluster.must_send(self, envelope: Envelope) -> Bool {
   match envelope.from {
-    :uploader => @uploader.must_send(envelope)
+    :uploader => @is_uploading and @uploader.must_send(envelope)
     :node(id) => id < @nodes.size and @nodes[id] is some(node) and node.must_send(envelope)
     :reader(id) => id < @readers.size and @readers[id].must_send(envelope)
   }
@@ -261,16 +284,18 @@ pub fn Cluster.outbox(self) -> List<Envelope> {
     @stands_behind(sent.message) and (sent.from is not :reader(_) or not @readers.is_empty())
   }
 
-  @uploader.outbox()
+  from_uploader: List<Envelope> = if @is_uploading { @uploader.outbox() } else { [] }
+  from_uploader
     + @nodes.flat_map(place => place?.outbox() else [])
     + @readers.flat_map(reader => reader.outbox())
 }
 
-// Whether the uploader and every honest node has a certificate, and every reader an answer.
+// Whether the uploader has a certificate, and every reader an answer. The upload also has to give
+// every honest node a certificate.
 pub spec fn Cluster.is_finished(self) -> Bool {
   @uploader.certificate is not none
     and (every place in @nodes {
-      if place is some(node) { node.certificate is not none }
+      if @is_uploading and place is some(node) { node.certificate is not none }
     })
     and every reader in @readers { reader.answer is not none }
 }
@@ -295,6 +320,13 @@ pub fn Cluster.honest_holders(self, fingerprint: Fingerprint) -> Int {
   @nodes.count(place => place is some(node) and node.holds(fingerprint))
 }
 
+// The number of honest nodes that signed for this fingerprint, and so held a piece with it then.
+pub fn Cluster.honest_signers(self, fingerprint: Fingerprint) -> Int {
+  claim if @is_uploading { result == @honest_holders(fingerprint) }
+
+  @nodes.count(place => place is some(node) and node.signed == fingerprint)
+}
+
 // Whether this honest node holds its piece with this fingerprint, or holds none yet and is sent it.
 pub fn Cluster.could_hold(self, node: Node, fingerprint: Fingerprint) -> Bool {
   if node.piece is not none { return node.holds(fingerprint) }
@@ -304,12 +336,16 @@ pub fn Cluster.could_hold(self, node: Node, fingerprint: Fingerprint) -> Bool {
 }
 
 // No certificate is accepted unless the honest nodes alone hold enough pieces to rebuild the file.
+// After the upload, a wipe may have taken some of those.
 pub proof fn certified_survives_the_liars(cluster: Cluster, certificate: Certificate) {
   require cluster.has_few_liars(), cluster.has_accepted(certificate)
-  claim cluster.honest_holders(certificate.fingerprint) >= cluster.committee.pieces_needed()
+  claim cluster.honest_signers(certificate.fingerprint) >= cluster.committee.pieces_needed()
+  claim if cluster.is_uploading {
+    cluster.honest_holders(certificate.fingerprint) >= cluster.committee.pieces_needed()
+  }
 
   certified_by_quorum(cluster, certificate)
-  signers_hold_or_lie(cluster.nodes, certificate.fingerprint)
+  signers_are_honest_or_lie(cluster.nodes, certificate.fingerprint)
 }
 
 // No certificate is accepted for anything that the uploader didn't upload.
@@ -334,7 +370,7 @@ pub proof fn certificates_agree(cluster: Cluster, first: Certificate, second: Ce
 
 // The number of nodes that can have signed for this fingerprint.
 spec fn signers(nodes: [Node?], fingerprint: Fingerprint) -> Int {
-  nodes.count(place => place is not some(node) or node.holds(fingerprint))
+  nodes.count(place => place is not some(node) or node.signed == fingerprint)
 }
 
 proof fn certified_by_quorum(cluster: Cluster, certificate: Certificate) {
@@ -354,7 +390,7 @@ proof fn holders_are_signers(nodes: [Node?], certificate: Certificate, end: Int)
   require 0 <= end <= nodes.size <= 256
   require every id in 0..end {
     if certificate.holders.has(id) {
-      nodes[id] is not some(node) or node.holds(certificate.fingerprint)
+      nodes[id] is not some(node) or node.signed == certificate.fingerprint
     }
   }
 
@@ -362,10 +398,10 @@ proof fn holders_are_signers(nodes: [Node?], certificate: Certificate, end: Int)
     <= signers(nodes[..end], certificate.fingerprint)
 }
 
-proof fn signers_hold_or_lie(nodes: [Node?], fingerprint: Fingerprint) {
+proof fn signers_are_honest_or_lie(nodes: [Node?], fingerprint: Fingerprint) {
   claim signers(nodes, fingerprint)
     == nodes.count(place => place is none)
-      + nodes.count(place => place is some(node) and node.holds(fingerprint))
+      + nodes.count(place => place is some(node) and node.signed == fingerprint)
 }
 
 proof fn only_liars_sign_twice(nodes: [Node?], first: Fingerprint, second: Fingerprint) {

@@ -1,5 +1,6 @@
 import ./pieces
 import ./samples { Sample, four }
+import ./steps { Disaster }
 
 const diary = Sample.diary
 const will = Sample.will
@@ -82,4 +83,31 @@ test "the uploader takes no forged or short certificate for its own file, and th
   cluster.store(diary, 1)
   _ = cluster.send(:node(3), :uploader, :certified(diary.certificate([0, 1, 3])))
   expect cluster.uploader.certificate == diary.certificate([0, 1, 3])
+}
+
+// Nodes 0 and 1 have the diary, which the liar 3 has helped them to certify. Node 2 has the will.
+fn split_cluster() -> Cluster {
+  var cluster = cluster_of([3], 1)
+  for id, sample in [diary, diary, will] { cluster.store(sample, id) }
+  _ = cluster.send(:node(3), :reader(0), :certified(diary.certificate([0, 1, 3])))
+  cluster.settle()
+  cluster
+}
+
+fn Cluster.wipe(edit self, ids: [NodeId]) { @begin(:wipe(Disaster { nodes: Set.of(ids) })) }
+
+test "a wipe takes the named nodes' pieces and certificates, but their signatures stand" {
+  var cluster = split_cluster()
+  cluster.wipe([1, 2, 3])
+  expect cluster.nodes.map(place => place?.piece) == [diary.piece(0), none, none, none]
+  expect cluster.nodes.map(place => place?.certificate is not none) == [true, false, false, false]
+  expect cluster.is_authentic(:certified(diary.certificate([0, 1, 3])))
+  expect not cluster.is_authentic(will.ack(1))
+}
+
+test "the uploader says nothing once a later step has begun" {
+  var cluster = split_cluster()
+  expect cluster.outbox().any(sent => sent.from is :uploader)
+  cluster.wipe([3])
+  expect not cluster.outbox().any(sent => sent.from is :uploader)
 }

@@ -18,20 +18,23 @@ pub type Node {
   pub readonly acks: Map<NodeId, Fingerprint> = Map(),
   // The nodes that say they have a certificate.
   pub readonly informed: Set<NodeId> = Set(),
+  // The upload that it has signed for. Others still have that signature once its piece is gone.
+  pub readonly signed: Fingerprint? = none,
 }
   claim if @piece is some(piece) { piece.share.index == @id and piece.matches_label(@committee) }
   claim if @certificate is some(certificate) { certificate.value.has_quorum(@committee) }
   // It counts its own piece, and is never without a certificate once a quorum has acknowledged.
   claim if @certificate is none {
-    (@piece is none or @acks.has(@id))
+    (@piece is none or (@acks.has(@id) and @holds_what_it_signed()))
       and every fingerprint: Fingerprint { @tally(fingerprint) < @committee.quorum() }
   }
-  claim every method { @has_kept(old self) }
+  claim every method except [wipe] { @has_kept(old self) }
 
-// It hasn't dropped or swapped its piece, its certificate or any acknowledgment, and hasn't
-// forgotten a node that noted a certificate.
+// It hasn't dropped or swapped its piece, its signature, its certificate or any acknowledgment, and
+// hasn't forgotten a node that noted a certificate.
 pub spec fn Node.has_kept(self, earlier: Node) -> Bool {
   (earlier.piece is none or identical(@piece, earlier.piece))
+    and (earlier.signed is none or @signed == earlier.signed)
     and (earlier.certificate is none or identical(@certificate, earlier.certificate))
     and every id: NodeId {
       (not earlier.acks.has(id) or @acks.get(id) == earlier.acks.get(id))
@@ -41,8 +44,19 @@ pub spec fn Node.has_kept(self, earlier: Node) -> Bool {
 
 pub fn Node.new(committee: Committee, id: NodeId) -> Node { Node { committee, id } }
 
+// Its disk dies, and it starts again with an empty one.
+pub fn Node.wipe(edit self) {
+  claim @piece is none and @certificate is none and @signed == old @signed
+
+  self = Node { committee: @committee, id: @id, signed: @signed }
+}
+
+pub spec fn Node.holds_what_it_signed(self) -> Bool {
+  if @piece is some(piece) { @signed == piece.manifest.fingerprint } else { @signed is none }
+}
+
 pub fn Node.holds(self, fingerprint: Fingerprint) -> Bool {
-  // Signatures and the count of honest holders both rest on this. What's held is a usable piece.
+  // The count of honest holders rests on this. What's held is a usable piece.
   claim result
     == (@piece is some(piece)
       and piece.share.index == @id
@@ -67,7 +81,7 @@ pub spec fn Node.tally(self, fingerprint: Fingerprint) -> Int {
 // Whether the node has nothing more to learn from this message.
 pub spec fn Node.has_heard(self, from: Party, message: Message) -> Bool {
   match message {
-    :store(piece) => @piece is not none
+    :store(piece) => not @is_new()
       or not (from is :uploader and piece.share.index == @id and piece.matches_label(@committee))
     :ack(ack) => @certificate is not none or @acks.has(ack.holder)
     :certified(certificate) | :fetch(certificate) =>
@@ -117,15 +131,14 @@ pub fn Node.receive(edit self, from: Party, message: Message) -> Message? {
   }
 
   // Only the uploader can give a node its piece, and a good first piece is always kept.
-  claim if old @piece is none {
-    if from is :uploader
-        and message is :store(piece)
-        and piece.share.index == @id
-        and piece.matches_label(@committee) {
-      identical(@piece, some(piece))
-    } else {
-      @piece is none
-    }
+  claim if (old self).is_new()
+      and from is :uploader
+      and message is :store(piece)
+      and piece.share.index == @id
+      and piece.matches_label(@committee) {
+    identical(@piece, some(piece)) and @holds_what_it_signed()
+  } else {
+    identical(@piece, old @piece) and @signed == old @signed
   }
 
   // It makes up no acknowledgment, and signs only for the piece that it holds.
@@ -133,7 +146,7 @@ pub fn Node.receive(edit self, from: Party, message: Message) -> Message? {
     if @knows(ack) or (result is some(reply) and reply.carries(ack)) {
       (old self).knows(ack)
         or message.carries(ack)
-        or (ack.holder == @id and @holds(ack.fingerprint))
+        or (ack.holder == @id and @holds(ack.fingerprint) and @signed == ack.fingerprint)
     }
   }
 
@@ -205,10 +218,14 @@ fn Node.own_ack(self) -> Ack? {
   Ack { holder: @id, fingerprint: piece.manifest.fingerprint }
 }
 
+// Whether it has yet to take a piece. A wipe doesn't free it to sign for a second.
+pub fn Node.is_new(self) -> Bool { @piece is none and @signed is none }
+
 fn Node.keep(edit self, piece: Piece) {
-  if @piece is none and piece.share.index == @id and piece.matches_label(@committee) {
+  if @is_new() and piece.share.index == @id and piece.matches_label(@committee) {
     @count(Ack { holder: @id, fingerprint: piece.manifest.fingerprint })
     @piece = piece
+    @signed = piece.manifest.fingerprint
   }
 }
 

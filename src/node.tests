@@ -89,3 +89,13 @@ test "a fetch gets the piece of that upload, and teaches the node its certificat
   expect node.certificate == certificate
   expect node.receive(:reader(0), :fetch(will.certificate([1, 2, 3]))) is none
 }
+
+test "a wiped node has nothing to serve or say, and signs for no other upload" {
+  var node = holder()
+  for id in [1, 2] { node.hear_ack(diary, id) }
+  node.wipe()
+  expect node.sends() == [] and node.receive(:reader(0), :ask) is none
+  expect node.receive(:uploader, :store(will.piece(0))) is none
+  expect node.receive(:reader(0), :fetch(diary.certificate([0, 1, 2]))) is none
+  expect node.piece is none and node.signed == diary.fingerprint()
+}

@@ -18,9 +18,10 @@ spec fn is_spent(state: Cluster, envelope: Envelope) -> Bool {
       or state.has_heard(Envelope { from: envelope.to, to: envelope.from, message: reply }))
 }
 
-// This asks nothing of the liars, who may have been silent or said anything.
+// Whether an upload is at rest. This asks nothing of the liars, who may have been silent or said
+// anything.
 spec fn is_at_rest(state: Cluster) -> Bool {
-  every envelope: Envelope {
+  state.is_uploading and every envelope: Envelope {
     if state.must_send(envelope) { is_spent(state, envelope) }
   }
 }

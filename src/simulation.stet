@@ -58,7 +58,7 @@ spec fn Simulation.foresees(self, sent: Envelope) -> Bool {
 // Runs until everyone honest is done, or the rounds run out. The same seed gives the same run.
 pub fn run(setup: Setup, conduct: Conduct, file: [u8], seed: u64) -> Simulation {
   claim result.cluster.is_finished() or result.rounds >= setup.max_rounds
-  claim result.cluster.committee == setup.committee
+  claim result.cluster.committee == setup.committee and result.cluster.is_uploading
   claim if 3 * setup.liars.size < setup.committee.size { result.gang.is_small() }
   claim every id, place in result.cluster.nodes {
     (place is none) == setup.liars.any(liar => liar.id == id)
@@ -88,7 +88,8 @@ pub fn Simulation.is_finished(self) -> Bool {
   claim result == @cluster.is_finished()
 
   @cluster.uploader.certificate is not none
-    and @cluster.nodes.all(place => place is not some(node) or node.certificate is not none)
+    and (not @cluster.is_uploading
+      or @cluster.nodes.all(place => place is not some(node) or node.certificate is not none))
     and @cluster.readers.all(reader => reader.answer is not none)
 }
 
