@@ -1,8 +1,9 @@
-// Judges a finished run against the rules in NOTES.md. It sees what no party does: who lied, what
-// each node really holds, and the original file.
+// Judges a run against the rules in NOTES.md, after its upload and after each later step. It sees
+// what no party does: who lied, what each node really holds, and the original file.
 import ./cluster { Cluster }
 import ./conduct { Conduct }
 import ./messages { Certificate }
+import ./pieces { Fingerprint }
 import ./simulation { Simulation }
 
 pub table Breach       | description: Str {
@@ -16,14 +17,16 @@ pub table Breach       | description: Str {
 pub type Verdict =
   | held
   | unfinished  // Nothing wrong was said, but the rounds ran out before the upload was settled.
+  | lost  // No rule was broken, but a wipe has left too few honest holders to rebuild the file.
   | broken(List<Breach>)
 
 // What each breach means.
 spec fn Breach.is_real(self, state: Cluster, conduct: Conduct, file: [u8]) -> Bool {
   match self {
+    // The honest signers are the holders, but for wipes and repairs. A wipe breaks no rule.
     :too_few_holders => any certificate: Certificate {
       state.has_accepted(certificate)
-        and state.honest_holders(certificate.fingerprint) < state.committee.pieces_needed()
+        and state.honest_signers(certificate.fingerprint) < state.committee.pieces_needed()
     }
     :rival_certificates => any first: Certificate {
       state.has_accepted(first) and any second: Certificate {
@@ -51,8 +54,20 @@ pub fn verdict(run: Simulation, conduct: Conduct, file: [u8]) -> Verdict {
 
   claim if result is :broken(named) { not named.is_empty() }
 
-  // Otherwise a run is unfinished just when something is still owed, or could come to be.
+  // Otherwise a backup is lost just when too few honest nodes still hold it, and so never during
+  // its upload.
   claim if result is not :broken(_) {
+    (result is :lost) == any certificate: Certificate {
+      run.cluster.has_accepted(certificate)
+        and run.cluster.honest_holders(certificate.fingerprint)
+          < run.cluster.committee.pieces_needed()
+    }
+  }
+
+  claim if run.cluster.is_uploading { result is not :lost }
+
+  // Otherwise a run is unfinished just when something is still owed, or could come to be.
+  claim if result is :held | :unfinished {
     (result is :unfinished)
       == (not run.cluster.is_finished()
         and (conduct is :honest
@@ -63,6 +78,11 @@ pub fn verdict(run: Simulation, conduct: Conduct, file: [u8]) -> Verdict {
   breaches = Breach.all.filter(breach => breach.happened(run, conduct, file))
   if not breaches.is_empty() { return :broken(breaches) }
 
+  needed = run.cluster.committee.pieces_needed()
+  if certified(run).any(fingerprint => run.cluster.honest_holders(fingerprint) < needed) {
+    return :lost
+  }
+
   // Once anyone honest has a certificate, the rest are owed theirs. Until then a cheat is owed
   // nothing, but its upload can't be passed while it could still get one.
   is_owed = conduct is :honest or not run.certificates().is_empty() or run.could_be_certified()
@@ -70,16 +90,19 @@ pub fn verdict(run: Simulation, conduct: Conduct, file: [u8]) -> Verdict {
   if is_owed and not run.is_finished() { :unfinished } else { :held }
 }
 
+fn certified(run: Simulation) -> Set<Fingerprint> {
+  Set.of(run.certificates().map(certificate => certificate.fingerprint))
+}
+
 fn Breach.happened(self, run: Simulation, conduct: Conduct, file: [u8]) -> Bool {
   claim result == @is_real(run.cluster, conduct, file)
 
-  certified = Set.of(run.certificates().map(certificate => certificate.fingerprint))
   needed = run.cluster.committee.pieces_needed()
   readers = run.cluster.readers
   match self {
     :too_few_holders =>
-      certified.any(fingerprint => run.cluster.honest_holders(fingerprint) < needed)
-    :rival_certificates => certified.size > 1
+      certified(run).any(fingerprint => run.cluster.honest_signers(fingerprint) < needed)
+    :rival_certificates => certified(run).size > 1
     :honest_file_lost => conduct is :honest
       and readers.any(
         reader => reader.answer is some(answer) and not (answer is :file(bytes) and bytes == file)

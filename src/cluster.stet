@@ -23,6 +23,7 @@ pub type Cluster {
 }
   claim @uploader.committee == @committee
   claim @nodes.size == @committee.size
+  claim @is_uploading or @uploader.certificate is not none
   claim every id, place in @nodes {
     if place is some(node) { node.id == id and node.committee == @committee }
   }
@@ -124,6 +125,8 @@ pub fn Cluster.new(
 
 // Goes on to a later step, without the uploader.
 pub fn Cluster.begin(edit self, step: Step) {
+  require @uploader.certificate is not none
+
   @is_uploading = false
   match step {
     :wipe(disaster) => for id in disaster.nodes {
@@ -318,6 +321,12 @@ pub spec fn Cluster.has_accepted(self, certificate: Certificate) -> Bool {
 // The number of honest nodes that really hold a piece with this fingerprint.
 pub fn Cluster.honest_holders(self, fingerprint: Fingerprint) -> Int {
   @nodes.count(place => place is some(node) and node.holds(fingerprint))
+}
+
+// The number of honest nodes that hold their piece of the upload that the uploader had certified.
+pub fn Cluster.certified_holders(self) -> Int {
+  certificate = @uploader.certificate else panic("only a certified upload goes on")
+  @honest_holders(certificate.fingerprint)
 }
 
 // The number of honest nodes that signed for this fingerprint, and so held a piece with it then.

@@ -9,7 +9,8 @@ import ./conduct { Conduct }
 import ./liars { Liar, Lie }
 import ./network { Percent }
 import ./report
-import ./simulation { Setup }
+import ./simulation { Setup, Simulation }
+import ./steps { Disaster }
 
 const sample_name = "(sample)"
 const sample_file = "A backup is only as good as the last time that you restored it.\n"
@@ -23,11 +24,16 @@ data Options {
   lies: List<Lie>,          // how they lie, taken in turn (default: a mix)
   readers: Size = 3,        // how many readers fetch each upload
   loss: Percent = 20,       // the percentage of messages that are lost
-  rounds: Size = 500,       // give up on an upload after this many rounds
+  wipes: List<Disaster>,    // later, lose these nodes' disks together, as in 1,2 (may be repeated)
+  rounds: Size = 500,       // give up on an upload or a later step after this many rounds
   seed: u64 = 1,            // the same seed repeats a run
-} where liars is not some(count) or count <= nodes, "--liars is more than --nodes"
+}
+  where liars is not some(count) or count <= nodes, "--liars is more than --nodes",
+    wipes.all(wipe => wipe.nodes.all(id => id < nodes)), "--wipe names a node that isn't there"
 
-Options is cli.Cli { files as "FILE", conducts as "--uploader", lies as "--lie" }
+Options is cli.Cli {
+  files as "FILE", conducts as "--uploader", lies as "--lie", wipes as "--wipe LIST"
+}
 
 fn choose_liars(committee: Committee, options: Options, edit rng: random.Rng) -> List<Liar> {
   ids = rng.sample(committee.ids(), options.liars else committee.max_liars())
@@ -43,6 +49,7 @@ fn make_setup(options: Options, edit rng: random.Rng) -> Setup {
     reader_count: options.readers,
     loss: options.loss,
     max_rounds: options.rounds,
+    steps: steps.plan(options.wipes),
   }
 }
 
@@ -54,22 +61,38 @@ fn upload(
   file: [u8],
   edit rng: random.Rng,
 ) -> List<Verdict> {
-  // It returns just the verdicts that it reports, and reports every one that the audit gives.
+  // It returns just the verdicts that it reports, and reports every one that the audit gives,
+  // except that a `held` gives way to the next step's.
   claim result.size == conducts.size
   claim every report.verdict_lines(reported) returned _ { result.has(reported) }
   claim every verdict in result {
     any report.verdict_lines(reported) returned _ { reported == verdict }
   }
 
-  claim every audit.verdict(_, _, _) returned verdict { result.has(verdict) }
+  claim every audit.verdict(_, _, _) returned verdict { verdict is :held or result.has(verdict) }
 
   conducts.map(conduct => {
-    run = simulation.run(setup, conduct, file, rng.next())
-    verdict = audit.verdict(run, conduct, file)
+    var run = simulation.run(setup, conduct, file, rng.next())
     Console.print("")
-    print_lines(report.upload_lines(name, file, conduct, run) + report.verdict_lines(verdict))
+    print_lines(report.upload_lines(name, file, conduct, run))
+    verdict = follow_up(edit run, setup, conduct, file)
+    print_lines(report.verdict_lines(verdict))
     verdict
   })
+}
+
+// Takes a certified upload through the later steps while every rule holds, and prints their lines.
+// Returns the audit's last verdict.
+fn follow_up(edit run: Simulation, setup: Setup, conduct: Conduct, file: [u8]) -> Verdict {
+  var verdict = audit.verdict(run, conduct, file)
+  for step in setup.steps {
+    if verdict is not :held or run.cluster.uploader.certificate is none { break }
+    holders = run.play_step(step, setup.max_rounds)
+    print_lines(report.step_lines(step, holders))
+    verdict = audit.verdict(run, conduct, file)
+  }
+
+  verdict
 }
 
 fn print_lines(lines: [Text]) {
@@ -77,18 +100,23 @@ fn print_lines(lines: [Text]) {
 }
 
 fn exit_code(verdicts: [Verdict]) -> u8 {
-  // A breach in any upload outweighs the rest, and 0 means that every one held.
+  // A breach in any upload outweighs the rest, and then a loss does. 0 means that every one held.
   claim (result == 1) == any verdict in verdicts { verdict is :broken(_) }
   claim (result == 0) == every verdict in verdicts { verdict is :held }
-  claim result is 0 | 1 | 3
+  claim (result is 1 | 4) == any verdict in verdicts { verdict is :broken(_) | :lost }
+  claim result is 0 | 1 | 3 | 4
 
   if verdicts.any(verdict => verdict is :broken(_)) { return 1 }
+  if verdicts.has(:lost) { return 4 }
   if verdicts.has(:unfinished) { 3 } else { 0 }
 }
 
 fn main() -> u8 {
-  // Every verdict that's reported counts. A breach outweighs the rest, even an unreadable file.
+  // Every verdict that's reported counts. A breach outweighs the rest, even an unreadable file,
+  // and then a loss does.
   claim (result == 1) == any report.verdict_lines(verdict) returned _ { verdict is :broken(_) }
+  claim (result is 1 | 4)
+    == any report.verdict_lines(verdict) returned _ { verdict is :broken(_) | :lost }
   claim if result == 0 {
     every report.verdict_lines(verdict) returned _ { verdict is :held }
   }
@@ -97,7 +125,7 @@ fn main() -> u8 {
     any report.verdict_lines(verdict) returned _ { verdict is :unfinished }
   }
 
-  claim result <= 3
+  claim result <= 4
 
   options = cli.read<Options>("backup-sim") catch e { return cli.report(e) }
   conducts: List<Conduct> = if options.conducts.is_empty() {
@@ -121,8 +149,9 @@ fn main() -> u8 {
     }
 
     file = io.read(named.path()) catch e {
-      // A breach outweighs this too, or it would pass for a typing mistake.
-      return io.report(if exit_code(verdicts) == 1 { 1 } else { 2 }, "backup-sim: {e}")
+      // A breach or a loss outweighs this too, or it would pass for a typing mistake.
+      code = exit_code(verdicts)
+      return io.report(if code is 1 | 4 { code } else { 2 }, "backup-sim: {e}")
     }
 
     verdicts += upload(setup, conducts, printf.replace_control_chars(named.text()), file, edit rng)

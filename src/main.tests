@@ -369,3 +369,58 @@ test "an upload that the liars block for ever may be called unfinished" with sce
     expect run.exit_code == 3 and run.stdout.contains("certificate  none\n")
   })
 }
+
+const two_readers_upload = """
+  nodes        7, of which 2 may lie
+  thresholds   5 to certify, 3 to rebuild
+  liars        0 corrupt, 4 fickle
+
+  upload       (sample), 64 bytes, honest
+  certificate  b84b8bd791f5d5e2, signed by nodes 0 1 2 3 5
+  stored       declared by 5 of 5 honest nodes, held by 5
+  uploader     has a certificate
+  reader 0     the file, byte for byte, from pieces 2 4 6
+  reader 1     the file, byte for byte, from pieces 1 3 5
+  network      10 rounds, 558 messages, 100 lost, 0 forged
+
+  """
+
+test "a wipe that leaves too few honest holders loses the backup, whatever a liar would serve"
+    with scenarios {
+  later = """
+    wipe         nodes 1 2, held by 3
+    wipe         nodes 3 4, held by 2
+    audit        LOST: too few honest nodes hold a piece
+
+    """
+  expect_report("--readers 2 --wipe 2,1,1 --wipe 3,4 --wipe 5,6", 4, two_readers_upload + later)
+}
+
+test "a wipe that's empty, malformed or out of range exits with 2 before any report"
+    with scenarios {
+  list = each("2,7", "256", "99999999999999999999", "", ",", "1,", ",1", "1,,2", "-1", "+1", "1-2")
+  with_tool(() => {
+    run = run_command("--wipe 1 --wipe={list}")
+    expect run.exit_code == 2 and run.stdout == "" and run.stderr.contains("--wipe")
+  })
+}
+
+test "an upload that's unfinished, broken or uncertified goes no further" with scenarios {
+  options = each("--rounds 9 --readers 2", "monday {fickle_pair}", "--uploader short --rounds 20")
+  with_tool(() => {
+    expect run_command("{options} --wipe 0,1,2,3") == run_command(options)
+  })
+}
+
+test "exit codes outrank each other in the order 1, 4, 2, 3" with scenarios {
+  with_tool(() => {
+    broken = run_command("monday tuesday {each("", "nowhere")} {fickle_pair} --wipe 1")
+    expect broken.stdout.contains("BROKEN") and broken.stdout.contains("LOST")
+    expect broken.exit_code == 1
+
+    options = "--rounds 9 --readers 2 --uploader honest --uploader honest --wipe 1,2,3"
+    lost = run_command("diary {each("", "nowhere")} {options}")
+    expect lost.stdout.contains("UNFINISHED") and lost.stdout.contains("LOST")
+    expect lost.exit_code == 4
+  })
+}

@@ -48,4 +48,7 @@ pub fn Network.arrivals(edit self) -> List<Envelope> {
   arrived
 }
 
+// Drops the messages that are still on their way.
+pub fn Network.clear(edit self) { @in_flight.clear() }
+
 fn Network.happens(edit self, chance: Percent) -> Bool { @rng.below(100) < chance }

@@ -7,7 +7,8 @@ import ./conduct { Conduct }
 import ./messages { Certificate }
 import ./pieces { Answer, Fingerprint }
 import ./reader { Reader }
-import ./simulation { Setup, Simulation }
+import ./simulation { Holders, Setup, Simulation }
+import ./steps { Step }
 
 pub fn setup_lines(setup: Setup) -> List<Text> {
   committee = setup.committee
@@ -39,10 +40,19 @@ pub fn upload_lines(name: Str, file: [u8], conduct: Conduct, run: Simulation) ->
   lines
 }
 
+// What came of the step that has just been played.
+pub fn step_lines(step: Step, holders: Holders) -> List<Text> {
+  held = "held by {holders.at_end}"
+  match step {
+    :wipe(disaster) => [row("wipe", "nodes {id_list(disaster.nodes.keys())}, {held}")]
+  }
+}
+
 pub fn verdict_lines(verdict: Verdict) -> List<Text> {
   match verdict {
     :held => [row("audit", "every rule held")]
     :unfinished => [row("audit", "UNFINISHED: the rounds ran out, though no rule was broken")]
+    :lost => [row("audit", "LOST: too few honest nodes hold a piece")]
     :broken(breaches) => breaches.map(breach => row("audit", "BROKEN: {breach.description}"))
   }
 }

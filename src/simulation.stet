@@ -1,5 +1,5 @@
 // Runs one upload over the simulated network, round by round. The readers start at once, so they
-// race with the upload.
+// race with the upload. The later steps are then played in the same way, one at a time.
 import random
 import ./cluster { Cluster }
 import ./committee { Committee, NodeId }
@@ -9,6 +9,7 @@ import ./messages { Ack, Certificate, Envelope, Message }
 import ./network { Network, Percent }
 import ./pieces { Fingerprint }
 import ./reader { Reader }
+import ./steps { Step }
 import ./uploader
 
 pub data Setup {
@@ -17,12 +18,15 @@ pub data Setup {
   reader_count: Size,
   loss: Percent,
   max_rounds: Size,
+  // What follows each upload that's certified.
+  steps: List<Step> = [],
 }
 
 pub type Simulation {
   pub readonly cluster: Cluster,
   pub readonly gang: Gang,
   pub readonly network: Network,
+  // The rounds of the upload, or else of the latest step.
   pub readonly rounds: Int = 0,
   // The messages that were refused for a forged signature.
   pub readonly forgeries: Int = 0,
@@ -41,7 +45,7 @@ pub type Simulation {
       @gang.foresees_certificate(certificate, @cluster.readers.size > 0)
     }
   }
-  claim every method { @follows(old self) }
+  claim every method except [play_step] { @follows(old self) }
 
 // Whether this could be the same run, after more rounds.
 pub spec fn Simulation.follows(self, earlier: Simulation) -> Bool {
@@ -77,11 +81,27 @@ pub fn run(setup: Setup, conduct: Conduct, file: [u8], seed: u64) -> Simulation 
     network: Network.new(random.stream(seed, 1), setup.loss),
   }
 
-  while not simulation.is_finished() and simulation.rounds < setup.max_rounds {
-    simulation.play_round()
-  }
-
+  simulation.play_rounds(setup.max_rounds)
   simulation
+}
+
+// How many honest nodes held their piece of the certified upload, on each side of a step.
+pub data Holders { at_start: Int, at_end: Int }
+
+// Takes a later step, which has rounds of its own.
+pub fn Simulation.play_step(edit self, step: Step, max_rounds: Size) -> Holders {
+  at_start = @cluster.certified_holders()
+  @network.clear()
+  @cluster.begin(step)
+  @rounds = 0
+  @play_rounds(max_rounds)
+  Holders { at_start, at_end: @cluster.certified_holders() }
+}
+
+fn Simulation.play_rounds(edit self, max_rounds: Size) {
+  claim @cluster.is_finished() or @rounds >= max_rounds
+
+  while not @is_finished() and @rounds < max_rounds { @play_round() }
 }
 
 pub fn Simulation.is_finished(self) -> Bool {

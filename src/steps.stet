@@ -1,7 +1,24 @@
 // What happens to a backup after it's certified.
 import ./committee { NodeId }
 
-// The nodes whose disks die together.
+// The nodes whose disks die together. It's written as their numbers, with commas between.
 pub data Disaster { nodes: Set<NodeId> }
 
+pub Disaster is Shown {
+  fn text(self) -> Text { @nodes.keys().map(id => "{id}").join(",") }
+}
+
+pub Disaster is FromText {
+  misfit = "must be node numbers separated by commas"
+
+  fn read(text: Str) -> Disaster? {
+    var nodes = Set<NodeId>()
+    for number in text.split(',') { nodes.add(try NodeId.of(try number.parse_digits(10))) }
+    Disaster { nodes }
+  }
+}
+
 pub type Step = wipe(Disaster)
+
+// The steps that the options ask for, in order.
+pub fn plan(disasters: [Disaster]) -> List<Step> { disasters.map(disaster => Step.wipe(disaster)) }
