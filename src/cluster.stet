@@ -17,6 +17,7 @@ pub type Cluster {
   pub readonly uploader: Uploader,
   // A liar's place holds none, since it follows no rules.
   pub readonly nodes: List<Node?>,
+  // The first readers, and then those of a restore.
   pub readonly readers: List<Reader>,
   // The upload is over once a later step begins, and the uploader then says nothing more.
   pub readonly is_uploading: Bool = true,
@@ -132,6 +133,7 @@ pub fn Cluster.begin(edit self, step: Step) {
     :wipe(disaster) => for id in disaster.nodes {
       if edit @nodes[id] is some(node) { node.wipe() }
     }
+    :restore(count) => for _ in 0..count { @readers.push(Reader.new(@committee, @readers.size)) }
   }
 }
 

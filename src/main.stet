@@ -49,7 +49,7 @@ fn make_setup(options: Options, edit rng: random.Rng) -> Setup {
     reader_count: options.readers,
     loss: options.loss,
     max_rounds: options.rounds,
-    steps: steps.plan(options.wipes),
+    steps: steps.plan(options.wipes, options.readers),
   }
 }
 
@@ -88,7 +88,7 @@ fn follow_up(edit run: Simulation, setup: Setup, conduct: Conduct, file: [u8]) -
   for step in setup.steps {
     if verdict is not :held or run.cluster.uploader.certificate is none { break }
     holders = run.play_step(step, setup.max_rounds)
-    print_lines(report.step_lines(step, holders))
+    print_lines(report.step_lines(step, holders, file, run))
     verdict = audit.verdict(run, conduct, file)
   }
 

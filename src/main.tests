@@ -424,3 +424,68 @@ test "exit codes outrank each other in the order 1, 4, 2, 3" with scenarios {
     expect lost.exit_code == 4
   })
 }
+
+test "a backup is restored from just enough honest holders, and a wiped liar changes nothing"
+    with scenarios {
+  later = """
+    wipe         nodes 0 5, held by 4
+    wipe         nodes 5 6, held by 3
+    restore 0    the file, byte for byte
+    restore 1    the file, byte for byte
+    audit        every rule held
+
+    """
+  expect_report("--readers 2 --wipe 0,5 --wipe 6,5", 0, two_readers_upload + later)
+}
+
+test "a stingy upload is one dead disk from being lost, which a missing file doesn't hide"
+    with scenarios {
+  report = """
+    nodes        7, of which 2 may lie
+    thresholds   5 to certify, 3 to rebuild
+    liars        0 fickle, 4 fickle
+
+    upload       monday, 13 bytes, stingy
+    certificate  61f65cb2313afdd3, signed by nodes 0 2 4 5 6
+    stored       declared by 5 of 5 honest nodes, held by 3
+    uploader     has a certificate
+    reader 0     the file, byte for byte, from pieces 2 5 6
+    network      9 rounds, 388 messages, 75 lost, 0 forged
+    wipe         nodes 5, held by 2
+    audit        LOST: too few honest nodes hold a piece
+
+    upload       monday, 13 bytes, honest
+    certificate  61f65cb2313afdd3, signed by nodes 1 2 4 5 6
+    stored       declared by 5 of 5 honest nodes, held by 5
+    uploader     has a certificate
+    reader 0     the file, byte for byte, from pieces 1 2 4
+    network      8 rounds, 385 messages, 60 lost, 0 forged
+    wipe         nodes 5, held by 4
+    restore 0    the file, byte for byte
+    audit        every rule held
+
+    """
+  with_tool(() => {
+    options = "--uploader stingy --uploader honest --lie fickle --readers 1 --wipe 5"
+    expect run_command("monday nowhere {options}") == CommandResult {
+      exit_code: 4,
+      stdout: report,
+      stderr: "backup-sim: \"nowhere\": no such file or folder\n",
+    }
+  })
+}
+
+test "a restore whose rounds run out is unfinished, though one of its readers finished"
+    with scenarios {
+  later = """
+    wipe         nodes 1 2, held by 3
+    restore 0    unfinished
+    restore 1    the file, byte for byte
+    audit        UNFINISHED: the rounds ran out, though no rule was broken
+
+    """
+  with_tool(() => {
+    run = run_command("--readers 2 --lie hollow --wipe 1,2 --rounds 10 --seed 209")
+    expect run.exit_code == 3 and run.stdout.ends_with(later)
+  })
+}

@@ -41,10 +41,14 @@ pub fn upload_lines(name: Str, file: [u8], conduct: Conduct, run: Simulation) ->
 }
 
 // What came of the step that has just been played.
-pub fn step_lines(step: Step, holders: Holders) -> List<Text> {
+pub fn step_lines(step: Step, holders: Holders, file: [u8], run: Simulation) -> List<Text> {
   held = "held by {holders.at_end}"
   match step {
     :wipe(disaster) => [row("wipe", "nodes {id_list(disaster.nodes.keys())}, {held}")]
+    :restore(count) => {
+      readers = run.cluster.readers.last_items(count)
+      List.filled_by(count, at => row("restore {at}", restoring(readers[at], file)))
+    }
   }
 }
 
@@ -76,6 +80,10 @@ fn reading(reader: Reader, file: [u8]) -> Text {
 
   sources = id_list(reader.fetched.map(piece => piece.share.index))
   "{finding(answer, file)}, from pieces {sources}"
+}
+
+fn restoring(reader: Reader, file: [u8]) -> Text {
+  if reader.answer is some(answer) { finding(answer, file) } else { "unfinished" }
 }
 
 fn finding(answer: Answer, file: [u8]) -> Text {

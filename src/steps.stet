@@ -18,7 +18,13 @@ pub Disaster is FromText {
   }
 }
 
-pub type Step = wipe(Disaster)
+pub type Step =
+  | wipe(Disaster)
+  | restore(Size)  // by this many new readers
 
 // The steps that the options ask for, in order.
-pub fn plan(disasters: [Disaster]) -> List<Step> { disasters.map(disaster => Step.wipe(disaster)) }
+pub fn plan(disasters: [Disaster], reader_count: Size) -> List<Step> {
+  if disasters.is_empty() { return [] }
+
+  disasters.map(disaster => Step.wipe(disaster)) + [:restore(reader_count)]
+}
