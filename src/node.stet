@@ -1,13 +1,16 @@
 // The rules that an honest storage node follows for one upload.
 //
-// 1. Keep the first piece from the uploader that's mine and matches its label, and never another.
+// 1. Keep the first piece from the uploader that's mine and matches its label, and no second.
 // 2. Acknowledge that piece to the other nodes.
 // 3. Issue a certificate when a quorum has acknowledged one fingerprint, or adopt another's.
 // 4. Pass the certificate on until each other node has noted it.
 // 5. Give the certificate and my piece to whoever asks.
+// 6. In a repair, if I lack my piece of the certified upload, fetch and check that upload as a
+//    reader does. If it's valid, keep my piece of it in place of any other.
 import ./committee { Committee, NodeId }
 import ./messages { Ack, Certificate, Envelope, Message, Party }
-import ./pieces { Fingerprint, Piece }
+import ./pieces { Answer, Fingerprint, Piece }
+import ./reader { Reader }
 
 pub type Node {
   pub readonly committee: Committee,
@@ -20,6 +23,8 @@ pub type Node {
   pub readonly informed: Set<NodeId> = Set(),
   // The upload that it has signed for. Others still have that signature once its piece is gone.
   pub readonly signed: Fingerprint? = none,
+  // The reading that it does to rebuild its piece, for as long as that lasts.
+  pub readonly repair: Reader? = none,
 }
   claim if @piece is some(piece) { piece.share.index == @id and piece.matches_label(@committee) }
   claim if @certificate is some(certificate) { certificate.value.has_quorum(@committee) }
@@ -28,18 +33,34 @@ pub type Node {
     (@piece is none or (@acks.has(@id) and @holds_what_it_signed()))
       and every fingerprint: Fingerprint { @tally(fingerprint) < @committee.quorum() }
   }
-  claim every method except [wipe] { @has_kept(old self) }
+  // A repair reads the upload that the node has a certificate for.
+  claim if @repair is some(reader) {
+    reader.committee == @committee
+      and reader.answer is none
+      and (reader.certificate is none or identical(reader.certificate, @certificate))
+  }
+  claim every method except [wipe, start_repair] { @has_kept(old self) }
 
 // It hasn't dropped or swapped its piece, its signature, its certificate or any acknowledgment, and
-// hasn't forgotten a node that noted a certificate.
+// hasn't forgotten a node that noted a certificate. Only a repair can swap its piece.
 pub spec fn Node.has_kept(self, earlier: Node) -> Bool {
-  (earlier.piece is none or identical(@piece, earlier.piece))
+  (earlier.piece is none
+      or identical(@piece, earlier.piece)
+      or (earlier.repair is not none and @has_rebuilt(earlier)))
+    and (@repair is none or earlier.repair is not none)
     and (earlier.signed is none or @signed == earlier.signed)
     and (earlier.certificate is none or identical(@certificate, earlier.certificate))
     and every id: NodeId {
       (not earlier.acks.has(id) or @acks.get(id) == earlier.acks.get(id))
         and (not earlier.informed.has(id) or @informed.has(id))
     }
+}
+
+// It has its piece of the upload that its certificate is for, and didn't before.
+pub spec fn Node.has_rebuilt(self, earlier: Node) -> Bool {
+  @certificate is some(certificate)
+    and @holds(certificate.fingerprint)
+    and not earlier.holds(certificate.fingerprint)
 }
 
 pub fn Node.new(committee: Committee, id: NodeId) -> Node { Node { committee, id } }
@@ -78,7 +99,7 @@ pub spec fn Node.tally(self, fingerprint: Fingerprint) -> Int {
   range_list(0, @committee.size).count(id => @acks.get(id) == fingerprint)
 }
 
-// Whether the node has nothing more to learn from this message.
+// Whether the node has nothing more to learn from this message, outside a repair.
 pub spec fn Node.has_heard(self, from: Party, message: Message) -> Bool {
   match message {
     :store(piece) => not @is_new()
@@ -94,7 +115,11 @@ pub spec fn Node.has_heard(self, from: Party, message: Message) -> Bool {
 // The reply that it owes to a message that it has heard.
 pub spec fn Node.reply_to(self, message: Message) -> Message? {
   match message {
-    :store(_) => :ack(Ack { holder: @id, fingerprint: (try @piece).manifest.fingerprint })
+    :store(_) => if @holds_what_it_signed() {
+      :ack(Ack { holder: @id, fingerprint: try @signed })
+    } else {
+      none
+    }
     :certified(_) => if @certificate is none { none } else { :noted }
     :ask => :certified(try @certificate)
     :fetch(certificate) => if @holds(certificate.fingerprint) { :piece(try @piece) } else { none }
@@ -103,13 +128,18 @@ pub spec fn Node.reply_to(self, message: Message) -> Message? {
 }
 
 // Whether it has to send this in each round: its acknowledgment to every other node until it has a
-// certificate, and then that to each one that hasn't noted it.
+// certificate, and then that to each one that hasn't noted it. In a repair it also asks them for
+// a certificate, and then for each piece that it lacks.
 pub spec fn Node.must_send(self, envelope: Envelope) -> Bool {
   :node(to) = envelope.to else return false
   envelope.from == :node(@id) and to != @id and to < @committee.size and match envelope.message {
     :ack(ack) => @certificate is none and ack.holder == @id and @holds(ack.fingerprint)
     :certified(certificate) => identical(@certificate, some(certificate)) and not @informed.has(to)
-    :store(_) | :noted | :ask | :fetch(_) | :piece(_) => false
+    :ask => @repair is not none and @certificate is none
+    :fetch(certificate) => @repair is some(reader)
+      and identical(@certificate, some(certificate))
+      and not reader.has_fetched(to)
+    :store(_) | :noted | :piece(_) => false
   }
 }
 
@@ -117,7 +147,7 @@ pub spec fn Node.must_send(self, envelope: Envelope) -> Bool {
 pub fn Node.receive(edit self, from: Party, message: Message) -> Message? {
   claim never panics
   claim terminates
-  claim @committee == old @committee and @id == old @id
+  claim @committee == old @committee and @id == old @id and identical(@repair, old @repair)
 
   // No message that came before can make it deaf or mute.
   claim @has_heard(from, message)
@@ -191,17 +221,48 @@ pub fn Node.receive(edit self, from: Party, message: Message) -> Message? {
   }
 }
 
+// Starts to rebuild its piece, unless it has it.
+pub fn Node.start_repair(edit self) {
+  has_piece = @certificate is some(certificate) and @holds(certificate.fingerprint)
+  if not has_piece { @repair = Reader.new(@committee, @id) }
+}
+
+// Passes a message on to its repair, if it's making one. Returns the answer that ends the repair.
+pub fn Node.mend(edit self, from: Party, message: Message) -> Answer? {
+  certificate = try @certificate
+  edit reader = @repair else return none
+  reader.receive(from, :certified(certificate))
+  reader.receive(from, message)
+  answer = try reader.answer
+  @repair = none
+  if answer is :file(file) and not @holds(certificate.fingerprint) {
+    @piece = pieces.pieces_of(@committee, file)[@id]
+  }
+
+  answer
+}
+
 // What the node sends in each round. Any message may be lost, so it repeats itself until it's
 // heard.
 pub fn Node.outbox(self) -> List<Envelope> {
   claim every envelope: Envelope { envelope.is_among(result) == @must_send(envelope) }
+
+  @announcements() + @requests()
+}
+
+fn Node.announcements(self) -> List<Envelope> {
+  claim every envelope: Envelope {
+    envelope.is_among(result) == (@must_send(envelope) and envelope.message is not :ask | :fetch(_))
+  }
 
   message = @announcement() else return []
   listeners = @committee.ids()
     .filter(id => id != @id and not (message is :certified(_) and @informed.has(id)))
   envelopes = listeners.map(id => Envelope { from: :node(@id), to: :node(id), message })
   prove every envelope: Envelope {
-    if @must_send(envelope) { envelope.is_among(envelopes) }
+    if @must_send(envelope) and envelope.message is not :ask | :fetch(_) {
+      envelope.is_among(envelopes)
+    }
   } by {
     if envelope.to is :node(to) { prove @committee.ids()[to] == to }
   }
@@ -209,13 +270,25 @@ pub fn Node.outbox(self) -> List<Envelope> {
   envelopes
 }
 
+fn Node.requests(self) -> List<Envelope> {
+  claim every envelope: Envelope {
+    envelope.is_among(result) == (@must_send(envelope) and envelope.message is :ask | :fetch(_))
+  }
+
+  reader = @repair else return []
+  message: Message = if @certificate is some(certificate) { :fetch(certificate) } else { :ask }
+  unheard = @committee.ids().filter(id => id != @id and not reader.has_piece(id))
+  unheard.map(id => Envelope { from: :node(@id), to: :node(id), message })
+}
+
 fn Node.announcement(self) -> Message? {
   if @certificate is some(certificate) { :certified(certificate) } else { :ack(try @own_ack()) }
 }
 
+// It doesn't sign for a piece that it has rebuilt.
 fn Node.own_ack(self) -> Ack? {
-  piece = try @piece
-  Ack { holder: @id, fingerprint: piece.manifest.fingerprint }
+  fingerprint = try @signed
+  if @holds(fingerprint) { Ack { holder: @id, fingerprint } } else { none }
 }
 
 // Whether it has yet to take a piece. A wipe doesn't free it to sign for a second.

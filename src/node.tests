@@ -99,3 +99,67 @@ test "a wiped node has nothing to serve or say, and signs for no other upload" {
   expect node.receive(:reader(0), :fetch(diary.certificate([0, 1, 2]))) is none
   expect node.piece is none and node.signed == diary.fingerprint()
 }
+
+// Node 0 has the will, but it's the diary that was certified.
+fn repairing_rival() -> Node {
+  var node = Node.new(four, 0)
+  _ = node.receive(:uploader, :store(will.piece(0)))
+  _ = node.receive(:node(1), :certified(diary.certificate([1, 2, 3])))
+  node.start_repair()
+  node
+}
+
+fn Node.hear_piece(edit self, piece: Piece) -> Answer? {
+  @mend(:node(piece.share.index), :piece(piece))
+}
+
+test "a wiped node asks for a certificate, fetches pieces, and serves the one that it rebuilds" {
+  var node = holder()
+  node.wipe()
+  node.start_repair()
+  expect node.sends() == [(:node(1), :ask), (:node(2), :ask), (:node(3), :ask)]
+
+  certificate = diary.certificate([0, 1, 2])
+  _ = node.receive(:node(1), :certified(certificate))
+  expect node.hear_piece(diary.piece(2)) is none
+  expect node.requests().map(sent => (sent.to, sent.message))
+    == [(:node(1), :fetch(certificate)), (:node(3), :fetch(certificate))]
+
+  expect node.hear_piece(diary.piece(3)) == :file(copy diary.file.bytes)
+  expect node.requests() == []
+  expect node.receive(:reader(0), :fetch(certificate)) == :piece(diary.piece(0))
+}
+
+test "a node that has its piece makes no repair" {
+  var node = holder()
+  for id in [1, 2] { node.hear_ack(diary, id) }
+  node.start_repair()
+  expect node.repair is none and node.hear_piece(diary.piece(1)) is none
+}
+
+test "a rebuilt piece takes a rival's place whatever a liar serves, and isn't signed for" {
+  var node = repairing_rival()
+  for piece in [diary.damaged_piece(3), will.piece(3), diary.piece(1), diary.piece(1)] {
+    expect node.hear_piece(piece) is none and node.piece == will.piece(0)
+  }
+
+  _ = node.hear_piece(diary.piece(2))
+  expect node.piece == diary.piece(0)
+  expect node.receive(:node(3), :store(will.piece(0))) is none
+}
+
+test "a node that finds the upload invalid keeps what it had, though its own piece was sound" {
+  shares = [diary.piece(0), diary.piece(1), diary.piece(2), diary.damaged_piece(3)].map(
+    piece => piece.share
+  )
+  upload = pieces.labeled(diary.file.size, shares)
+  fingerprint = upload[0].manifest.fingerprint
+  certificate = Certificate { fingerprint, holders: Set.of([1, 2, 3]) }
+
+  var node = Node.new(four, 0)
+  _ = node.receive(:uploader, :store(will.piece(0)))
+  _ = node.receive(:node(1), :certified(Frozen.of(certificate)))
+  node.start_repair()
+  expect node.hear_piece(upload[1]) is none and node.hear_piece(upload[2]) == :invalid
+  expect node.piece == will.piece(0) and node.repair is none
+}

@@ -115,7 +115,7 @@ pub fn Reader.outbox(self) -> List<Envelope> {
   envelopes
 }
 
-fn Reader.has_piece(self, index: NodeId) -> Bool {
+pub fn Reader.has_piece(self, index: NodeId) -> Bool {
   @fetched.any(piece => piece.share.index == index)
 }
 
