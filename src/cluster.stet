@@ -7,7 +7,7 @@
 import ./committee { Committee, NodeId }
 import ./messages { Ack, Certificate, Envelope, Message, Party }
 import ./node { Node }
-import ./pieces { Fingerprint }
+import ./pieces { Answer, Fingerprint }
 import ./reader { Reader }
 import ./steps { Step }
 import ./uploader { Delivery, Uploader }
@@ -21,10 +21,17 @@ pub type Cluster {
   pub readonly readers: List<Reader>,
   // The upload is over once a later step begins, and the uploader then says nothing more.
   pub readonly is_uploading: Bool = true,
+  // What the repairing nodes found in this step. Each answer is here once, as it may be a whole
+  // file.
+  pub readonly findings: List<Answer> = [],
 }
   claim @uploader.committee == @committee
   claim @nodes.size == @committee.size
-  claim @is_uploading or @uploader.certificate is not none
+  claim if @is_uploading {
+    @findings.is_empty() and every place in @nodes { place?.repair is none }
+  } else {
+    @uploader.certificate is not none
+  }
   claim every id, place in @nodes {
     if place is some(node) { node.id == id and node.committee == @committee }
   }
@@ -129,9 +136,13 @@ pub fn Cluster.begin(edit self, step: Step) {
   require @uploader.certificate is not none
 
   @is_uploading = false
+  @findings.clear()
   match step {
     :wipe(disaster) => for id in disaster.nodes {
       if edit @nodes[id] is some(node) { node.wipe() }
+    }
+    :repair => for edit place in @nodes {
+      if edit place is some(node) { node.start_repair() }
     }
     :restore(count) => for _ in 0..count { @readers.push(Reader.new(@committee, @readers.size)) }
   }
@@ -248,19 +259,28 @@ pub fn Cluster.deliver(edit self, envelope: Envelope) -> Message? {
     }
   }
 
-  // The liars stay the same, and a node's piece changes only to one that the uploader sent it.
+  // The liars stay the same, and a node's piece changes only to one that the uploader sent it, or
+  // that it has rebuilt in a repair.
   claim @committee == old @committee and identical(@uploader.deliveries, old @uploader.deliveries)
   claim every id, place in @nodes {
     (place is none) == ((old @nodes)[id] is none)
       and (identical(place?.piece, (old @nodes)[id]?.piece)
         or (envelope.from is :uploader
           and envelope.message is :store(piece)
-          and identical(place?.piece, some(piece))))
+          and identical(place?.piece, some(piece)))
+        or (not @is_uploading
+          and place is some(node)
+          and (old @nodes)[id] is some(was)
+          and node.has_rebuilt(was)))
   }
 
   match envelope.to {
     :node(id) => {
       edit node = @nodes[id] else panic("the cluster doesn't run the liars")
+      if node.mend(envelope.from, envelope.message) is some(answer) {
+        @findings.push_unique(answer)
+      }
+
       node.receive(envelope.from, envelope.message)
     }
     :reader(id) => {
@@ -296,11 +316,13 @@ pub fn Cluster.outbox(self) -> List<Envelope> {
 }
 
 // Whether the uploader has a certificate, and every reader an answer. The upload also has to give
-// every honest node a certificate.
+// every honest node a certificate, and a later step to end their repairs.
 pub spec fn Cluster.is_finished(self) -> Bool {
   @uploader.certificate is not none
     and (every place in @nodes {
-      if @is_uploading and place is some(node) { node.certificate is not none }
+      if place is some(node) {
+        if @is_uploading { node.certificate is not none } else { node.repair is none }
+      }
     })
     and every reader in @readers { reader.answer is not none }
 }

@@ -24,7 +24,8 @@ data Options {
   lies: List<Lie>,          // how they lie, taken in turn (default: a mix)
   readers: Size = 3,        // how many readers fetch each upload
   loss: Percent = 20,       // the percentage of messages that are lost
-  wipes: List<Disaster>,    // later, lose these nodes' disks together, as in 1,2 (may be repeated)
+  wipes: List<Disaster>,    // later, lose these nodes' disks together, as in 1,2
+  repair: Bool,             // have the nodes rebuild missing pieces, before and after each wipe
   rounds: Size = 500,       // give up on an upload or a later step after this many rounds
   seed: u64 = 1,            // the same seed repeats a run
 }
@@ -49,7 +50,7 @@ fn make_setup(options: Options, edit rng: random.Rng) -> Setup {
     reader_count: options.readers,
     loss: options.loss,
     max_rounds: options.rounds,
-    steps: steps.plan(options.wipes, options.readers),
+    steps: steps.plan(options.wipes, options.repair, options.readers),
   }
 }
 

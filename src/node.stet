@@ -229,6 +229,9 @@ pub fn Node.start_repair(edit self) {
 
 // Passes a message on to its repair, if it's making one. Returns the answer that ends the repair.
 pub fn Node.mend(edit self, from: Party, message: Message) -> Answer? {
+  // It hashes pieces only to give its answer.
+  claim if result is none { pieces.label_of never called }
+
   certificate = try @certificate
   edit reader = @repair else return none
   reader.receive(from, :certified(certificate))

@@ -45,6 +45,7 @@ pub fn step_lines(step: Step, holders: Holders, file: [u8], run: Simulation) -> 
   held = "held by {holders.at_end}"
   match step {
     :wipe(disaster) => [row("wipe", "nodes {id_list(disaster.nodes.keys())}, {held}")]
+    :repair => [row("repair", "{repairing(holders, run)}, {held}")]
     :restore(count) => {
       readers = run.cluster.readers.last_items(count)
       List.filled_by(count, at => row("restore {at}", restoring(readers[at], file)))
@@ -80,6 +81,12 @@ fn reading(reader: Reader, file: [u8]) -> Text {
 
   sources = id_list(reader.fetched.map(piece => piece.share.index))
   "{finding(answer, file)}, from pieces {sources}"
+}
+
+fn repairing(holders: Holders, run: Simulation) -> Text {
+  if not run.is_finished() { return "unfinished" }
+  if run.cluster.findings.has(:invalid) { return "invalid" }
+  "{holders.at_end - holders.at_start} rebuilt"
 }
 
 fn restoring(reader: Reader, file: [u8]) -> Text {

@@ -7,6 +7,7 @@ import ./conduct { Conduct }
 import ./liars { Gang, Liar }
 import ./messages { Ack, Certificate, Envelope, Message }
 import ./network { Network, Percent }
+import ./node { Node }
 import ./pieces { Fingerprint }
 import ./reader { Reader }
 import ./steps { Step }
@@ -108,8 +109,10 @@ pub fn Simulation.is_finished(self) -> Bool {
   claim result == @cluster.is_finished()
 
   @cluster.uploader.certificate is not none
-    and (not @cluster.is_uploading
-      or @cluster.nodes.all(place => place is not some(node) or node.certificate is not none))
+    and @cluster.nodes.all(
+      place => place is not some(node)
+        or if @cluster.is_uploading { node.certificate is not none } else { node.repair is none }
+    )
     and @cluster.readers.all(reader => reader.answer is not none)
 }
 
@@ -170,8 +173,8 @@ fn Simulation.play_round(edit self) {
   }
 
   // Messages are repeated in every round, so a piece mustn't be hashed each time that it's sent.
-  // These two claim that they hash only once for each answer, and for each piece that they keep.
-  claim never uses pieces.label_of except [Reader.receive, Gang.receive]
+  // These three claim that they hash only once for each answer, and for each piece that they keep.
+  claim never uses pieces.label_of except [Reader.receive, Node.mend, Gang.receive]
 
   @rounds += 1
   @send_outboxes()

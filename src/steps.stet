@@ -20,11 +20,13 @@ pub Disaster is FromText {
 
 pub type Step =
   | wipe(Disaster)
+  | repair
   | restore(Size)  // by this many new readers
 
 // The steps that the options ask for, in order.
-pub fn plan(disasters: [Disaster], reader_count: Size) -> List<Step> {
-  if disasters.is_empty() { return [] }
+pub fn plan(disasters: [Disaster], should_repair: Bool, reader_count: Size) -> List<Step> {
+  if disasters.is_empty() and not should_repair { return [] }
 
-  disasters.map(disaster => Step.wipe(disaster)) + [:restore(reader_count)]
+  repair: List<Step> = if should_repair { [:repair] } else { [] }
+  repair + disasters.flat_map(disaster => [Step.wipe(disaster)] + repair) + [:restore(reader_count)]
 }
