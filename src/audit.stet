@@ -3,7 +3,7 @@
 import ./cluster { Cluster }
 import ./conduct { Conduct }
 import ./messages { Certificate }
-import ./pieces { Fingerprint }
+import ./pieces { Answer, Fingerprint }
 import ./simulation { Simulation }
 
 pub table Breach       | description: Str {
@@ -33,15 +33,13 @@ spec fn Breach.is_real(self, state: Cluster, conduct: Conduct, file: [u8]) -> Bo
         state.has_accepted(second) and first.fingerprint != second.fingerprint
       }
     }
-    :honest_file_lost => conduct is :honest and any reader in state.readers {
-      reader.answer is some(:invalid) or (reader.answer is some(:file(bytes)) and bytes != file)
+    :honest_file_lost => conduct is :honest and any answer: Answer {
+      state.has_answered(answer) and not (answer is :file(bytes) and bytes == file)
     }
     :inconsistency_missed => conduct is :inconsistent
-      and any reader in state.readers { reader.answer is some(answer) and answer is not :invalid }
-    :readers_disagree => any first in state.readers {
-      any second in state.readers {
-        first.answer is some(one) and second.answer is some(other) and one != other
-      }
+      and any answer: Answer { state.has_answered(answer) and answer is not :invalid }
+    :readers_disagree => any one: Answer {
+      state.has_answered(one) and any other: Answer { state.has_answered(other) and one != other }
     }
   }
 }
@@ -104,12 +102,20 @@ fn Breach.happened(self, run: Simulation, conduct: Conduct, file: [u8]) -> Bool 
       certified(run).any(fingerprint => run.cluster.honest_signers(fingerprint) < needed)
     :rival_certificates => certified(run).size > 1
     :honest_file_lost => conduct is :honest
-      and readers.any(
-        reader => reader.answer is some(answer) and not (answer is :file(bytes) and bytes == file)
-      )
+      and any_answer(run, answer => not (answer is :file(bytes) and bytes == file))
     :inconsistency_missed =>
-      conduct is :inconsistent and readers.any(reader => reader.answer is some(:file(_)))
-    :readers_disagree => readers.first_where(reader => reader.answer is not none) is some(first)
-      and readers.any(reader => reader.answer is not none and reader.answer != first.answer)
+      conduct is :inconsistent and any_answer(run, answer => answer is :file(_))
+    :readers_disagree => if readers.first_where(reader => reader.answer is not none)
+        is some(first) {
+      any_answer(run, answer => first.answer != answer)
+    } else {
+      run.cluster.findings.any(answer => answer != run.cluster.findings[0])
+    }
   }
+}
+
+// Whether this is true of the answer of any reader or repairing node.
+fn any_answer(run: Simulation, is_wrong: fn(Answer) -> Bool) -> Bool {
+  run.cluster.readers.any(reader => reader.answer is some(answer) and is_wrong(answer))
+    or run.cluster.findings.any(is_wrong)
 }

@@ -1,8 +1,9 @@
 import random
-import ./committee { Committee, NodeCount }
+import ./committee { Committee, NodeCount, NodeId }
 import ./liars { Liar, Lie }
 import ./pieces
 import ./simulation { Setup }
+import ./steps { Disaster, Step }
 
 fn setup_of(size: NodeCount, lies: [Lie], seed: u64) -> Setup {
   committee = Committee { size }
@@ -181,4 +182,44 @@ test "a run that's cut off once a cheat has been certified is unfinished" {
   setup = setup_of(7, [], 1)
   rounds = simulation.run(setup, :inconsistent, "deeds", 1).rounds
   expect judged(Setup { ..setup, max_rounds: rounds - 1 }, :inconsistent, "deeds", 1) == :unfinished
+}
+
+// The breaches that first show after a wipe and this step, in runs where the liars are a quorum by
+// themselves. The command would have stopped at the upload, which is already broken.
+fn later_breaches(forgers: Size, conduct: Conduct, reader_count: Size, step: Step) -> Set<Breach> {
+  lies = List.filled(forgers, Lie.forger) + List.filled(5 - forgers, Lie.fickle)
+  var found = Set<Breach>()
+  for seed in 0..60 {
+    setup = Setup { ..setup_of(7, lies, u64(seed)), reader_count, max_rounds: 30 }
+    var run = simulation.run(setup, conduct, "deeds", u64(seed))
+    if run.cluster.uploader.certificate is none { continue }
+    :broken(earlier) = verdict(run, conduct, "deeds") else panic("two honest nodes are too few")
+
+    _ = run.play_step(:wipe(Disaster { nodes: Set.of(setup.committee.ids()) }), 30)
+    _ = run.play_step(step, 30)
+    :broken(later) = verdict(run, conduct, "deeds") else panic("they're still too few")
+    found.extend(later.filter(breach => not earlier.has(breach)))
+  }
+
+  found
+}
+
+test "the audit checks the certificates and answers of a repair and of a restore" {
+  step: Step = each(:repair, :restore(1))
+  expect later_breaches(2, :honest, 1, step) == Set.of([Breach.rival_certificates])
+
+  // It takes three forgers to serve their made-up file.
+  expect later_breaches(3, :honest, 1, step)
+    .has_all(Set.of([Breach.honest_file_lost, :readers_disagree]))
+  expect later_breaches(3, :inconsistent, 0, step).has(:inconsistency_missed)
+}
+
+test "a wipe breaks no rule, and loses the backup just when it leaves too few honest holders" {
+  size: NodeCount = each(1, 2, 3, 4, 5, 6, 7, 10, 13)
+  var run = simulation.run(setup_of(size, [], 1), :honest, "deeds", 1)
+  for id in 0..size {
+    _ = run.play_step(:wipe(Disaster { nodes: Set.of([NodeId(id)]) }), 0)
+    expect verdict(run, :honest, "deeds")
+      == if id < (size - 1) / 3 * 2 { Verdict.held } else { :lost }
+  }
 }

@@ -342,6 +342,11 @@ pub spec fn Cluster.has_accepted(self, certificate: Certificate) -> Bool {
     }
 }
 
+// Whether a reader has given this answer, or a repairing node has in this step.
+pub spec fn Cluster.has_answered(self, answer: Answer) -> Bool {
+  @findings.has(answer) or any reader in @readers { reader.answer == answer }
+}
+
 // The number of honest nodes that really hold a piece with this fingerprint.
 pub fn Cluster.honest_holders(self, fingerprint: Fingerprint) -> Int {
   @nodes.count(place => place is some(node) and node.holds(fingerprint))
