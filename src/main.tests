@@ -603,3 +603,106 @@ test "a repair whose rounds run out is the last step" with scenarios {
     expect run.exit_code == 3 and run.stdout.ends_with(later)
   })
 }
+
+// The ticket's rules for the lines that follow a certified upload's, given who holds a piece of it
+// and what its readers answer.
+fn later_lines(
+  setup: Setup,
+  take holders: Set<Int>,
+  answer: Str,
+  wipes: [List<Int>],
+  should_repair: Bool,
+) -> Text {
+  size = setup.committee.size
+  honest =
+    Set.of(List.filled_by(size, id => id).filter(id => setup.liars.all(liar => liar.id != id)))
+  var lines = ""
+  for done in 0..=wipes.size {
+    if done > 0 {
+      named = List.filled_by(size, id => id).filter(id => wipes[done - 1].has(id))
+      holders.retain(id => not named.has(id))
+      lines += "wipe         nodes {named.map(id => "{id}").join(" ")}, held by {holders.size}\n"
+      if holders.size < size - (size - 1) / 3 * 2 {
+        return lines + "audit        LOST: too few honest nodes hold a piece\n"
+      }
+    }
+
+    if not should_repair { continue }
+    lacking = honest.size - holders.size
+    if lacking > 0 and answer == "invalid" {
+      lines += "repair       invalid, held by {holders.size}\n"
+    } else {
+      holders = copy honest
+      lines += "repair       {lacking} rebuilt, held by {holders.size}\n"
+    }
+  }
+
+  if should_repair or not wipes.is_empty() {
+    for id in 0..setup.reader_count { lines += "restore {id}    {answer}\n" }
+  }
+
+  lines + "audit        every rule held\n"
+}
+
+type SmallCount = Int where 1 <= it <= 10
+
+test "the later steps agree with a model, and leave the upload's lines alone" (
+  size: SmallCount,
+  seed: u64,
+) with scenarios {
+  with_tool(() => {
+    var dice = random.new(seed)
+    for conduct in Conduct.all {
+      options = Options {
+        files: [],
+        conducts: [conduct],
+        nodes: size,
+        liars: dice.below((size - 1) / 3 + 2),  // That may be one too many.
+        lies: [],
+        readers: dice.between(1, 2),
+        wipes: [],
+        repair: false,
+        rounds: 100,
+        seed: dice.next(),
+      }
+
+      wipes = List.filled_by(
+        dice.below(4),
+        _ => List.filled_by(dice.between(1, 3), _ => Int(dice.below(size))),
+      )
+
+      should_repair = dice.below(3) > 0
+      later = wipes.map(ids => " --wipe {ids.map(id => "{id}").join(",")}").join("")
+        + if should_repair { " --repair" } else { "" }
+      expect run_command(command_line(options) + later)
+        == expected_result(options, wipes, should_repair)
+    }
+  })
+}
+
+fn command_line(options: Options) -> Text {
+  "--uploader {options.conducts[0].name} --nodes {options.nodes} --liars {options.liars else 0}"
+    + " --readers {options.readers} --rounds {options.rounds} --seed {options.seed}"
+}
+
+// What the command gives without the later steps, with the model's lines in place of the audit's.
+fn expected_result(options: Options, wipes: [List<Int>], should_repair: Bool) -> CommandResult {
+  plain = run_command(command_line(options))
+  if plain.exit_code != 0 or plain.stdout.contains("certificate  none") { return plain }
+
+  var rng = random.new(options.seed)
+  setup = make_setup(options, edit rng)
+  run = simulation.run(setup, options.conducts[0], sample_file, rng.next())
+  certified = run.certificates()[0].fingerprint
+  holders = List
+    .filled_by(options.nodes, id => id)
+    .filter(id => run.cluster.nodes[id]?.piece?.manifest.fingerprint == certified)
+
+  (_, some(reading)) = plain.stdout.cut_text("reader 0     ") else panic("there's a reader")
+  answer = reading.cut_text(", from pieces").0
+  later = later_lines(setup, Set.of(holders), answer, wipes, should_repair)
+  CommandResult {
+    exit_code: if later.contains("LOST") { 4 } else { 0 },
+    stdout: plain.stdout.trim_suffix("audit        every rule held\n") + later,
+  }
+}

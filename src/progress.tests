@@ -5,6 +5,7 @@ import ./committee { Committee }
 import ./conduct { Conduct }
 import ./messages { Certificate, Message, Party }
 import ./pieces { Answer }
+import ./steps { Disaster }
 
 const deeds = "the deeds to the house"
 const reader_count = 2
@@ -70,7 +71,8 @@ fn Siege.certified(self) -> List<Fingerprint?> {
 
 fn Siege.play(edit self, max_rounds: Size) {
   for _ in 0..max_rounds {
-    if not @answers().has(none) and not @certified().has(none) { return }
+    is_repairing = @cluster.nodes.any(place => place?.repair is not none)
+    if not @answers().has(none) and not @certified().has(none) and not is_repairing { return }
     for sent in @cluster.outbox() {
       if @carry(sent) is some(reply) {
         _ = @carry(Envelope { from: sent.to, to: sent.from, message: reply })
@@ -101,4 +103,42 @@ test "an upload that can't be rebuilt is never certified, whatever the liars kee
   siege.play(5)
   expect siege.certified().all(fingerprint => fingerprint is none)
   expect siege.cluster.readers.all(reader => reader.certificate is none)
+}
+
+test "nodes that repair together get their own pieces back, whatever the liars keep saying" (
+  size: SmallCount,
+  is_honest: Bool,
+  seed: u64,
+) {
+  committee = Committee { size }
+  var siege = Siege.new(committee, if is_honest { :honest } else { :inconsistent }, seed)
+  siege.play(40)
+
+  // As many disks die as the backup can bear.
+  holders = committee.ids().filter(id => siege.cluster.nodes[id]?.piece is not none)
+  wiped = siege.rng.sample(holders, holders.size - committee.pieces_needed())
+  siege.cluster.begin(:wipe(Disaster { nodes: Set.of(wiped) }))
+  siege.cluster.begin(:repair)
+  siege.play(40)
+  for id, place in siege.cluster.nodes {
+    some(node) = place else continue
+    expect node.repair is none
+    expect node.piece
+      == if is_honest or (holders.has(id) and not wiped.has(id)) {
+        some(siege.stock[id])
+      } else {
+        none
+      }
+  }
+
+  // Then others die, so that the restore needs the rebuilt pieces.
+  if is_honest {
+    others = holders.filter(id => not wiped.has(id)).first_items(committee.max_liars())
+    siege.cluster.begin(:wipe(Disaster { nodes: Set.of(others) }))
+  }
+
+  siege.cluster.begin(:restore(2))
+  siege.play(40)
+  due: Answer = if is_honest { :file(copy deeds.bytes) } else { :invalid }
+  expect siege.answers() == [due, due, due, due]
 }

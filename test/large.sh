@@ -14,3 +14,15 @@ round_trip large
 
 seq 1 200000 > medium
 round_trip medium --nodes 256
+
+# Checks that the nodes heal after each wipe, and that the three restores then give the file.
+heals() {
+  "$PROGRAM" "$@" --repair > out
+  [ "$(grep -c '^restore .* the file, byte for byte' out)" = 3 ]
+}
+
+heals large --uploader stingy --lie corrupt --wipe 1,2 --wipe 3,5 --wipe 6
+[ "$(grep -c 'rebuilt, held by 5$' out)" = 4 ]
+
+heals medium --nodes 256 --wipe "$(seq -s , 0 84)"
+[ "$(grep -c 'rebuilt, held by 171$' out)" = 2 ]
