@@ -24,6 +24,7 @@ pub proof fn passed_upload_stays_uncertified(
   claim not later.cluster.has_accepted(certificate)
 
   if later.cluster.has_accepted(certificate) {
+    prove if run.cluster.uploader.certificate is some(held) { run.cluster.has_accepted(held.value) }
     small_gang_is_few_liars(later)
     cluster.only_uploads_are_certified(later.cluster, certificate)
     signers_were_counted(run, later, certificate)
@@ -40,7 +41,7 @@ proof fn small_gang_is_few_liars(run: Simulation) {
 
 proof fn signers_were_counted(run: Simulation, later: Simulation, certificate: Certificate) {
   require run.gang.is_small(), later.follows(run), later.cluster.has_few_liars()
-  require later.cluster.has_accepted(certificate)
+  require run.cluster.is_uploading, later.cluster.has_accepted(certificate)
   claim run.possible_signers(certificate.fingerprint, run.cluster.nodes.size)
     >= run.cluster.committee.quorum()
 

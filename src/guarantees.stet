@@ -18,9 +18,7 @@ spec fn saw_no_collision(reader: Reader, file: [u8]) -> Bool {
 pub proof fn honest_upload_comes_back(state: Cluster, file: List<u8>, reader: Reader) {
   require state.has_few_liars(), has_reader(state, reader), saw_no_collision(reader, file)
   require every place in state.nodes {
-    if place?.piece is some(piece) {
-      has_fingerprint(state.committee, file, piece.manifest.fingerprint)
-    }
+    if place?.signed is some(fingerprint) { has_fingerprint(state.committee, file, fingerprint) }
   }
 
   claim if reader.answer is some(answer) { answer == :file(file) }

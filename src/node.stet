@@ -281,7 +281,16 @@ fn Node.requests(self) -> List<Envelope> {
   reader = @repair else return []
   message: Message = if @certificate is some(certificate) { :fetch(certificate) } else { :ask }
   unheard = @committee.ids().filter(id => id != @id and not reader.has_piece(id))
-  unheard.map(id => Envelope { from: :node(@id), to: :node(id), message })
+  envelopes = unheard.map(id => Envelope { from: :node(@id), to: :node(id), message })
+  prove every envelope: Envelope {
+    if @must_send(envelope) and envelope.message is :ask | :fetch(_) {
+      envelope.is_among(envelopes)
+    }
+  } by {
+    if envelope.to is :node(to) { prove @committee.ids()[to] == to }
+  }
+
+  envelopes
 }
 
 fn Node.announcement(self) -> Message? {
