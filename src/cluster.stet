@@ -79,6 +79,7 @@ pub type Cluster {
   }
   // No message makes anyone honest lose ground.
   claim every method except [begin] { @has_kept(old self) }
+  claim every method { @continues(old self) }
 
 pub spec fn Cluster.has_kept(self, earlier: Cluster) -> Bool {
   @is_uploading == earlier.is_uploading
@@ -92,7 +93,27 @@ pub spec fn Cluster.has_kept(self, earlier: Cluster) -> Bool {
         @nodes[id] is none
       }
     })
-    and every id, reader in @readers { reader.has_kept(earlier.readers[id]) }
+    and (every id, reader in @readers { reader.has_kept(earlier.readers[id]) })
+    and (@is_uploading or @has_only_rebuilt(earlier))
+}
+
+// Whether this could be the same upload, after any messages and steps. No wipe touches the
+// uploader's certificate or a reader's answer.
+pub spec fn Cluster.continues(self, earlier: Cluster) -> Bool {
+  @committee == earlier.committee
+    and @uploader.has_kept(earlier.uploader)
+    and (every id, place in @nodes { (place is none) == (earlier.nodes[id] is none) })
+    and earlier.readers.size <= @readers.size
+    and every id, reader in earlier.readers { @readers[id].has_kept(reader) }
+}
+
+// Each honest node has the piece that it had, if any, unless it has rebuilt one that it lacked.
+pub spec fn Cluster.has_only_rebuilt(self, earlier: Cluster) -> Bool {
+  @nodes.size == earlier.nodes.size and every id, place in earlier.nodes {
+    if place is some(was) {
+      @nodes[id] is some(node) and (identical(node.piece, was.piece) or node.has_rebuilt(was))
+    }
+  }
 }
 
 // Whether this is an honest node with no certificate.
@@ -134,11 +155,30 @@ pub fn Cluster.new(
 // Goes on to a later step, without the uploader.
 pub fn Cluster.begin(edit self, step: Step) {
   require @uploader.certificate is not none
+  claim not @is_uploading
+
+  // The honest nodes that a wipe names lose their pieces and certificates, and nobody else does.
+  claim every id, place in @nodes {
+    if step is :wipe(disaster) and disaster.nodes.has(id) {
+      place?.piece is none and place?.certificate is none
+    } else {
+      identical(place?.piece, (old @nodes)[id]?.piece)
+        and identical(place?.certificate, (old @nodes)[id]?.certificate)
+    }
+  }
 
   @is_uploading = false
   @findings.clear()
   match step {
     :wipe(disaster) => for id in disaster.nodes {
+      invariant every at, place in @nodes {
+        if disaster.nodes.has(at) and not _rest.has(at) {
+          place?.piece is none and place?.certificate is none
+        } else {
+          identical(place, (old @nodes)[at])
+        }
+      }
+
       if edit @nodes[id] is some(node) { node.wipe() }
     }
     :repair => for edit place in @nodes {

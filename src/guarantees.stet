@@ -10,7 +10,7 @@ spec fn has_reader(state: Cluster, reader: Reader) -> Bool {
 }
 
 // SHA-256 has no collision between this file's pieces and those that the reader fetched.
-spec fn saw_no_collision(reader: Reader, file: [u8]) -> Bool {
+pub spec fn saw_no_collision(reader: Reader, file: [u8]) -> Bool {
   every piece in reader.fetched { piece.has_no_collision(reader.committee, file) }
 }
 

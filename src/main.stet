@@ -71,6 +71,7 @@ fn upload(
   }
 
   claim every audit.verdict(_, _, _) returned verdict { verdict is :held or result.has(verdict) }
+  claim every_step_left_enough() or any verdict in result { verdict is :broken(_) | :lost }
 
   conducts.map(conduct => {
     var run = simulation.run(setup, conduct, file, rng.next())
@@ -85,8 +86,13 @@ fn upload(
 // Takes a certified upload through the later steps while every rule holds, and prints their lines.
 // Returns the audit's last verdict.
 fn follow_up(edit run: Simulation, setup: Setup, conduct: Conduct, file: [u8]) -> Verdict {
+  claim run.cluster.continues(old run.cluster)
+  claim every_step_left_enough() or result is :broken(_) | :lost
+
   var verdict = audit.verdict(run, conduct, file)
   for step in setup.steps {
+    invariant every_step_left_enough() or verdict is :broken(_) | :lost
+
     if verdict is not :held or run.cluster.uploader.certificate is none { break }
     holders = run.play_step(step, setup.max_rounds)
     print_lines(report.step_lines(step, holders, file, run))
@@ -94,6 +100,13 @@ fn follow_up(edit run: Simulation, setup: Setup, conduct: Conduct, file: [u8]) -
   }
 
   verdict
+}
+
+// After each step so far, enough honest nodes held a piece to rebuild the file.
+spec fn every_step_left_enough() -> Bool {
+  every Simulation.play_step(run, _, _) returned holders {
+    holders.at_end >= run.cluster.committee.pieces_needed()
+  }
 }
 
 fn print_lines(lines: [Text]) {
@@ -128,6 +141,9 @@ fn main() -> u8 {
 
   claim result <= 4
 
+  // Nor can a wipe that leaves too few honest holders go unreported.
+  claim every_step_left_enough() or result is 1 | 4
+
   options = cli.read<Options>("backup-sim") catch e { return cli.report(e) }
   conducts: List<Conduct> = if options.conducts.is_empty() {
     [:honest]
@@ -144,6 +160,7 @@ fn main() -> u8 {
 
   var verdicts = List<Verdict>()
   for named in options.files {
+    invariant every_step_left_enough() or any verdict in verdicts { verdict is :broken(_) | :lost }
     invariant every report.verdict_lines(reported) returned _ { verdicts.has(reported) }
     invariant every verdict in verdicts {
       any report.verdict_lines(reported) returned _ { reported == verdict }

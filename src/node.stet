@@ -229,6 +229,15 @@ pub fn Node.start_repair(edit self) {
 
 // Passes a message on to its repair, if it's making one. Returns the answer that ends the repair.
 pub fn Node.mend(edit self, from: Party, message: Message) -> Answer? {
+  claim terminates
+
+  // It has its piece if it found the upload valid, and otherwise keeps nothing new.
+  claim if result is some(:file(_)) {
+    @certificate is some(certificate) and @holds(certificate.fingerprint)
+  } else {
+    identical(@piece, old @piece)
+  }
+
   // It hashes pieces only to give its answer.
   claim if result is none { pieces.label_of never called }
 

@@ -112,6 +112,20 @@ pub proof fn labels_bind(committee: Committee, file: List<u8>, piece: Piece) {
   claim piece.belongs_to(committee, file)
 }
 
+// The same assumption, of two pieces. It's needed where they may be no file's.
+pub spec fn Piece.has_no_collision_with(self, other: Piece) -> Bool {
+  (@manifest.fingerprint != other.manifest.fingerprint or @manifest.labels == other.manifest.labels)
+    and (label_of(@share) != label_of(other.share) or @share.bytes.value == other.share.bytes.value)
+}
+
+// Only one piece passes the check for each node, under one fingerprint.
+pub proof fn labels_allow_one_piece(committee: Committee, piece: Piece, other: Piece) {
+  require piece.matches_label(committee),
+    other.is_labeled_for(committee, piece.manifest.fingerprint)
+  require piece.share.index == other.share.index, piece.has_no_collision_with(other)
+  claim piece.share.bytes.value == other.share.bytes.value
+}
+
 pub type Answer = file(List<u8>) | invalid
 
 // A file is only answered if it has the fingerprint, and always is if these are its pieces.

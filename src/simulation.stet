@@ -91,6 +91,12 @@ pub data Holders { at_start: Int, at_end: Int }
 
 // Takes a later step, which has rounds of its own.
 pub fn Simulation.play_step(edit self, step: Step, max_rounds: Size) -> Holders {
+  claim @cluster.continues(old @cluster)
+  claim if step is not :wipe(_) { @cluster.has_only_rebuilt(old @cluster) }
+  claim @cluster.is_finished() or @rounds >= max_rounds
+  claim @cluster.uploader.certificate is some(certificate)
+    and result.at_end == @cluster.honest_holders(certificate.fingerprint)
+
   at_start = @cluster.certified_holders()
   @network.clear()
   @cluster.begin(step)
