@@ -24,5 +24,6 @@ heals() {
 heals large --uploader stingy --lie corrupt --wipe 1,2 --wipe 3,5 --wipe 6
 [ "$(grep -c 'rebuilt, held by 5$' out)" = 4 ]
 
-heals medium --nodes 256 --wipe "$(seq -s , 0 84)"
+# slow/repair.sh wipes as many as the backup can bear.
+heals medium --nodes 256 --wipe 0,1,2,253,254,255
 [ "$(grep -c 'rebuilt, held by 171$' out)" = 2 ]
