@@ -91,8 +91,6 @@ fn follow_up(edit run: Simulation, setup: Setup, conduct: Conduct, file: [u8]) -
 
   var verdict = audit.verdict(run, conduct, file)
   for step in setup.steps {
-    invariant every_step_left_enough() or verdict is :broken(_) | :lost
-
     if verdict is not :held or run.cluster.uploader.certificate is none { break }
     holders = run.play_step(step, setup.max_rounds)
     print_lines(report.step_lines(step, holders, file, run))

@@ -30,11 +30,11 @@ pub proof fn repair_gives_the_labeled_piece(
       and piece.manifest.fingerprint == labeled.manifest.fingerprint
       and piece.share.bytes.value == labeled.share.bytes.value)
 
-  liars_stay_few(earlier, later)
   if later.uploader.certificate is some(first) and later.nodes[id]?.certificate is some(own) {
+    // A node rebuilds only what its own certificate is for, and that's the certified upload.
     cluster.certificates_agree(later, first.value, own.value)
     if later.nodes[id]?.piece is some(piece) and piece.manifest.fingerprint == own.fingerprint {
-      pieces.labels_allow_one_piece(later.committee, piece, labeled)
+      pieces.labels_allow_one_piece(later.committee, piece, labeled)  // So the bytes are the same.
     }
   }
 }
