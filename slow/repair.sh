@@ -9,6 +9,7 @@ folder=$(mktemp -d)
 trap 'rm -r "$folder"' EXIT
 
 seq 1 200000 > "$folder/medium"
-"$PROGRAM" "$folder/medium" --nodes 256 --liars 0 --wipe "$(seq -s , 0 169)" --repair > "$folder/out"
+wiped=$(seq -s , 0 169)
+"$PROGRAM" "$folder/medium" --nodes 256 --liars 0 --wipe "$wiped" --repair > "$folder/out"
 grep -q '^repair       170 rebuilt, held by 256$' "$folder/out"
 [ "$(grep -c '^restore .* the file, byte for byte' "$folder/out")" = 3 ]
