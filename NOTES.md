@@ -51,7 +51,8 @@ uploader do. Rules 8 and 11 hold however many lie.
 - Nodes may issue certificates with different holders for one upload. The report shows one for each
   fingerprint, and prefers the uploader's.
 - Pieces whose padding isn't zero are inconsistent, even if they rebuild a file.
-- Files are held in memory, which takes about ten times a file's size with the default options.
+- Files are held in memory, which takes about ten times a file's size with the default options, and
+  about thirteen times with repairs and a restore.
 - Only an upload that has a certificate, and for which every rule held, goes on to the wipes, the
   repairs and the restore. They go on without its uploader, and change no line above their own.
 - Messages that are still on their way when an upload or a step ends never arrive.

@@ -3,7 +3,8 @@
 Simulates storage nodes that prove a backup was stored. A file is split into coded pieces, one for
 each node. The nodes exchange signed acknowledgments, and certify the upload once enough of them
 hold a piece. Readers rebuild the file from any sufficient subset, and encode it again to catch
-pieces that never belonged together. Meanwhile the network loses messages, and some nodes lie.
+pieces that never belonged together. Meanwhile the network loses messages, and some nodes lie. Later
+on, disks die, the nodes rebuild their lost pieces, and new readers restore the file.
 
 Of n nodes, up to f = (n - 1) / 3 may lie. A certificate needs n - f holders, and any n - 2f pieces
 rebuild the file.
@@ -45,8 +46,8 @@ Name your own files to upload those. `--help` lists every option, and a seed rep
     tmp/main --nodes 4 --liars 2 --lie fickle --uploader twofold --seed 4
 
 The second has too many liars, and shows the rules breaking. The exit code is 0 if every rule held,
-1 if one broke, 2 for a bad option or an unreadable file, and 3 if the rounds ran out too soon.
-A broken rule outweighs the rest, even a later file that can't be read.
+1 if one broke, 2 for a bad option or an unreadable file, 3 if the rounds ran out too soon, and 4 if
+a wipe lost a backup. They outrank each other in the order 1, 4, 2, 3, 0.
 
 | `--uploader` | What it does |
 |-|-|
@@ -85,6 +86,43 @@ for an upload of the forgers' own made-up file.
 
 The protocol is in src/node.stet, src/reader.stet and src/uploader.stet.
 
+## Losing disks, repairing and restoring
+
+`--wipe 2,5` is one disaster. Each honest node that it names loses its piece and its certificate,
+and a liar carries on as before. Repeat the option for disasters that follow one another.
+
+With `--repair`, each honest node that lacks its piece of the certified upload fetches and checks
+that upload as a reader does. It then keeps its own rebuilt piece, even in place of a rival
+upload's, unless it finds the upload invalid.
+
+With either option, an upload that has a certificate, and for which every rule held, goes on without
+its uploader:
+
+1. a repair, with `--repair`;
+2. each wipe in turn, followed by a repair with `--repair`;
+3. a restore, by `--readers` new readers who know nothing yet.
+
+Each repair, and the restore, has `--rounds` rounds of its own, with the same loss and liars.
+
+    tmp/main --uploader stingy --lie corrupt --readers 1 --wipe 2,5 --repair
+
+That report ends with these lines. "Held by" counts the honest nodes that then hold their piece of
+the certified upload.
+
+    repair       2 rebuilt, held by 5
+    wipe         nodes 2 5, held by 3
+    repair       2 rebuilt, held by 5
+    restore 0    the file, byte for byte
+    audit        every rule held
+
+No later step is taken once a step's rounds run out, which is UNFINISHED, or once a wipe leaves
+fewer honest holders than it takes to rebuild, which is LOST. Without `--repair`, that run ends:
+
+    wipe         nodes 2 5, held by 1
+    audit        LOST: too few honest nodes hold a piece
+
+Each node that rebuilds its piece takes about twice as long as a reader does.
+
 ## What's proved
 
 These are proved of the code that runs, for any messages in any order, so for every kind of liar and
@@ -94,8 +132,10 @@ among the pieces involved. The rules have their numbers from NOTES.md.
 
 - **Rules 1 and 2.** No uploader, honest node or reader accepts a certificate unless enough honest
   nodes hold pieces to rebuild the file without the liars. All that they accept have the same
-  fingerprint, which is one that the uploader uploaded (src/cluster.stet).
-- An honest node takes its piece only from the uploader, and never drops or swaps it.
+  fingerprint, which is one that the uploader uploaded (src/cluster.stet). After a wipe, the first
+  of those says only that enough of them once held a piece, and the second holds as before.
+- During the upload, an honest node takes its piece only from the uploader, and never drops or swaps
+  it.
 - Any n - 2f of a file's pieces rebuild it, in any order (src/erasure.stet).
 - **Rule 3.** An honest uploader sends only the file's pieces, and every reader who finishes gets
   that file, byte for byte. This covers a whole simulated run, from the file to the readers' answers
@@ -107,15 +147,18 @@ among the pieces involved. The rules have their numbers from NOTES.md.
 - **Rule 6: nobody loses ground.** Whatever a liar says, no honest party loses a piece, an
   acknowledgment, a certificate or an answer. Each takes in every good message, gives the reply that
   it owes, and in every round sends again whatever may still be needed (src/cluster.stet and
-  src/simulation.stet).
-- **Rule 6: nothing stalls.** Suppose that the upload is honest, or an honest node has a
+  src/simulation.stet). This leaves out the pieces that a repair fetches, and the rival's piece that
+  it replaces.
+- **Rule 6: nothing stalls** during the upload. Suppose that it's honest, or an honest node has a
   certificate. Then until everyone is done, some message that an honest party keeps sending, or its
   reply, would get someone further (src/progress.stet). The proof stops there. That a run therefore
   ends, if what's repeated gets through at last, is argued in that file's comment, and no number of
   rounds is proved.
-- No message makes a node or the uploader panic as it's handled, or hangs them or a reader.
-- The audit names each breach that it looks for just when it has happened, for any number of nodes
-  or liars (src/audit.stet).
+- No message makes a node or the uploader panic as it's handled, outside a repair, or hangs them or
+  a reader.
+- The audit names each breach that it looks for just when it has happened, and otherwise says LOST
+  just when too few honest nodes hold a certified upload, for any number of nodes or liars
+  (src/audit.stet).
 - **Rule 7.** If the audit passes an upload that has no certificate, no uploader, honest node or
   reader accepts one, however many more rounds are played (src/cutoff.stet). Unlike the rest, this
   is about the six lies above, since the count depends on what each of them signs.
@@ -123,6 +166,14 @@ among the pieces involved. The rules have their numbers from NOTES.md.
   The command returns 1 just when one of them is a breach, and 0 only if every one held
   (src/main.stet). That leaves out a command that's stopped first, as by a closed pipe or a lack of
   memory.
+- **Rule 9.** A repair never touches a node's piece of the certified upload. Any piece that it gives
+  a node has the certified fingerprint, and the bytes that were labeled for that node under it
+  (src/recovery.stet, as is the next). A node that finds the upload invalid keeps no new piece.
+- **Rule 10.** After any wipes and repairs, a reader who finishes has the answer of every earlier
+  reader who did.
+- **Rule 11.** If any step that's taken leaves fewer honest holders than it takes to rebuild, the
+  command returns 4, or 1 for a breach (src/main.stet). Like rule 8, that's for any number of liars,
+  and leaves out a command that's stopped first.
 
 Signatures aren't real. The proofs take `is_signed` and `honest_holders` in src/cluster.stet as the
 meaning of "signed" and "hold", so those two are only tested.
@@ -130,12 +181,16 @@ meaning of "signed" and "hold", so those two are only tested.
 ## What's only tested
 
 - That runs finish within their rounds. That's tried with the six lies, and with liars that send
-  random messages of every kind before each honest one (src/progress.tests).
+  random messages of every kind before each honest one (src/progress.tests). The same goes for
+  repairs and restores, and for every node that lacks a piece getting one.
+- That the steps are the ones that the options ask for, in their order, and that they leave the
+  upload's lines alone. Their lines are compared with a model's (src/main.tests).
+- That the audit is shown the answers of the repairing nodes.
 - That the count for an upload that's cut short takes in no more nodes than the rule above says, and
   that a run with more `--rounds` begins just as the shorter one did.
 - That a certificate which a liar shows to one reader alone reaches the nodes.
-- That nothing else panics, such as a reader while it rebuilds a file. A collision in SHA-256 could
-  make one panic.
+- That nothing else panics, such as a reader or a repairing node while it rebuilds a file. A
+  collision in SHA-256 could make one panic.
 - That the rounds of an upload that never finishes take no longer for a large file (test/stuck.sh).
   It's proved that a piece isn't hashed again each time that it's sent.
 - That labels and fingerprints hash every byte that they should.
@@ -147,4 +202,4 @@ meaning of "signed" and "hold", so those two are only tested.
 ## What's checked at run time
 
 Each message is checked for forged signatures as it arrives. Each run is also audited against the
-rules in NOTES.md, which gives the report's last line.
+rules in NOTES.md, after its upload and after each later step. That gives the report's last line.
