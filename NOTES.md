@@ -1,11 +1,17 @@
 # Notes
 
 ## Open questions about the spec
-None.
+- **What should a restore do if the nodes nearby can't supply enough pieces?** The ticket has it fetch
+  from those nodes, but one of them may lie, or have no piece, and rule 6 says that every reader
+  finishes. The rule wins, so in just that case a reader goes on to the other nodes, which charge.
+  If you'd sooner have no restore than a bill, rule 6 needs an exception.
+- **How long should a reader wait for the nodes nearby?** A real one can't tell a silent node from
+  lost messages, so it would need a timeout, and would sometimes pay for a piece that's next door.
+  The ticket gives none, so the simulator stands in for one that's never wrong.
 
 ## Rules that must always hold
-Rules 1 to 7, 9 and 10 hold while fewer than a third of the nodes lie, whatever the network and the
-uploader do. Rules 8 and 11 hold however many lie.
+Rules 1 to 7, 9, 10 and 13 hold while fewer than a third of the nodes lie, whatever the network and
+the uploader do. Rules 8, 11 and 12 hold however many lie.
 
 1. No certificate is issued unless enough honest nodes hold pieces to rebuild my backup without
    the liars.
@@ -23,6 +29,8 @@ uploader do. Rules 8 and 11 hold however many lie.
 10. Every restore that finishes gets the answer that the first readers got, however many wipes and
     repairs came between.
 11. If a wipe leaves too few honest holders to rebuild my backup, the command never exits with 0.
+12. For the same seed, `--near` changes no line above the restore's.
+13. A restore that finishes gives the same answer with `--near` as without it.
 
 ## Other rules
 - Acknowledgments are signed, and the simulator stands in for the signatures. So a certificate names
@@ -60,6 +68,10 @@ uploader do. Rules 8 and 11 hold however many lie.
 - A repair ends when each node that lacked its piece has rebuilt it or found the upload invalid. One
   that found it invalid tries again in the next repair.
 - If a restore's rounds run out, the readers who had finished still give their answers.
+- With `--near`, a restore's reader fetches only from the nodes nearby, until it has every good piece
+  that they would serve, even a liar's. If those are too few, it then asks all the nodes for the rest.
+- If a third of the nodes or more lie, rule 6 doesn't apply, and a reader never goes past the nodes
+  nearby. Its restore is UNFINISHED if they can't supply it.
 - A `sly` liar's first reader is the upload's, and not a repairing node or a restore's reader.
 - A wipe that leaves too few honest holders is LOST, even if the upload is invalid, or the liars
   would serve the rest.
