@@ -3,7 +3,7 @@ import ./committee { Committee, NodeCount, NodeId }
 import ./liars { Liar, Lie }
 import ./pieces
 import ./simulation { Setup }
-import ./steps { Disaster, Step }
+import ./steps { NodeList, Step }
 
 fn setup_of(size: NodeCount, lies: [Lie], seed: u64) -> Setup {
   committee = Committee { size }
@@ -195,7 +195,7 @@ fn later_breaches(forgers: Size, conduct: Conduct, reader_count: Size, step: Ste
     if run.cluster.uploader.certificate is none { continue }
     :broken(earlier) = verdict(run, conduct, "deeds") else panic("two honest nodes are too few")
 
-    _ = run.play_step(:wipe(Disaster { nodes: Set.of(setup.committee.ids()) }), 30)
+    _ = run.play_step(:wipe(NodeList { nodes: Set.of(setup.committee.ids()) }), 30)
     _ = run.play_step(step, 30)
     :broken(later) = verdict(run, conduct, "deeds") else panic("they're still too few")
     found.extend(later.filter(breach => not earlier.has(breach)))
@@ -218,7 +218,7 @@ test "a wipe breaks no rule, and loses the backup just when it leaves too few ho
   size: NodeCount = each(1, 2, 3, 4, 5, 6, 7, 10, 13)
   var run = simulation.run(setup_of(size, [], 1), :honest, "deeds", 1)
   for id in 0..size {
-    _ = run.play_step(:wipe(Disaster { nodes: Set.of([NodeId(id)]) }), 0)
+    _ = run.play_step(:wipe(NodeList { nodes: Set.of([NodeId(id)]) }), 0)
     expect verdict(run, :honest, "deeds")
       == if id < (size - 1) / 3 * 2 { Verdict.held } else { :lost }
   }

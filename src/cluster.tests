@@ -1,6 +1,6 @@
 import ./pieces
 import ./samples { Sample, four }
-import ./steps { Disaster }
+import ./steps { NodeList }
 
 const diary = Sample.diary
 const will = Sample.will
@@ -94,7 +94,7 @@ fn split_cluster() -> Cluster {
   cluster
 }
 
-fn Cluster.wipe(edit self, ids: [NodeId]) { @begin(:wipe(Disaster { nodes: Set.of(ids) })) }
+fn Cluster.wipe(edit self, ids: [NodeId]) { @begin(:wipe(NodeList { nodes: Set.of(ids) })) }
 
 test "a wipe takes the named nodes' pieces and certificates, but their signatures stand" {
   var cluster = split_cluster()

@@ -10,7 +10,7 @@ import ./liars { Liar, Lie }
 import ./network { Percent }
 import ./report
 import ./simulation { Setup, Simulation }
-import ./steps { Disaster }
+import ./steps { NodeList }
 
 const sample_name = "(sample)"
 const sample_file = "A backup is only as good as the last time that you restored it.\n"
@@ -24,7 +24,7 @@ data Options {
   lies: List<Lie>,          // how they lie, taken in turn (default: a mix)
   readers: Size = 3,        // how many readers fetch each upload
   loss: Percent = 20,       // the percentage of messages that are lost
-  wipes: List<Disaster>,    // later, lose these nodes' disks together, as in 1,2
+  wipes: List<NodeList>,    // later, lose these nodes' disks together, as in 1,2
   repair: Bool,             // have the nodes rebuild missing pieces, before and after each wipe
   rounds: Size = 500,       // give up on an upload or a later step after this many rounds
   seed: u64 = 1,            // the same seed repeats a run

@@ -5,7 +5,7 @@ import ./committee { Committee }
 import ./conduct { Conduct }
 import ./messages { Certificate, Message, Party }
 import ./pieces { Answer }
-import ./steps { Disaster }
+import ./steps { NodeList }
 
 const deeds = "the deeds to the house"
 const reader_count = 2
@@ -117,7 +117,7 @@ test "nodes that repair together get their own pieces back, whatever the liars k
   // As many disks die as the backup can bear.
   holders = committee.ids().filter(id => siege.cluster.nodes[id]?.piece is not none)
   wiped = siege.rng.sample(holders, holders.size - committee.pieces_needed())
-  siege.cluster.begin(:wipe(Disaster { nodes: Set.of(wiped) }))
+  siege.cluster.begin(:wipe(NodeList { nodes: Set.of(wiped) }))
   siege.cluster.begin(:repair)
   siege.play(40)
   for id, place in siege.cluster.nodes {
@@ -134,7 +134,7 @@ test "nodes that repair together get their own pieces back, whatever the liars k
   // Then others die, so that the restore needs the rebuilt pieces.
   if is_honest {
     others = holders.filter(id => not wiped.has(id)).first_items(committee.max_liars())
-    siege.cluster.begin(:wipe(Disaster { nodes: Set.of(others) }))
+    siege.cluster.begin(:wipe(NodeList { nodes: Set.of(others) }))
   }
 
   siege.cluster.begin(:restore(2))

@@ -1,30 +1,30 @@
 // What happens to a backup after it's certified.
 import ./committee { NodeId }
 
-// The nodes whose disks die together. It's written as their numbers, with commas between.
-pub data Disaster { nodes: Set<NodeId> }
+// The nodes that an option names. It's written as their numbers, with commas between.
+pub data NodeList { nodes: Set<NodeId> }
 
-pub Disaster is Shown {
+pub NodeList is Shown {
   fn text(self) -> Text { @nodes.keys().map(id => "{id}").join(",") }
 }
 
-pub Disaster is FromText {
+pub NodeList is FromText {
   misfit = "must be node numbers separated by commas"
 
-  fn read(text: Str) -> Disaster? {
+  fn read(text: Str) -> NodeList? {
     var nodes = Set<NodeId>()
     for number in text.split(',') { nodes.add(try NodeId.of(try number.parse_digits(10))) }
-    Disaster { nodes }
+    NodeList { nodes }
   }
 }
 
 pub type Step =
-  | wipe(Disaster)
+  | wipe(NodeList)  // of these nodes' disks, together
   | repair
   | restore(Size)  // by this many new readers
 
 // The steps that the options ask for, in order.
-pub fn plan(disasters: [Disaster], should_repair: Bool, reader_count: Size) -> List<Step> {
+pub fn plan(disasters: [NodeList], should_repair: Bool, reader_count: Size) -> List<Step> {
   if disasters.is_empty() and not should_repair { return [] }
 
   repair: List<Step> = if should_repair { [:repair] } else { [] }
