@@ -1,7 +1,8 @@
 // The rules that an honest reader follows for one upload.
 //
 // 1. Ask the nodes for a certificate, and keep the first that has a quorum.
-// 2. Fetch pieces of that upload, and keep those that match their labels.
+// 2. Fetch pieces of that upload, and keep those that match their labels. If some nodes are named
+//    as nearby, fetch only from those, until told to look further.
 // 3. With enough of them, rebuild the file, encode it again, and answer.
 import ./committee { Committee, NodeId }
 import ./messages { Certificate, Envelope, Message, Party }
@@ -10,6 +11,8 @@ import ./pieces { Answer, Piece }
 pub type Reader {
   pub readonly committee: Committee,
   pub readonly id: Size,
+  // The only nodes that it fetches pieces from, or none if any will do.
+  pub readonly near: Set<NodeId>? = none,
   pub readonly certificate: Frozen<Certificate>? = none,
   pub readonly fetched: List<Piece> = [],
   pub readonly answer: Answer? = none,
@@ -21,6 +24,9 @@ pub type Reader {
     @fetched.is_empty()
   }
   claim @fetched.all_distinct(piece => piece.share.index)
+  claim if @near is some(near) {
+    every piece in @fetched { near.has(piece.share.index) }
+  }
   // It answers as soon as it has enough pieces, and not before.
   claim if @answer is some(answer) {
     @fetched.size == @committee.pieces_needed()
@@ -39,7 +45,12 @@ pub spec fn Reader.has_kept(self, earlier: Reader) -> Bool {
     and (earlier.answer is none or identical(@answer, earlier.answer))
 }
 
-pub fn Reader.new(committee: Committee, id: Size) -> Reader { Reader { committee, id } }
+pub fn Reader.new(committee: Committee, id: Size, take near: Set<NodeId>? = none) -> Reader {
+  Reader { committee, id, near }
+}
+
+// Stops waiting for the nodes nearby, and fetches the rest of its pieces from any node.
+pub fn Reader.look_further(edit self) { @near = none }
 
 pub spec fn Reader.has_fetched(self, index: Int) -> Bool {
   any piece in @fetched { piece.share.index == index }
@@ -53,6 +64,7 @@ pub spec fn Reader.has_heard(self, from: Party, message: Message) -> Bool {
     :piece(piece) => @answer is not none
       or @has_fetched(piece.share.index)
       or not (from == :node(piece.share.index)
+        and (@near is not some(near) or near.has(piece.share.index))
         and @certificate is some(certificate)
         and piece.is_labeled_for(@committee, certificate.fingerprint))
     :store(_) | :ack(_) | :noted | :ask | :fetch(_) => true
@@ -60,7 +72,7 @@ pub spec fn Reader.has_heard(self, from: Party, message: Message) -> Bool {
 }
 
 // Whether it has to send this in each round. Until it has its answer, it asks every node for a
-// certificate, and then for each piece that it lacks.
+// certificate, and then for each piece that it lacks, or just those that are nearby.
 pub spec fn Reader.must_send(self, envelope: Envelope) -> Bool {
   :node(to) = envelope.to else return false
   envelope.from == :reader(@id)
@@ -68,7 +80,9 @@ pub spec fn Reader.must_send(self, envelope: Envelope) -> Bool {
     and @answer is none
     and match envelope.message {
       :ask => @certificate is none
-      :fetch(certificate) => identical(@certificate, some(certificate)) and not @has_fetched(to)
+      :fetch(certificate) => identical(@certificate, some(certificate))
+        and not @has_fetched(to)
+        and (@near is not some(near) or near.has(to))
       :store(_) | :ack(_) | :certified(_) | :noted | :piece(_) => false
     }
 }
@@ -76,7 +90,7 @@ pub spec fn Reader.must_send(self, envelope: Envelope) -> Bool {
 // Handles a message whose signatures have been checked.
 pub fn Reader.receive(edit self, from: Party, message: Message) {
   claim terminates
-  claim @committee == old @committee and @id == old @id
+  claim @committee == old @committee and @id == old @id and identical(@near, old @near)
   claim @has_heard(from, message)
   claim identical(@certificate, old @certificate)
     or (old @certificate is none
@@ -104,7 +118,7 @@ pub fn Reader.outbox(self) -> List<Envelope> {
 
   if @answer is not none { return [] }
   message: Message = if @certificate is some(certificate) { :fetch(certificate) } else { :ask }
-  unheard = @committee.ids().filter(id => not @has_piece(id))
+  unheard = @committee.ids().filter(id => @certificate is none or @wants_piece(id))
   envelopes = unheard.map(id => Envelope { from: :reader(@id), to: :node(id), message })
   prove every envelope: Envelope {
     if @must_send(envelope) { envelope.is_among(envelopes) }
@@ -119,9 +133,14 @@ pub fn Reader.has_piece(self, index: NodeId) -> Bool {
   @fetched.any(piece => piece.share.index == index)
 }
 
+// Whether it would take this node's piece, if it still needs any.
+pub fn Reader.wants_piece(self, index: NodeId) -> Bool {
+  not @has_piece(index) and (@near is not some(near) or near.has(index))
+}
+
 fn Reader.keep(edit self, piece: Piece) {
   certificate = @certificate else return
-  if @answer is not none or @has_piece(piece.share.index) { return }
+  if @answer is not none or not @wants_piece(piece.share.index) { return }
   if not piece.is_labeled_for(@committee, certificate.fingerprint) { return }
 
   @fetched.push(piece)

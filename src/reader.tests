@@ -53,6 +53,29 @@ test "a reader keeps its pieces and its answer, whatever a liar says" {
   expect reader.answer == :file(copy diary.file.bytes)
 }
 
+fn reader_near(ids: [NodeId]) -> Reader { Reader.new(four, 0, Set.of(ids)) }
+
+test "a reader asks any node for the certificate, but takes pieces only from those nearby" {
+  var reader = reader_near([3, 1])
+  expect reader.outbox().map(sent => sent.message) == List.filled(4, Message.ask)
+  reader.receive(:node(0), :certified(diary.certificate([0, 1, 2])))
+  expect reader.outbox().map(sent => sent.to) == [:node(1), :node(3)]
+  for index in 0..4 { reader.hear_piece(diary.piece(index)) }
+  expect reader.fetched == [diary.piece(1), diary.piece(3)]
+  expect reader.answer == :file(copy diary.file.bytes)
+}
+
+test "a reader that looks further keeps the pieces from nearby, and asks for the rest" {
+  var reader = reader_near([3, 1])
+  reader.receive(:node(0), :certified(diary.certificate([0, 1, 2])))
+  reader.hear_piece(diary.piece(1))
+  reader.look_further()
+  expect reader.outbox().map(sent => sent.to) == [:node(0), :node(2), :node(3)]
+  reader.hear_piece(diary.piece(2))
+  expect reader.fetched == [diary.piece(1), diary.piece(2)]
+  expect reader.answer == :file(copy diary.file.bytes)
+}
+
 type SmallCount = Int where 1 <= it <= 10
 type SmallSize = Int where 0 <= it <= 40
 
