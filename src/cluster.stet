@@ -184,7 +184,9 @@ pub fn Cluster.begin(edit self, step: Step) {
     :repair => for edit place in @nodes {
       if edit place is some(node) { node.start_repair() }
     }
-    :restore(count) => for _ in 0..count { @readers.push(Reader.new(@committee, @readers.size)) }
+    :restore(count, near) => for _ in 0..count {
+      @readers.push(Reader.new(@committee, @readers.size, near?.nodes))
+    }
   }
 }
 

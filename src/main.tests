@@ -8,6 +8,7 @@ fn with_tool(scene: fn()) {
     files: [
       ("diary", "Dear diary\n"),
       ("empty", ""),
+      ("ledger.txt", "January: 1,250.00\nFebruary: 980.50\n"),
       ("monday", "first backup\n"),
       ("tuesday", "second backup\n"),
     ],
@@ -604,6 +605,150 @@ test "a repair whose rounds run out is the last step" with scenarios {
   })
 }
 
+test "--near alone restores from the nodes nearby, and names their pieces" with scenarios {
+  report = """
+    nodes        7, of which 2 may lie
+    thresholds   5 to certify, 3 to rebuild
+    liars        0 corrupt, 4 fickle
+
+    upload       (sample), 64 bytes, honest
+    certificate  b84b8bd791f5d5e2, signed by nodes 0 1 4 5 6
+    stored       declared by 5 of 5 honest nodes, held by 5
+    uploader     has a certificate
+    reader 0     the file, byte for byte, from pieces 1 2 6
+    reader 1     the file, byte for byte, from pieces 2 5 6
+    reader 2     the file, byte for byte, from pieces 2 3 6
+    network      9 rounds, 589 messages, 99 lost, 0 forged
+    restore 0    the file, byte for byte, from pieces 1 2 3
+    restore 1    the file, byte for byte, from pieces 1 2 3
+    restore 2    the file, byte for byte, from pieces 1 2 3
+    audit        every rule held
+
+    """
+  expect_report("--near 1,2,3", 0, report)
+}
+
+test "the nodes nearby may be in any order, repeated, and more than enough" with scenarios {
+  report = """
+    nodes        7, of which 2 may lie
+    thresholds   5 to certify, 3 to rebuild
+    liars        0 corrupt, 4 fickle
+
+    upload       (sample), 64 bytes, honest
+    certificate  b84b8bd791f5d5e2, signed by nodes 1 2 3 5 6
+    stored       declared by 5 of 5 honest nodes, held by 5
+    uploader     has a certificate
+    reader 0     the file, byte for byte, from pieces 2 3 4
+    network      7 rounds, 358 messages, 70 lost, 0 forged
+    wipe         nodes 1 2, held by 3
+    restore 0    the file, byte for byte, from pieces 3 5 6
+    audit        every rule held
+
+    """
+  expect_report("--readers 1 --wipe 1,2 --near 6,3,1,5,3", 0, report)
+}
+
+test "a restore takes rebuilt pieces from the nodes nearby" with scenarios {
+  report = """
+    nodes        7, of which 2 may lie
+    thresholds   5 to certify, 3 to rebuild
+    liars        0 corrupt, 4 fickle
+
+    upload       (sample), 64 bytes, honest
+    certificate  b84b8bd791f5d5e2, signed by nodes 0 1 2 3 5
+    stored       declared by 5 of 5 honest nodes, held by 5
+    uploader     has a certificate
+    reader 0     the file, byte for byte, from pieces 2 4 6
+    reader 1     the file, byte for byte, from pieces 1 3 5
+    network      10 rounds, 558 messages, 100 lost, 0 forged
+    repair       0 rebuilt, held by 5
+    wipe         nodes 1 2, held by 3
+    repair       2 rebuilt, held by 5
+    restore 0    the file, byte for byte, from pieces 1 2 6
+    restore 1    the file, byte for byte, from pieces 1 2 6
+    audit        every rule held
+
+    """
+  expect_report("--readers 2 --wipe 1,2 --repair --near 1,2,6", 0, report)
+}
+
+test "an invalid upload is restored from nearby too, and one with no certificate isn't"
+    with scenarios {
+  report = """
+    nodes        7, of which 2 may lie
+    thresholds   5 to certify, 3 to rebuild
+    liars        0 corrupt, 4 fickle
+
+    upload       (sample), 64 bytes, inconsistent
+    certificate  c076c7f5f2381968, signed by nodes 1 2 3 5 6
+    stored       declared by 5 of 5 honest nodes, held by 5
+    uploader     has a certificate
+    reader 0     invalid, from pieces 2 3 4
+    network      7 rounds, 358 messages, 70 lost, 0 forged
+    restore 0    invalid, from pieces 2 5 6
+    audit        every rule held
+
+    upload       (sample), 64 bytes, short
+    certificate  none
+    uploader     has no certificate
+    reader 0     unfinished, with no certificate
+    network      500 rounds, 14,673 messages, 2,977 lost, 0 forged
+    audit        every rule held
+
+    """
+  expect_report("--uploader inconsistent --uploader short --readers 1 --near 2,5,6", 0, report)
+}
+
+test "two of four nodes are enough to have nearby" with scenarios {
+  report = """
+    nodes        4, of which 1 may lie
+    thresholds   3 to certify, 2 to rebuild
+    liars        none
+
+    upload       ledger.txt, 35 bytes, honest
+    certificate  0823e069ffebf3fc, signed by nodes 0 1 3
+    stored       declared by 4 of 4 honest nodes, held by 4
+    uploader     has a certificate
+    reader 0     the file, byte for byte, from pieces 0 1
+    reader 1     the file, byte for byte, from pieces 0 3
+    network      6 rounds, 188 messages, 0 lost, 0 forged
+    restore 0    the file, byte for byte, from pieces 2 3
+    restore 1    the file, byte for byte, from pieces 2 3
+    audit        every rule held
+
+    """
+  expect_report("ledger.txt --nodes 4 --liars 0 --loss 0 --readers 2 --near 3,2", 0, report)
+}
+
+test "a backup that's lost isn't restored from nearby" with scenarios {
+  report = """
+    nodes        7, of which 2 may lie
+    thresholds   5 to certify, 3 to rebuild
+    liars        0 corrupt, 4 fickle
+
+    upload       (sample), 64 bytes, honest
+    certificate  b84b8bd791f5d5e2, signed by nodes 1 2 3 5 6
+    stored       declared by 5 of 5 honest nodes, held by 5
+    uploader     has a certificate
+    reader 0     the file, byte for byte, from pieces 2 3 4
+    network      7 rounds, 358 messages, 70 lost, 0 forged
+    wipe         nodes 3 5 6, held by 2
+    audit        LOST: too few honest nodes hold a piece
+
+    """
+  expect_report("--readers 1 --wipe 3,5,6 --near 1,2,3", 4, report)
+}
+
+test "a --near that's empty, malformed, out of range or too short exits with 2 before any report"
+    with scenarios {
+  list =
+    each("1,2,2", "1,2,7", "1,2,256", "", "1,2,3,", "1,,2,3", "1,2,-3", "1-3", "1,2,3 --nodes 6")
+  with_tool(() => {
+    run = run_command("--near={list}")
+    expect run.exit_code == 2 and run.stdout == "" and run.stderr.contains("--near")
+  })
+}
+
 // The ticket's rules for the lines that follow a certified upload's, given who holds a piece of it
 // and what its readers answer.
 fn later_lines(
@@ -662,6 +807,7 @@ test "the later steps agree with a model, and leave the upload's lines alone" (
         readers: dice.between(1, 2),
         wipes: [],
         repair: false,
+        near: none,
         rounds: 100,
         seed: dice.next(),
       }

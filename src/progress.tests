@@ -137,7 +137,7 @@ test "nodes that repair together get their own pieces back, whatever the liars k
     siege.cluster.begin(:wipe(NodeList { nodes: Set.of(others) }))
   }
 
-  siege.cluster.begin(:restore(2))
+  siege.cluster.begin(:restore(2, none))
   siege.play(40)
   due: Answer = if is_honest { :file(copy deeds.bytes) } else { :invalid }
   expect siege.answers() == [due, due, due, due]

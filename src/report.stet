@@ -46,9 +46,12 @@ pub fn step_lines(step: Step, holders: Holders, file: [u8], run: Simulation) -> 
   match step {
     :wipe(disaster) => [row("wipe", "nodes {id_list(disaster.nodes.keys())}, {held}")]
     :repair => [row("repair", "{repairing(holders, run)}, {held}")]
-    :restore(count) => {
+    :restore(count, near) => {
       readers = run.cluster.readers.last_items(count)
-      List.filled_by(count, at => row("restore {at}", restoring(readers[at], file)))
+      List.filled_by(
+        count,
+        at => row("restore {at}", restoring(readers[at], file, near is not none)),
+      )
     }
   }
 }
@@ -89,8 +92,9 @@ fn repairing(holders: Holders, run: Simulation) -> Text {
   "{holders.at_end - holders.at_start} rebuilt"
 }
 
-fn restoring(reader: Reader, file: [u8]) -> Text {
-  if reader.answer is some(answer) { finding(answer, file) } else { "unfinished" }
+fn restoring(reader: Reader, file: [u8], shows_pieces: Bool) -> Text {
+  answer = reader.answer else return "unfinished"
+  if shows_pieces { reading(reader, file) } else { finding(answer, file) }
 }
 
 fn finding(answer: Answer, file: [u8]) -> Text {

@@ -21,12 +21,19 @@ pub NodeList is FromText {
 pub type Step =
   | wipe(NodeList)  // of these nodes' disks, together
   | repair
-  | restore(Size)  // by this many new readers
+  | restore(Size, NodeList?)  // by this many new readers, with any nodes that are nearby
 
 // The steps that the options ask for, in order.
-pub fn plan(disasters: [NodeList], should_repair: Bool, reader_count: Size) -> List<Step> {
-  if disasters.is_empty() and not should_repair { return [] }
+pub fn plan(
+  disasters: [NodeList],
+  should_repair: Bool,
+  reader_count: Size,
+  near: NodeList?,
+) -> List<Step> {
+  if disasters.is_empty() and not should_repair and near is none { return [] }
 
   repair: List<Step> = if should_repair { [:repair] } else { [] }
-  repair + disasters.flat_map(disaster => [Step.wipe(disaster)] + repair) + [:restore(reader_count)]
+  repair
+    + disasters.flat_map(disaster => [Step.wipe(disaster)] + repair)
+    + [:restore(reader_count, near)]
 }
