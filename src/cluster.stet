@@ -1,9 +1,9 @@
 // The uploader, the honest nodes and the readers of one upload, and what's true of them together.
 //
-// Only `begin` and `deliver` change them. The first takes any step after the upload, and the second
-// any message from anyone at any time, so long as no signature and no sender's name is forged. So
-// the claims here cover every liar, every uploader, every series of steps and every way that a
-// network can lose, repeat or reorder messages.
+// Only `begin`, `time_out` and `deliver` change them. They take any step after the upload, any
+// reader's timeout, and any message from anyone at any time, so long as no signature and no
+// sender's name is forged. So the claims here cover every liar, every uploader, every series of
+// steps and every way that a network can lose, repeat or reorder messages.
 import ./committee { Committee, NodeId }
 import ./messages { Ack, Certificate, Envelope, Message, Party }
 import ./node { Node }
@@ -189,6 +189,9 @@ pub fn Cluster.begin(edit self, step: Step) {
     }
   }
 }
+
+// Has this reader stop waiting for the nodes nearby.
+pub fn Cluster.time_out(edit self, id: Size) { @readers[id].look_further() }
 
 pub fn Cluster.is_authentic(self, message: Message) -> Bool {
   claim result == every ack: Ack {

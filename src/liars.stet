@@ -126,6 +126,17 @@ pub fn Gang.could_sign(self, id: NodeId, fingerprint: Fingerprint, has_reader: B
     and @lies.size <= @committee.max_liars()
 }
 
+// Whether a reader who keeps asking this liar would get its true piece of this upload.
+pub fn Gang.would_serve(self, id: NodeId, fingerprint: Fingerprint) -> Bool {
+  piece = match @lies.get(id) {
+    some(:fickle) => @kept.get((id, fingerprint))?.first() else return false
+    some(:forger) => @made_up[id]  // Someone may really have uploaded the made-up file.
+    some(:silent | :hollow | :corrupt | :sly) | none => return false
+  }
+
+  piece.is_labeled_for(@committee, fingerprint)
+}
+
 fn Gang.has_liar(self, lie: Lie) -> Bool { @lies.any((_, told) => told == lie) }
 
 // A liar tells each listener what it wants to hear, so it may sign for several fingerprints.

@@ -749,6 +749,45 @@ test "a --near that's empty, malformed, out of range or too short exits with 2 b
   })
 }
 
+test "a restore gets from afar just the pieces that the nodes nearby can't give it" with scenarios {
+  // Node 0 is corrupt, and the wipe leaves three honest holders.
+  near = each("0,1,2", "0,3,5", "1,2,6", "1,3,5,0")
+  with_tool(() => {
+    run = run_command("--readers 2 --lie corrupt --wipe 1,2 --near {near}")
+    expect run.exit_code == 0
+    expect run.stdout.count("the file, byte for byte, from pieces 3 5 6\nrestore 1") == 1
+    expect run.stdout.ends_with("from pieces 3 5 6\naudit        every rule held\n")
+  })
+}
+
+test "a restore stays nearby if a third of the nodes lie, though it can't finish there"
+    with scenarios {
+  later = """
+    restore 0    unfinished
+    audit        UNFINISHED: the rounds ran out, though no rule was broken
+
+    """
+  with_tool(() => {
+    options = "--liars 3 --lie hollow --readers 1"
+    expect run_command("{options} --wipe 0").exit_code == 0
+    run = run_command("{options} --near 0,1,2")
+    expect run.exit_code == 3 and run.stdout.ends_with(later)
+  })
+}
+
+test "a restore from nearby whose rounds run out names no pieces" with scenarios {
+  later = """
+    restore 0    unfinished
+    restore 1    the file, byte for byte, from pieces 1 2 3
+    audit        UNFINISHED: the rounds ran out, though no rule was broken
+
+    """
+  with_tool(() => {
+    run = run_command("--readers 2 --liars 0 --near 1,2,3 --rounds 10 --seed 15")
+    expect run.exit_code == 3 and run.stdout.ends_with(later)
+  })
+}
+
 // The ticket's rules for the lines that follow a certified upload's, given who holds a piece of it
 // and what its readers answer.
 fn later_lines(

@@ -183,8 +183,35 @@ fn Simulation.play_round(edit self) {
   claim never uses pieces.label_of except [Reader.receive, Node.mend, Gang.receive]
 
   @rounds += 1
+  @time_out_readers()
   @send_outboxes()
   @deliver_all(@network.arrivals())
+}
+
+// The nodes nearby may lie or have no piece, and rule 6 says that a reader finishes even so. No
+// reader can tell that from lost messages, so this stands in for a timeout that's never too soon.
+fn Simulation.time_out_readers(edit self) {
+  if @gang.lies.size > @cluster.committee.max_liars() { return }  // Rule 6 doesn't apply.
+
+  for id in 0..@cluster.readers.size {
+    if @waits_in_vain(@cluster.readers[id]) { @cluster.time_out(id) }
+  }
+}
+
+// Whether it needs more pieces, though it has every one that the nodes nearby would give it.
+fn Simulation.waits_in_vain(self, reader: Reader) -> Bool {
+  near = reader.near else return false
+  certificate = reader.certificate else return false
+  reader.answer is none
+    and near.all(id => reader.has_piece(id) or not @would_serve(id, certificate.fingerprint))
+}
+
+fn Simulation.would_serve(self, id: NodeId, fingerprint: Fingerprint) -> Bool {
+  if @cluster.nodes[id] is some(node) {
+    node.holds(fingerprint)
+  } else {
+    @gang.would_serve(id, fingerprint)
+  }
 }
 
 fn Simulation.send_outboxes(edit self) {

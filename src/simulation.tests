@@ -1,6 +1,7 @@
 import ./committee { NodeId }
 import ./liars { Lie }
 import ./pieces { Answer }
+import ./steps { NodeList }
 
 fn silent(ids: [NodeId]) -> List<Liar> { ids.map(id => Liar { id, lie: :silent }) }
 
@@ -91,4 +92,41 @@ test "a run with more rounds goes on from where the shorter one stopped" (seed: 
   longer = run(Setup { ..seven, liars, max_rounds: 3 }, :twofold, "again", seed)
   expect continued.network.in_flight == longer.network.in_flight
   expect continued.cluster.outbox() == longer.cluster.outbox()
+}
+
+// The pieces that each of two new readers uses, or none if it doesn't finish.
+fn Simulation.restore_near(edit self, ids: [NodeId], max_rounds: Size) -> List<Set<NodeId>?> {
+  _ = @play_step(:restore(2, NodeList { nodes: Set.of(ids) }), max_rounds)
+  @cluster.readers.last_items(2).map(reader => {
+    reader.answer.map(_ => Set.of(reader.fetched.map(piece => piece.share.index)))
+  })
+}
+
+test "a liar nearby only delays a restore, which goes further just if the liar doesn't serve it" {
+  lie = each(Lie.all)
+  file = each("a will", "Send the ransom to the usual account.")
+  var simulation = run(Setup { ..seven, liars: [Liar { id: 0, lie }] }, :honest, file, each(1, 2))
+  serves = lie is :fickle or (lie is :forger and file != "a will")
+  expect simulation.cluster.nodes[1..3].all(place => place?.piece is not none)
+  for used in simulation.restore_near([0, 1, 2], 300) {
+    expect used is some(ids) and ids.has(1) and ids.has(2) and ids.has(0) == serves
+  }
+
+  expect simulation.cluster.readers.all(reader => reader.answer == :file(copy file.bytes))
+}
+
+test "however many messages are lost, nothing is fetched from afar that's to be had nearby" {
+  var simulation = run(Setup { ..helpful, loss: 90, max_rounds: 9000 }, :honest, "far", each(1, 2))
+  near = Set.of([NodeId(1), 2, 3])
+  expect near.all(id => simulation.cluster.nodes[id]?.piece is not none)
+  simulation.network.clear()
+  simulation.cluster.begin(:restore(2, NodeList { nodes: near }))
+  for _ in 0..3000 {
+    simulation.play_round()
+    expect simulation.network.in_flight.all(
+      sent => sent.message is not :fetch(_) or (sent.to is :node(id) and near.has(id))
+    )
+  }
+
+  expect simulation.is_finished()
 }
