@@ -1,5 +1,6 @@
 // These tests run the real main on a simulated machine.
 import server/scenarios { CommandResult, run_command }
+import ./committee { NodeId }
 
 fn with_tool(scene: fn()) {
   scenarios.run(
@@ -830,6 +831,22 @@ fn later_lines(
 
 type SmallCount = Int where 1 <= it <= 10
 
+fn any_options(conduct: Conduct, size: SmallCount, edit dice: random.Rng) -> Options {
+  Options {
+    files: [],
+    conducts: [conduct],
+    nodes: size,
+    liars: dice.below((size - 1) / 3 + 2),  // That may be one too many.
+    lies: [],
+    readers: dice.between(1, 2),
+    wipes: [],
+    repair: false,
+    near: none,
+    rounds: 100,
+    seed: dice.next(),
+  }
+}
+
 test "the later steps agree with a model, and leave the upload's lines alone" (
   size: SmallCount,
   seed: u64,
@@ -837,20 +854,7 @@ test "the later steps agree with a model, and leave the upload's lines alone" (
   with_tool(() => {
     var dice = random.new(seed)
     for conduct in Conduct.all {
-      options = Options {
-        files: [],
-        conducts: [conduct],
-        nodes: size,
-        liars: dice.below((size - 1) / 3 + 2),  // That may be one too many.
-        lies: [],
-        readers: dice.between(1, 2),
-        wipes: [],
-        repair: false,
-        near: none,
-        rounds: 100,
-        seed: dice.next(),
-      }
-
+      options = any_options(conduct, size, edit dice)
       wipes = List.filled_by(
         dice.below(4),
         _ => List.filled_by(dice.between(1, 3), _ => Int(dice.below(size))),
@@ -890,4 +894,87 @@ fn expected_result(options: Options, wipes: [List<Int>], should_repair: Bool) ->
     exit_code: if later.contains("LOST") { 4 } else { 0 },
     stdout: plain.stdout.trim_suffix("audit        every rule held\n") + later,
   }
+}
+
+test "--near changes only the restore's lines, which use all that they can from nearby" (
+  size: SmallCount,
+  seed: u64,
+) with scenarios {
+  with_tool(() => {
+    var dice = random.new(seed)
+    committee = Committee { size }
+    for conduct in Conduct.all {
+      options = Options {
+        ..any_options(conduct, size, edit dice),
+        wipes: List.filled_by(dice.below(2), _ => any_nodes(committee, 1, 1, edit dice)),
+        repair: dice.below(3) == 0,
+      }
+
+      near = any_nodes(committee, committee.pieces_needed(), size, edit dice)
+      expect_nearby_restore(options, near)
+    }
+  })
+}
+
+fn any_nodes(committee: Committee, least: Int, most: Int, edit dice: random.Rng) -> NodeList {
+  NodeList { nodes: Set.of(dice.sample(committee.ids(), dice.between(least, most))) }
+}
+
+// Compares the command with and without --near, by the ticket's rules and rule 6.
+fn expect_nearby_restore(options: Options, near: NodeList) {
+  line = command_line(options)
+    + options.wipes.map(wipe => " --wipe {wipe}").join("")
+    + if options.repair { " --repair" } else { "" }
+  plain = run_command(line)
+  nearby = run_command("{line} --near {near}")
+  if plain.exit_code != 0 or plain.stdout.contains("certificate  none") {
+    expect nearby == plain
+    return
+  }
+
+  above = plain.stdout.cut_text("restore 0").0.cut_text("audit   ").0
+  lines = (nearby.stdout.strip_prefix(above) else panic("an earlier line has changed")).lines()
+  expect lines.size == options.readers + 1
+
+  committee = Committee { size: options.nodes }
+  needed = committee.pieces_needed()
+  at_hand = near.nodes.intersection(suppliers(options)).size
+  if at_hand < needed and 3 * (options.liars else 0) >= options.nodes {
+    for id in 0..options.readers { expect lines[id] == "restore {id}    unfinished" }
+    expect nearby.exit_code == 3
+    return
+  }
+
+  (_, some(reading)) = plain.stdout.cut_text("reader 0     ") else panic("there's a reader")
+  answer = reading.cut_text(", from pieces").0
+  for id in 0..options.readers {
+    list =
+      lines[id].strip_prefix("restore {id}    {answer}, from pieces ") else panic("wrong answer")
+    used = committee.ids().filter(index => list.words().has("{index}"))
+    expect list == used.map(index => "{index}").join(" ") and used.size == needed
+    expect used.count(index => near.nodes.has(index)) == min(at_hand, needed)
+  }
+
+  expect lines.last() == "audit        every rule held" and nearby.exit_code == 0
+}
+
+// The nodes that give a good piece when they're asked for one, after the wipes and the repairs.
+fn suppliers(options: Options) -> Set<NodeId> {
+  var rng = random.new(options.seed)
+  setup = make_setup(options, edit rng)
+  var run = simulation.run(setup, options.conducts[0], sample_file, rng.next())
+  for step in setup.steps { _ = run.play_step(step, setup.max_rounds) }
+
+  certificate = run.certificates()[0]
+  var gang = copy run.gang
+  Set.of(setup.committee.ids().filter(id => {
+    reply = if run.cluster.nodes[id] is some(node) {
+      var asked = copy node
+      asked.receive(:reader(0), :fetch(certificate))
+    } else {
+      gang.receive(id, :reader(0), :fetch(certificate))
+    }
+
+    reply is some(:piece(piece)) and piece.is_labeled_for(setup.committee, certificate.fingerprint)
+  }))
 }

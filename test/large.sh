@@ -27,3 +27,7 @@ heals large --uploader stingy --lie corrupt --wipe 1,2 --wipe 3,5 --wipe 6
 # slow/repair.sh wipes as many as the backup can bear.
 heals medium --nodes 256 --wipe 0,1,2,253,254,255
 [ "$(grep -c 'rebuilt, held by 171$' out)" = 2 ]
+
+# The fewest nodes nearby that are allowed. Some of them lie, so the restore has to look further.
+"$PROGRAM" medium --nodes 256 --near "$(seq -s , 170 255)" > out
+[ "$(grep -c '^restore .* the file, byte for byte, from pieces' out)" = 3 ]
