@@ -36,6 +36,8 @@ pub type Cluster {
     if place is some(node) { node.id == id and node.committee == @committee }
   }
   claim every id, reader in @readers { reader.id == id and reader.committee == @committee }
+  // The first readers fetch from any node.
+  claim every reader in @readers { not @is_uploading or reader.near is none }
   // The honest nodes sign only for what the uploader handed out. While the upload lasts, that's
   // just what they hold.
   claim every place in @nodes {

@@ -1,4 +1,4 @@
-// Rules 9 and 10: what the wipes, the repairs and the restore can't change. None of this runs.
+// Rules 9, 10 and 13: what the wipes, the repairs and the restore can't change. None of this runs.
 //
 // `Simulation.play_step` claims the relations that these require, of the cluster before and after.
 import ./cluster { Cluster }
@@ -61,6 +61,25 @@ pub proof fn restore_gets_the_first_answer(
 
   liars_stay_few(earlier, later)
   guarantees.readers_agree(later, later.readers[first], later.readers[restorer])
+}
+
+// Take one upload on in two ways, such as with and without nodes nearby. The answers are the same.
+pub proof fn restores_agree(upload: Cluster, one: Cluster, other: Cluster, restorer: Size) {
+  require upload.has_few_liars(), one.continues(upload), other.continues(upload)
+  require upload.is_finished(), upload.readers.size > 0
+  require every later in [one, other] {
+    restorer < later.readers.size
+      and later.readers[restorer].answer is not none
+      and (upload.readers[0].answer is not some(:file(file))
+        or guarantees.saw_no_collision(later.readers[restorer], file))
+      and (later.readers[restorer].answer is not some(:file(file))
+        or guarantees.saw_no_collision(upload.readers[0], file))
+  }
+
+  claim one.readers[restorer].answer == other.readers[restorer].answer
+
+  restore_gets_the_first_answer(upload, one, 0, restorer)
+  restore_gets_the_first_answer(upload, other, 0, restorer)
 }
 
 proof fn liars_stay_few(earlier: Cluster, later: Cluster) {

@@ -96,6 +96,7 @@ pub fn Simulation.play_step(edit self, step: Step, max_rounds: Size) -> Holders 
   claim @cluster.is_finished() or @rounds >= max_rounds
   claim @cluster.uploader.certificate is some(certificate)
     and result.at_end == @cluster.honest_holders(certificate.fingerprint)
+  claim never uses Reader.look_further except [Simulation.time_out_readers]
 
   at_start = @cluster.certified_holders()
   @network.clear()
@@ -191,9 +192,35 @@ fn Simulation.play_round(edit self) {
 // The nodes nearby may lie or have no piece, and rule 6 says that a reader finishes even so. No
 // reader can tell that from lost messages, so this stands in for a timeout that's never too soon.
 fn Simulation.time_out_readers(edit self) {
+  // No reader goes further while it lacks a piece that an honest node nearby holds.
+  claim every id, was in old @cluster.readers {
+    if was.near is some(near) and @cluster.readers[id].near is none {
+      was.certificate is some(certificate) and every holder, place in @cluster.nodes {
+        if near.has(holder) and place is some(node) and node.holds(certificate.fingerprint) {
+          was.has_fetched(holder)
+        }
+      }
+    }
+  }
+
+  // Nor is one left to wait in vain, while fewer than a third of the nodes lie.
+  claim if @gang.is_small() {
+    every reader in @cluster.readers { not @waits_in_vain(reader) }
+  }
+
   if @gang.lies.size > @cluster.committee.max_liars() { return }  // Rule 6 doesn't apply.
 
   for id in 0..@cluster.readers.size {
+    invariant @follows(old self)
+    invariant identical(@cluster.nodes, old @cluster.nodes) and identical(@gang, old @gang)
+    invariant every at, was in old @cluster.readers {
+      if at < id and @waits_in_vain(was) {
+        @cluster.readers[at].near is none
+      } else {
+        identical(@cluster.readers[at], was)
+      }
+    }
+
     if @waits_in_vain(@cluster.readers[id]) { @cluster.time_out(id) }
   }
 }
