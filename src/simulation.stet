@@ -211,8 +211,6 @@ fn Simulation.time_out_readers(edit self) {
   if @gang.lies.size > @cluster.committee.max_liars() { return }  // Rule 6 doesn't apply.
 
   for id in 0..@cluster.readers.size {
-    invariant @follows(old self)
-    invariant identical(@cluster.nodes, old @cluster.nodes) and identical(@gang, old @gang)
     invariant every at, was in old @cluster.readers {
       if at < id and @waits_in_vain(was) {
         @cluster.readers[at].near is none
