@@ -1,10 +1,10 @@
 # Notes
 
 ## Open questions about the spec
-- **What should a restore do if the nodes nearby can't supply enough pieces?** The ticket has it fetch
-  from those nodes, but one of them may lie, or have no piece, and rule 6 says that every reader
-  finishes. The rule wins, so in just that case a reader goes on to the other nodes, which charge.
-  If you'd sooner have no restore than a bill, rule 6 needs an exception.
+- **What should a restore do if the nodes nearby can't supply enough pieces?** The ticket has it
+  fetch from those nodes, but one of them may lie, or have no piece, and rule 6 says that every
+  reader finishes. The rule wins, so in just that case a reader goes on to the other nodes, which
+  charge. If you'd sooner have no restore than a bill, rule 6 needs an exception.
 - **How long should a reader wait for the nodes nearby?** A real one can't tell a silent node from
   lost messages, so it would need a timeout, and would sometimes pay for a piece that's next door.
   The ticket gives none, so the simulator stands in for one that's never wrong.
@@ -43,7 +43,8 @@ the uploader do. Rules 8, 11 and 12 hold however many lie.
   though it may not be the file that was named, and the audit passes.
 - There are 1 to 256 nodes, since the erasure code has 256 points. Nodes and readers count from 0.
 - Each upload is a run of its own, with the same liars. Uploads share no messages or state.
-- Nobody can send under another's name, and a message with a forged signature is dropped and counted.
+- Nobody can send under another's name, and a message with a forged signature is dropped and
+  counted.
 - A node counts as having signed for a piece from the moment that it has it from the uploader. So a
   forgery passes if all that it says is true when it arrives.
 - A signature outlives a wipe, so a certificate stays good. A node doesn't sign for a rebuilt piece.
@@ -68,10 +69,12 @@ the uploader do. Rules 8, 11 and 12 hold however many lie.
 - A repair ends when each node that lacked its piece has rebuilt it or found the upload invalid. One
   that found it invalid tries again in the next repair.
 - If a restore's rounds run out, the readers who had finished still give their answers.
-- With `--near`, a restore's reader fetches only from the nodes nearby, until it has every good piece
-  that they would serve, even a liar's. If those are too few, it then asks all the nodes for the rest.
+- With `--near`, a restore's reader fetches only from the nodes nearby, until it has every good
+  piece that they would serve, even a liar's. If those are too few, it then asks all the nodes for
+  the rest.
 - If a third of the nodes or more lie, rule 6 doesn't apply, and a reader never goes past the nodes
   nearby. Its restore is UNFINISHED if they can't supply it.
+- If `--near` is given more than once, the last list counts.
 - A `sly` liar's first reader is the upload's, and not a repairing node or a restore's reader.
 - A wipe that leaves too few honest holders is LOST, even if the upload is invalid, or the liars
   would serve the rest.

@@ -123,6 +123,35 @@ fewer honest holders than it takes to rebuild, which is LOST. Without `--repair`
 
 Each node that rebuilds its piece takes about twice as long as a reader does.
 
+## Restoring from the nodes nearby
+
+`--near 1,2,3` names the nodes that cost nothing to fetch from. The restore's readers take their
+pieces from those, though they may ask any node for the certificate. The first readers and the
+repairs take no notice of it.
+
+The list is written as for `--wipe`, and has to name at least as many nodes as it takes to rebuild.
+It works with `--wipe` and `--repair`, or by itself, which takes the same uploads straight on to a
+restore. Each restore that finishes then says which pieces it used.
+
+    tmp/main --readers 2 --near 1,2,3
+
+    restore 0    the file, byte for byte, from pieces 1 2 3
+    restore 1    the file, byte for byte, from pieces 1 2 3
+
+**A restore can still fetch from afar,** if the nodes nearby lie or lack their pieces, and so can't
+supply enough. That's because every reader has to finish (rule 6 in NOTES.md). It first takes all
+the good pieces that they would serve, and then asks every node for the rest, so more may be sent
+than it uses. Here node 0 lies:
+
+    tmp/main --readers 2 --near 0,1,2
+
+    restore 0    the file, byte for byte, from pieces 1 2 6
+    restore 1    the file, byte for byte, from pieces 1 2 4
+
+Lost messages never send a reader further, since the simulator tells it when there's nothing more to
+be had nearby. A real reader would need a timeout, which could come too soon. If a third of the
+nodes or more lie, rule 6 doesn't apply, and a reader stays nearby even if its rounds then run out.
+
 ## What's proved
 
 These are proved of the code that runs, for any messages in any order, so for every kind of liar and
@@ -148,7 +177,7 @@ among the pieces involved. The rules have their numbers from NOTES.md.
   acknowledgment, a certificate or an answer. Each takes in every good message, gives the reply that
   it owes, and in every round sends again whatever may still be needed (src/cluster.stet and
   src/simulation.stet). This leaves out the pieces that a repair fetches, and the rival's piece that
-  it replaces.
+  it replaces. With `--near`, it also leaves out the pieces from afar, until a reader looks further.
 - **Rule 6: nothing stalls** during the upload. Suppose that it's honest, or an honest node has a
   certificate. Then until everyone is done, some message that an honest party keeps sending, or its
   reply, would get someone further (src/progress.stet). The proof stops there. That a run therefore
@@ -174,6 +203,12 @@ among the pieces involved. The rules have their numbers from NOTES.md.
 - **Rule 11.** If any step that's taken leaves fewer honest holders than it takes to rebuild, the
   command returns 4, or 1 for a breach (src/main.stet). Like rule 8, that's for any number of liars,
   and leaves out a command that's stopped first.
+- **Rule 13.** Take one finished upload on to two restores, such as with and without `--near`.
+  A reader who finishes in both has the same answer in each (src/recovery.stet).
+- A reader that's given nodes nearby asks for and keeps only their pieces, until it's told to look
+  further (src/reader.stet). It's never told to while it lacks a piece that an honest node nearby
+  holds (src/simulation.stet). It is told to once it has all that they would serve and needs more,
+  but which liars would serve a piece is only tested.
 
 Signatures aren't real. The proofs take `is_signed` and `honest_holders` in src/cluster.stet as the
 meaning of "signed" and "hold", so those two are only tested.
@@ -185,6 +220,8 @@ meaning of "signed" and "hold", so those two are only tested.
   repairs and restores, and for every node that lacks a piece getting one.
 - That the steps are the ones that the options ask for, in their order, and that they leave the
   upload's lines alone. Their lines are compared with a model's (src/main.tests).
+- Rule 12, and that the restore's readers are given the nodes that `--near` names. Generated
+  commands are run with and without it, and have to use as many pieces from nearby as are to be had.
 - That the audit is shown the answers of the repairing nodes.
 - That the count for an upload that's cut short takes in no more nodes than the rule above says, and
   that a run with more `--rounds` begins just as the shorter one did.
