@@ -161,8 +161,8 @@ among the pieces involved. The rules have their numbers from NOTES.md.
 
 - **Rules 1 and 2.** No uploader, honest node or reader accepts a certificate unless enough honest
   nodes hold pieces to rebuild the file without the liars. All that they accept have the same
-  fingerprint, which is one that the uploader uploaded (src/cluster.stet). After a wipe, the first
-  of those says only that enough of them once held a piece, and the second holds as before.
+  fingerprint, which is one that the uploader uploaded (src/cluster.stet). A wipe may later take
+  those pieces away, and the certificate stays good.
 - During the upload, an honest node takes its piece only from the uploader, and never drops or swaps
   it.
 - Any n - 2f of a file's pieces rebuild it, in any order (src/erasure.stet).
@@ -191,24 +191,22 @@ among the pieces involved. The rules have their numbers from NOTES.md.
 - **Rule 7.** If the audit passes an upload that has no certificate, no uploader, honest node or
   reader accepts one, however many more rounds are played (src/cutoff.stet). Unlike the rest, this
   is about the six lies above, since the count depends on what each of them signs.
-- **Rule 8.** Every verdict that's reported counts toward the exit code, for any number of liars.
-  The command returns 1 just when one of them is a breach, and 0 only if every one held
-  (src/main.stet). That leaves out a command that's stopped first, as by a closed pipe or a lack of
-  memory.
+- **Rules 8 and 11.** The command exits with 1 just when a report says BROKEN, and with 0 only if
+  every report says that every rule held. If a step leaves too few honest holders to rebuild the
+  file, it exits with 4, or with 1 if a rule broke too (src/main.stet). This is for any number of
+  liars, but leaves out a command that's stopped first, as by a closed pipe or a lack of memory.
 - **Rule 9.** A repair never touches a node's piece of the certified upload. Any piece that it gives
   a node has the certified fingerprint, and the bytes that were labeled for that node under it
   (src/recovery.stet, as is the next). A node that finds the upload invalid keeps no new piece.
 - **Rule 10.** After any wipes and repairs, a reader who finishes has the answer of every earlier
   reader who did.
-- **Rule 11.** If any step that's taken leaves fewer honest holders than it takes to rebuild, the
-  command returns 4, or 1 for a breach (src/main.stet). Like rule 8, that's for any number of liars,
-  and leaves out a command that's stopped first.
-- **Rule 13.** Take one finished upload on to two restores, such as with and without `--near`.
-  A reader who finishes in both has the same answer in each (src/recovery.stet).
-- A reader that's given nodes nearby asks for and keeps only their pieces, until it's told to look
-  further (src/reader.stet). It's never told to while it lacks a piece that an honest node nearby
-  holds (src/simulation.stet). It is told to once it has all that they would serve and needs more,
-  but which liars would serve a piece is only tested.
+- **Rule 13.** Two restores of the same finished upload give the same answer, if both finish,
+  whichever nodes are nearby (src/recovery.stet). That `--near` leaves the upload itself the same is
+  rule 12, which is only tested.
+- **Staying nearby.** A reader that's given nodes nearby asks for and keeps only their pieces, until
+  the simulator tells it to look further (src/reader.stet). It's never told to while an honest node
+  nearby holds a piece that it lacks (src/simulation.stet). That it is told to when the nodes nearby
+  can't supply enough is only tested.
 
 Signatures aren't real. The proofs take `is_signed` and `honest_holders` in src/cluster.stet as the
 meaning of "signed" and "hold", so those two are only tested.
@@ -238,5 +236,7 @@ meaning of "signed" and "hold", so those two are only tested.
 
 ## What's checked at run time
 
-Each message is checked for forged signatures as it arrives. Each run is also audited against the
-rules in NOTES.md, after its upload and after each later step. That gives the report's last line.
+Each message is checked for forged signatures as it arrives. Each run is also audited, after its
+upload and after each later step, which gives the report's last line. The audit looks for a breach
+of rules 1 to 5 or 10, a lost backup, and rounds that ran out too soon. It doesn't look at where a
+restore's pieces came from, so "every rule held" doesn't mean that they were all nearby.
