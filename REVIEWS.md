@@ -46,3 +46,44 @@ README.md or NOTES.md names each of these gaps, so I don't count them as bugs. T
 - On 256 nodes, each reader takes about 25 ms and each repairing node 45 ms, even for 64 bytes. So
   `--readers 2000` took 53 s, and 12 wipes of 100 nodes with `--repair` took 37 s.
 - Memory grows with the readers: 20 MB with `--readers 100 --near 1,2,3` took 3.9 GB.
+
+## 2027-01-09, at 2130c70: a second look, and no bug found
+
+What I tried, on the built program, where the first review didn't look:
+- 5,000 random command lines with up to 50 nodes, three files and three uploaders at once. Without
+  the newer options, their reports were the same, byte for byte, as those of the builds from before
+  `--near` (ee4c291) and before `--wipe` (02bccf6). Rule 12 and the exit codes held across several
+  uploads. With fewer than a third lying, those that were UNFINISHED were run again with 3,000
+  rounds, and no honest or certified upload was still unfinished.
+- Every number of nodes from 1 to 256, with files that end at the edge of a stripe. A separate
+  Reed-Solomon coder gave the same fingerprints. So it did on one node for 2.2 GB, which was read
+  back, and for 4.3 GB, which was only uploaded.
+- 256 nodes with each cheat, half of them lying, and 95% and 100% loss, some for all 500 rounds. The
+  slowest took 12 s. Repairing 85 of 256 nodes for 10 MB took 27 s.
+- Memory for 100 MB, which is as NOTES.md says, even after seven repaired wipes or twelve uploads.
+- The program's output as its own input, by a file and by a pipe, a pipe that's silent for 70 s,
+  files in /proc, and a file that's being overwritten and replaced.
+- Numbers that overflow, signs and other scripts' digits in the options, and an unreadable file
+  after an upload that's UNFINISHED, LOST or BROKEN.
+
+### For the owner to decide
+These follow from rules in NOTES.md and README.md, so I don't count them as bugs. The worst is
+first.
+
+1. **Lost messages can leave an honest upload a piece short for good.** The upload ends once
+   everyone has a certificate or an answer, even if the uploader is still sending a piece. The only
+   sign is "held by". It's rare: 1 of the seeds 1 to 1,000 at `--loss 50`, and none at 20, or 14 and
+   2 with `--readers 0`. It has two costs, and `--repair` or `--loss 0` avoids both:
+   - `--loss 50 --seed 484 --wipe 2,3` is LOST, though five honest nodes should bear losing two.
+     Rule 6 begins "Lost messages and liars only delay me".
+   - `--liars 0 --loss 50 --seed 246 --near 1,2,3` pays for a far piece in all three restores,
+     with no liar, cheat or wipe, since node 2 never got its piece. README.md says "Lost messages
+     never send a reader further", which is true only of those lost during the restore.
+
+   Should an upload go on until every honest node that's sent a good piece has it? That would change
+   some of today's reports. If not, those two sentences promise too much.
+2. **Exit code 0 doesn't mean that anything was restored,** even with `--near`, `--wipe` or
+   `--repair`. This widens gap 5 above. Each of these says "every rule held":
+   - `--uploader short --wipe 0,1,2,3,4,5,6 --near 1,2,3` has no certificate, so no step is taken.
+   - `--uploader inconsistent --readers 0 --repair --near 1,2,3` has no restore, and no line says
+     that the backup is invalid, since "0 rebuilt" checks nothing.
