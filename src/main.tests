@@ -789,6 +789,75 @@ test "a restore from nearby whose rounds run out names no pieces" with scenarios
   })
 }
 
+test "an upload goes on until a lost piece arrives, so five honest nodes bear losing two"
+    with scenarios {
+  report = """
+    nodes        7, of which 2 may lie
+    thresholds   5 to certify, 3 to rebuild
+    liars        1 fickle, 5 forger
+
+    upload       (sample), 64 bytes, honest
+    certificate  b84b8bd791f5d5e2, signed by nodes 0 1 2 3 6
+    stored       declared by 5 of 5 honest nodes, held by 5
+    uploader     has a certificate
+    reader 0     the file, byte for byte, from pieces 0 3 6
+    reader 1     the file, byte for byte, from pieces 0 2 3
+    reader 2     the file, byte for byte, from pieces 1 3 6
+    network      13 rounds, 768 messages, 394 lost, 13 forged
+    wipe         nodes 2 3, held by 3
+    restore 0    the file, byte for byte
+    restore 1    the file, byte for byte
+    restore 2    the file, byte for byte
+    audit        every rule held
+
+    """
+  expect_report("--loss 50 --seed 484 --wipe 2,3", 0, report)
+}
+
+test "a certified upload is unfinished if its rounds run out while a piece is on its way"
+    with scenarios {
+  report = """
+    nodes        7, of which 2 may lie
+    thresholds   5 to certify, 3 to rebuild
+    liars        1 fickle, 5 forger
+
+    upload       (sample), 64 bytes, honest
+    certificate  b84b8bd791f5d5e2, signed by nodes 0 1 2 3 6
+    stored       declared by 5 of 5 honest nodes, held by 4
+    uploader     has a certificate
+    reader 0     the file, byte for byte, from pieces 0 3 6
+    reader 1     the file, byte for byte, from pieces 0 2 3
+    reader 2     the file, byte for byte, from pieces 1 3 6
+    network      11 rounds, 707 messages, 359 lost, 10 forged
+    audit        UNFINISHED: the rounds ran out, though no rule was broken
+
+    """
+  expect_report("--loss 50 --seed 484 --wipe 2,3 --rounds 11", 3, report)
+}
+
+test "a piece that's lost on its way to a node nearby isn't paid for from afar" with scenarios {
+  report = """
+    nodes        7, of which 2 may lie
+    thresholds   5 to certify, 3 to rebuild
+    liars        none
+
+    upload       (sample), 64 bytes, honest
+    certificate  b84b8bd791f5d5e2, signed by nodes 0 1 3 4 5
+    stored       declared by 7 of 7 honest nodes, held by 7
+    uploader     has a certificate
+    reader 0     the file, byte for byte, from pieces 1 5 6
+    reader 1     the file, byte for byte, from pieces 0 1 3
+    reader 2     the file, byte for byte, from pieces 1 3 6
+    network      11 rounds, 748 messages, 373 lost, 0 forged
+    restore 0    the file, byte for byte, from pieces 1 2 3
+    restore 1    the file, byte for byte, from pieces 1 2 3
+    restore 2    the file, byte for byte, from pieces 1 2 3
+    audit        every rule held
+
+    """
+  expect_report("--liars 0 --loss 50 --seed 246 --near 1,2,3", 0, report)
+}
+
 // The ticket's rules for the lines that follow a certified upload's, given who holds a piece of it
 // and what its readers answer.
 fn later_lines(
