@@ -73,6 +73,15 @@ pub fn run(setup: Setup, conduct: Conduct, file: [u8], seed: u64) -> Simulation 
     uploader.are_honest(result.cluster.uploader.deliveries, setup.committee, file)
   }
 
+  // Rule 14: if an honest upload finishes, every honest node holds its piece of the file.
+  claim if conduct is :honest and result.cluster.is_finished() {
+    every place in result.cluster.nodes {
+      if place is some(node) {
+        node.holds(pieces.manifest_of(setup.committee, file).fingerprint)
+      }
+    }
+  }
+
   liar_ids = setup.liars.map(liar => liar.id)
   var rng = random.stream(seed, 2)
   deliveries = conduct.deliveries(setup.committee, liar_ids, file, edit rng)

@@ -94,6 +94,55 @@ test "a run with more rounds goes on from where the shorter one stopped" (seed: 
   expect continued.cluster.outbox() == longer.cluster.outbox()
 }
 
+type SmallCount = Int where 1 <= it <= 10
+
+// Any number of the nodes lie, in any way, and most messages are lost.
+fn any_setup(size: SmallCount, edit dice: random.Rng) -> Setup {
+  committee = Committee { size }
+  ids = dice.sample(committee.ids(), dice.below(size / 2 + 1))
+  Setup {
+    committee,
+    liars: ids.map(id => Liar { id, lie: Lie.all[dice.below(Lie.all.size)] }),
+    reader_count: dice.below(2),
+    loss: dice.between(50, 80),
+    max_rounds: 150,
+  }
+}
+
+// The ticket's rule for the end of an upload, worked out from what's being sent.
+fn should_end(state: Cluster) -> Bool {
+  is_sending = state.outbox().any(
+    sent => sent.from is :uploader
+      and sent.message is :store(piece)
+      and piece.matches_label(state.committee)
+      and sent.to is :node(id)
+      and state.nodes[id] is some(node)
+      and node.piece is none
+  )
+
+  not is_sending
+    and state.uploader.certificate is not none
+    and state.nodes.all(place => place is none or place?.certificate is not none)
+    and state.readers.all(reader => reader.answer is not none)
+}
+
+test "any upload ends as soon as everyone is done and no good piece is on its way, and no sooner" (
+  size: SmallCount,
+  seed: u64,
+) {
+  var dice = random.new(seed)
+  for conduct in Conduct.all {
+    setup = any_setup(size, edit dice)
+    var stepped = run(Setup { ..setup, max_rounds: 0 }, conduct, "a will", seed)
+    while not should_end(stepped.cluster) and stepped.rounds < setup.max_rounds {
+      stepped.play_round()
+    }
+
+    whole = run(setup, conduct, "a will", seed)
+    expect whole.rounds == stepped.rounds and whole.is_finished() == should_end(stepped.cluster)
+  }
+}
+
 // The pieces that each of two new readers uses, or none if it doesn't finish.
 fn Simulation.restore_near(edit self, ids: [NodeId], max_rounds: Size) -> List<Set<NodeId>?> {
   _ = @play_step(:restore(2, NodeList { nodes: Set.of(ids) }), max_rounds)
