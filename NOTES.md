@@ -11,7 +11,7 @@
 
 ## Rules that must always hold
 Rules 1 to 7, 9, 10 and 13 hold while fewer than a third of the nodes lie, whatever the network and
-the uploader do. Rules 8, 11 and 12 hold however many lie.
+the uploader do. Rules 8, 11, 12 and 14 hold however many lie.
 
 1. No certificate is issued unless enough honest nodes hold pieces to rebuild my backup without
    the liars.
@@ -31,6 +31,7 @@ the uploader do. Rules 8, 11 and 12 hold however many lie.
 11. If a wipe leaves too few honest holders to rebuild my backup, the command never exits with 0.
 12. For the same seed, `--near` changes no line above the restore's.
 13. A restore that finishes gives the same answer with `--near` as without it.
+14. If an honest upload finishes, every honest node holds its piece.
 
 ## Other rules
 - Acknowledgments are signed, and the simulator stands in for the signatures. So a certificate names
@@ -50,8 +51,10 @@ the uploader do. Rules 8, 11 and 12 hold however many lie.
 - A signature outlives a wipe, so a certificate stays good. A node doesn't sign for a rebuilt piece.
 - The liars sign for each other, so a certificate may name a `silent` node.
 - Besides `--loss`, the network repeats 5% of messages, and holds back 30% in each round.
-- Readers start with the upload. A run ends when the uploader and every honest node have a
-  certificate and every reader has an answer, or else after `--rounds`.
+- Readers start with the upload. It's finished when the uploader and every honest node have a
+  certificate, every reader has an answer, and the uploader, honest or not, is sending no piece that
+  matches its label to an honest node that holds none. If `--rounds` run out first, a certified
+  upload is UNFINISHED.
 - A cheat's upload with no certificate is UNFINISHED if it could still get one when the rounds run
   out, whatever `--loss` is. Otherwise every rule held.
 - While fewer than a third of the nodes lie and one is a `forger`, all the liars count for an upload

@@ -203,6 +203,9 @@ among the pieces involved. The rules have their numbers from NOTES.md.
 - **Rule 13.** Two restores of the same finished upload give the same answer, if both finish,
   whichever nodes are nearby (src/recovery.stet). That `--near` leaves the upload itself the same is
   rule 12, which is only tested.
+- **Rule 14.** If an honest upload finishes, every honest node holds its piece of the file, for any
+  number of liars (src/simulation.stet). That a cheat's upload waits for its good pieces too, and
+  that no upload waits for longer, is only tested.
 - **Staying nearby.** A reader that's given nodes nearby asks for and keeps only their pieces, until
   the simulator tells it to look further (src/reader.stet). It's never told to while an honest node
   nearby holds a piece that it lacks (src/simulation.stet). That it is told to when the nodes nearby

@@ -363,15 +363,25 @@ pub fn Cluster.outbox(self) -> List<Envelope> {
 }
 
 // Whether the uploader has a certificate, and every reader an answer. The upload also has to give
-// every honest node a certificate, and a later step to end their repairs.
+// every honest node a certificate and any piece that it awaits, and a later step to end their
+// repairs.
 pub spec fn Cluster.is_finished(self) -> Bool {
   @uploader.certificate is not none
+    and (not @is_uploading or every sent in @uploader.unacknowledged { not @awaits(sent) })
     and (every place in @nodes {
       if place is some(node) {
         if @is_uploading { node.certificate is not none } else { node.repair is none }
       }
     })
     and every reader in @readers { reader.answer is not none }
+}
+
+// Whether this is a good piece for an honest node that holds none.
+pub fn Cluster.awaits(self, delivery: Delivery) -> Bool {
+  @nodes.get(delivery.to) is some(some(node))
+    and node.piece is none
+    and delivery.piece.share.index == node.id
+    and delivery.piece.matches_label(@committee)
 }
 
 pub spec fn Cluster.has_few_liars(self) -> Bool {

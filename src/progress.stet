@@ -62,6 +62,10 @@ pub proof fn certified_upload_finishes(state: Cluster, witness: NodeId) {
   require witness < state.nodes.size and state.nodes[witness]?.certificate is not none
   claim state.is_finished()
 
+  prove every waiting in state.uploader.unacknowledged { not state.awaits(waiting) } by {
+    sent(state, Envelope { from: :uploader, to: :node(waiting.to), message: :store(waiting.piece) })
+  }
+
   if state.nodes[witness]?.certificate is some(certificate) {
     cluster.only_uploads_are_certified(state, certificate.value)
     sent(state, Envelope { from: :uploader, to: :node(witness), message: :ask })

@@ -125,6 +125,8 @@ pub fn Simulation.is_finished(self) -> Bool {
   claim result == @cluster.is_finished()
 
   @cluster.uploader.certificate is not none
+    and not (@cluster.is_uploading
+      and @cluster.uploader.unacknowledged.any(sent => @cluster.awaits(sent)))
     and @cluster.nodes.all(
       place => place is not some(node)
         or if @cluster.is_uploading { node.certificate is not none } else { node.repair is none }
