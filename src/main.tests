@@ -858,6 +858,34 @@ test "a piece that's lost on its way to a node nearby isn't paid for from afar" 
   expect_report("--liars 0 --loss 50 --seed 246 --near 1,2,3", 0, report)
 }
 
+test "every reader takes the piece that it lacks from the lowest far node that has one"
+    with scenarios {
+  report = """
+    nodes        7, of which 2 may lie
+    thresholds   5 to certify, 3 to rebuild
+    liars        0 hollow, 4 hollow
+
+    upload       (sample), 64 bytes, honest
+    certificate  b84b8bd791f5d5e2, signed by nodes 1 2 3 4 5
+    stored       declared by 5 of 5 honest nodes, held by 5
+    uploader     has a certificate
+    reader 0     the file, byte for byte, from pieces 2 3 5
+    reader 1     the file, byte for byte, from pieces 1 2 6
+    reader 2     the file, byte for byte, from pieces 1 3 5
+    reader 3     the file, byte for byte, from pieces 1 2 6
+    reader 4     the file, byte for byte, from pieces 3 5 6
+    network      8 rounds, 685 messages, 130 lost, 0 forged
+    restore 0    the file, byte for byte, from pieces 1 2 3
+    restore 1    the file, byte for byte, from pieces 1 2 3
+    restore 2    the file, byte for byte, from pieces 1 2 3
+    restore 3    the file, byte for byte, from pieces 1 2 3
+    restore 4    the file, byte for byte, from pieces 1 2 3
+    audit        every rule held
+
+    """
+  expect_report("--readers 5 --lie hollow --near 0,1,2", 0, report)
+}
+
 // The ticket's rules for the lines that follow a certified upload's, given who holds a piece of it
 // and what its readers answer.
 fn later_lines(

@@ -179,3 +179,32 @@ test "however many messages are lost, nothing is fetched from afar that's to be 
 
   expect simulation.is_finished()
 }
+
+// The nodes that each reader will ask for a piece in the next round.
+fn Simulation.fetches(edit self) -> List<List<NodeId>> {
+  @time_out_readers()
+  @cluster.readers.map(
+    reader => reader.outbox()
+      .filter_map(sent => if sent.message is :fetch(_) and sent.to is :node(id) {
+        some(id)
+      } else {
+        none
+      })
+  )
+}
+
+test "a reader that lacks one piece asks one far node for it, of the 170 that there are" {
+  setup = Setup { ..seven, committee: Committee { size: 256 }, liars: [], reader_count: 0, loss: 0 }
+  var simulation = run(setup, :honest, "far", 1)
+  _ = simulation.play_step(:wipe(NodeList { nodes: Set.of([NodeId(0)]) }), 0)
+  near = Set.of(setup.committee.ids().first_items(86))
+  _ = simulation.play_step(:restore(1, NodeList { nodes: near }), 0)
+
+  var asked = Set<NodeId>()
+  while not simulation.is_finished() {
+    asked.extend(simulation.fetches()[0].filter(id => not near.has(id)))
+    simulation.play_round()
+  }
+
+  expect asked == Set.of([NodeId(86)])
+}
