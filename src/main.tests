@@ -993,7 +993,7 @@ fn expected_result(options: Options, wipes: [List<Int>], should_repair: Bool) ->
   }
 }
 
-test "--near changes only the restore's lines, which use all that they can from nearby" (
+test "--near changes only the restore's lines, which use the nodes nearby and then the lowest" (
   size: SmallCount,
   seed: u64,
 ) with scenarios {
@@ -1007,8 +1007,13 @@ test "--near changes only the restore's lines, which use all that they can from 
         repair: dice.below(3) == 0,
       }
 
-      near = any_nodes(committee, committee.pieces_needed(), size, edit dice)
-      expect_nearby_restore(options, near)
+      // The shortest lists are the likeliest to send a reader further.
+      for most in [size, committee.pieces_needed()] {
+        expect_nearby_restore(
+          options,
+          any_nodes(committee, committee.pieces_needed(), most, edit dice),
+        )
+      }
     }
   })
 }
@@ -1035,7 +1040,8 @@ fn expect_nearby_restore(options: Options, near: NodeList) {
 
   committee = Committee { size: options.nodes }
   needed = committee.pieces_needed()
-  at_hand = near.nodes.intersection(suppliers(options)).size
+  serving = suppliers(options)
+  at_hand = near.nodes.intersection(serving).size
   if at_hand < needed and 3 * (options.liars else 0) >= options.nodes {
     for id in 0..options.readers { expect lines[id] == "restore {id}    unfinished" }
     expect nearby.exit_code == 3
@@ -1044,12 +1050,15 @@ fn expect_nearby_restore(options: Options, near: NodeList) {
 
   (_, some(reading)) = plain.stdout.cut_text("reader 0     ") else panic("there's a reader")
   answer = reading.cut_text(", from pieces").0
+  far = committee.ids().filter(id => serving.has(id) and not near.nodes.has(id))
   for id in 0..options.readers {
     list =
       lines[id].strip_prefix("restore {id}    {answer}, from pieces ") else panic("wrong answer")
     used = committee.ids().filter(index => list.words().has("{index}"))
     expect list == used.map(index => "{index}").join(" ") and used.size == needed
     expect used.count(index => near.nodes.has(index)) == min(at_hand, needed)
+    expect used.filter(index => not near.nodes.has(index))
+      == far.first_items(max(needed - at_hand, 0))
   }
 
   expect lines.last() == "audit        every rule held" and nearby.exit_code == 0

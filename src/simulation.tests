@@ -183,14 +183,14 @@ test "however many messages are lost, nothing is fetched from afar that's to be 
 // The nodes that each reader will ask for a piece in the next round.
 fn Simulation.fetches(edit self) -> List<List<NodeId>> {
   @time_out_readers()
-  @cluster.readers.map(
-    reader => reader.outbox()
-      .filter_map(sent => if sent.message is :fetch(_) and sent.to is :node(id) {
-        some(id)
-      } else {
-        none
-      })
-  )
+  var asked = List.filled(@cluster.readers.size, List<NodeId>())
+  for sent in @cluster.outbox() {
+    if sent.from is :reader(reader) and sent.to is :node(id) and sent.message is :fetch(_) {
+      asked[reader].push(id)
+    }
+  }
+
+  asked
 }
 
 test "a reader that lacks one piece asks one far node for it, of the 170 that there are" {
@@ -207,4 +207,39 @@ test "a reader that lacks one piece asks one far node for it, of the 170 that th
   }
 
   expect asked == Set.of([NodeId(86)])
+}
+
+test "no reader asks more far nodes in a round than it lacks pieces, or any until it has all that's nearby" (
+  size: SmallCount,
+  seed: u64,
+) {
+  var dice = random.new(seed)
+  for conduct in Conduct.all {
+    setup = Setup { ..any_setup(size, edit dice), reader_count: 0 }
+    var simulation = run(setup, conduct, "a will", seed)
+    if not simulation.is_finished() { continue }
+
+    ids = setup.committee.ids()
+    needed = setup.committee.pieces_needed()
+    wiped = Set.of(dice.sample(ids, dice.below(size / 2 + 1)))
+    near = Set.of(dice.sample(ids, needed))
+    _ = simulation.play_step(:wipe(NodeList { nodes: wiped }), 0)
+    _ = simulation.play_step(:restore(2, NodeList { nodes: near }), 0)
+
+    // How many pieces each reader had from nearby, if and when it first asked a far node.
+    var from_nearby = Map<Int, Int>()
+    while not simulation.is_finished() and simulation.rounds < setup.max_rounds {
+      for id, asked in simulation.fetches() {
+        fetched = simulation.cluster.readers[id].fetched
+        far_count = asked.count(index => not near.has(index))
+        expect far_count <= needed - fetched.size
+
+        near_count = fetched.count(piece => near.has(piece.share.index))
+        if far_count > 0 { _ = from_nearby.get_or_insert(id, near_count) }
+        expect from_nearby.get(id) is not some(earlier) or earlier == near_count
+      }
+
+      simulation.play_round()
+    }
+  }
 }
