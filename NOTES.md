@@ -1,17 +1,11 @@
 # Notes
 
 ## Open questions about the spec
-- **What should a restore do if the nodes nearby can't supply enough pieces?** The ticket has it
-  fetch from those nodes, but one of them may lie, or have no piece, and rule 6 says that every
-  reader finishes. The rule wins, so in just that case a reader goes on to the other nodes, which
-  charge. If you'd sooner have no restore than a bill, rule 6 needs an exception.
-- **How long should a reader wait for the nodes nearby?** A real one can't tell a silent node from
-  lost messages, so it would need a timeout, and would sometimes pay for a piece that's next door.
-  The ticket gives none, so the simulator stands in for one that's never wrong.
+None.
 
 ## Rules that must always hold
 Rules 1 to 7, 9, 10 and 13 hold while fewer than a third of the nodes lie, whatever the network and
-the uploader do. Rules 8, 11, 12 and 14 hold however many lie.
+the uploader do. Rules 8, 11, 12, 14 and 15 hold however many lie.
 
 1. No certificate is issued unless enough honest nodes hold pieces to rebuild my backup without
    the liars.
@@ -20,7 +14,7 @@ the uploader do. Rules 8, 11, 12 and 14 hold however many lie.
 4. If an upload's pieces never belonged together, every reader who finishes reports it invalid.
 5. Every reader of an upload gets the same answer, whichever nodes it hears from.
 6. Lost messages and liars only delay me. An honest upload gets its certificate, and once an honest
-   node has a certificate, every honest node gets one and every reader finishes.
+   node has a certificate, every honest node gets one and every reader finishes, even with `--near`.
 7. If an upload has no certificate and I'm told that every rule held, more rounds would never have
    given it one.
 8. If any report says BROKEN, the command exits with 1.
@@ -32,6 +26,8 @@ the uploader do. Rules 8, 11, 12 and 14 hold however many lie.
 12. For the same seed, `--near` changes no line above the restore's.
 13. A restore that finishes gives the same answer with `--near` as without it.
 14. If an honest upload finishes, every honest node holds its piece.
+15. With `--near`, a restore's reader never asks more far nodes for pieces in one round than the
+    pieces that it lacks.
 
 ## Other rules
 - Acknowledgments are signed, and the simulator stands in for the signatures. So a certificate names
@@ -73,8 +69,9 @@ the uploader do. Rules 8, 11, 12 and 14 hold however many lie.
   that found it invalid tries again in the next repair.
 - If a restore's rounds run out, the readers who had finished still give their answers.
 - With `--near`, a restore's reader fetches only from the nodes nearby, until it has every good
-  piece that they would serve, even a liar's. If those are too few, it then asks all the nodes for
-  the rest.
+  piece that they would serve, even a liar's. If those are too few, it takes the rest from the
+  lowest far nodes that would serve one. The simulator's timeout takes no rounds, so a far node that
+  wouldn't is passed over without being asked.
 - If a third of the nodes or more lie, rule 6 doesn't apply, and a reader never goes past the nodes
   nearby. Its restore is UNFINISHED if they can't supply it.
 - If `--near` is given more than once, the last list counts.

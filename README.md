@@ -140,17 +140,19 @@ restore. Each restore that finishes then says which pieces it used.
 
 **A restore can still fetch from afar,** if the nodes nearby lie or lack their pieces, and so can't
 supply enough. That's because every reader has to finish (rule 6 in NOTES.md). It first takes all
-the good pieces that they would serve, and then asks every node for the rest, so more may be sent
-than it uses. Here node 0 lies:
+the good pieces that they would serve. Then it asks one far node for each piece that it lacks: the
+lowest-numbered ones that can supply a good piece. It asks again in each round until the piece
+arrives, so a far node may send its piece more than once. Here node 0 lies:
 
     tmp/main --readers 2 --near 0,1,2
 
-    restore 0    the file, byte for byte, from pieces 1 2 6
-    restore 1    the file, byte for byte, from pieces 1 2 4
+    restore 0    the file, byte for byte, from pieces 1 2 3
+    restore 1    the file, byte for byte, from pieces 1 2 3
 
-Lost messages never send a reader further, since the simulator tells it when there's nothing more to
-be had nearby. A real reader would need a timeout, which could come too soon. If a third of the
-nodes or more lie, rule 6 doesn't apply, and a reader stays nearby even if its rounds then run out.
+Lost messages only cost rounds. They never make a reader pass over a node, nearby or afar, since the
+simulator tells it which ones can't supply a piece. A real reader would need a timeout, which could
+come too soon. If a third of the nodes or more lie, rule 6 doesn't apply, and a reader stays nearby
+even if its rounds then run out.
 
 ## What's proved
 
@@ -177,7 +179,7 @@ among the pieces involved. The rules have their numbers from NOTES.md.
   acknowledgment, a certificate or an answer. Each takes in every good message, gives the reply that
   it owes, and in every round sends again whatever may still be needed (src/cluster.stet and
   src/simulation.stet). This leaves out the pieces that a repair fetches, and the rival's piece that
-  it replaces. With `--near`, it also leaves out the pieces from afar, until a reader looks further.
+  it replaces. With `--near`, it also leaves out the pieces of nodes that a reader isn't asking.
 - **Rule 6: nothing stalls** during the upload. Suppose that it's honest, or an honest node has a
   certificate. Then until everyone is done, some message that an honest party keeps sending, or its
   reply, would get someone further (src/progress.stet). The proof stops there. That a run therefore
@@ -206,10 +208,14 @@ among the pieces involved. The rules have their numbers from NOTES.md.
 - **Rule 14.** If an honest upload finishes, every honest node holds its piece of the file, for any
   number of liars (src/simulation.stet). That a cheat's upload waits for its good pieces too, and
   that no upload waits for longer, is only tested.
-- **Staying nearby.** A reader that's given nodes nearby asks for and keeps only their pieces, until
-  the simulator tells it to look further (src/reader.stet). It's never told to while an honest node
-  nearby holds a piece that it lacks (src/simulation.stet). That it is told to when the nodes nearby
-  can't supply enough is only tested.
+- **Rule 15.** A reader that's given nodes nearby never asks more far nodes for pieces in a round
+  than the pieces that it lacks, for any number of liars (src/reader.stet).
+- **Staying nearby.** Such a reader asks for and keeps only the pieces nearby, until the simulator
+  tells it to look further (src/reader.stet). It's never told to while a node that it asks would
+  serve a piece that it lacks, and it then skips no node that would for a higher one. After each
+  round's timeouts, if any node would serve a piece that it needs, it's asking one that would
+  (src/simulation.stet). An honest node would if it holds its piece. Which liars would is only
+  tested.
 
 Signatures aren't real. The proofs take `is_signed` and `honest_holders` in src/cluster.stet as the
 meaning of "signed" and "hold", so those two are only tested.
@@ -222,7 +228,8 @@ meaning of "signed" and "hold", so those two are only tested.
 - That the steps are the ones that the options ask for, in their order, and that they leave the
   upload's lines alone. Their lines are compared with a model's (src/main.tests).
 - Rule 12, and that the restore's readers are given the nodes that `--near` names. Generated
-  commands are run with and without it, and have to use as many pieces from nearby as are to be had.
+  commands are run with and without it, and have to use as many pieces from nearby as are to be had,
+  and then the lowest from afar.
 - That the audit is shown the answers of the repairing nodes.
 - That the count for an upload that's cut short takes in no more nodes than the rule above says, and
   that a run with more `--rounds` begins just as the shorter one did.

@@ -192,8 +192,10 @@ pub fn Cluster.begin(edit self, step: Step) {
   }
 }
 
-// Has this reader stop waiting for the nodes nearby.
-pub fn Cluster.time_out(edit self, id: Size) { @readers[id].look_further() }
+// Has this reader stop waiting for these nodes, and look further.
+pub fn Cluster.time_out(edit self, id: Size, passed_over: Set<NodeId>) {
+  @readers[id].look_further(passed_over)
+}
 
 pub fn Cluster.is_authentic(self, message: Message) -> Bool {
   claim result == every ack: Ack {

@@ -2,7 +2,8 @@
 //
 // 1. Ask the nodes for a certificate, and keep the first that has a quorum.
 // 2. Fetch pieces of that upload, and keep those that match their labels. If some nodes are named
-//    as nearby, fetch only from those, until told to look further.
+//    as nearby, fetch only from those, until told to look further. Then ask one far node for each
+//    piece that's still lacking, lowest numbers first.
 // 3. With enough of them, rebuild the file, encode it again, and answer.
 import ./committee { Committee, NodeId }
 import ./messages { Certificate, Envelope, Message, Party }
@@ -11,8 +12,10 @@ import ./pieces { Answer, Piece }
 pub type Reader {
   pub readonly committee: Committee,
   pub readonly id: Size,
-  // The only nodes that it fetches pieces from, or none if any will do.
+  // The nodes that it fetches pieces from first, or none if any will do.
   pub readonly near: Set<NodeId>? = none,
+  // The nodes whose pieces it's waiting for instead, once it has been told to look further.
+  pub readonly far: List<NodeId>? = none,
   pub readonly certificate: Frozen<Certificate>? = none,
   pub readonly fetched: List<Piece> = [],
   pub readonly answer: Answer? = none,
@@ -24,8 +27,11 @@ pub type Reader {
     @fetched.is_empty()
   }
   claim @fetched.all_distinct(piece => piece.share.index)
-  claim if @near is some(near) {
+  claim if @near is some(near) and @far is none {
     every piece in @fetched { near.has(piece.share.index) }
+  }
+  claim if @near is not none and @far is some(far) {
+    far.size <= @committee.pieces_needed() - @fetched.size
   }
   // It answers as soon as it has enough pieces, and not before.
   claim if @answer is some(answer) {
@@ -49,8 +55,28 @@ pub fn Reader.new(committee: Committee, id: Size, take near: Set<NodeId>? = none
   Reader { committee, id, near }
 }
 
-// Stops waiting for the nodes nearby, and fetches the rest of its pieces from any node.
-pub fn Reader.look_further(edit self) { @near = none }
+// Gives up on these nodes, and turns to the lowest of the rest, one for each piece that it lacks.
+pub fn Reader.look_further(edit self, passed_over: Set<NodeId>) {
+  claim identical(self, Reader { ..old self, far: @far })
+  claim @far is some(far) and every asked in far {
+    asked < @committee.size and not @has_fetched(asked) and not passed_over.has(asked)
+  }
+
+  // It leaves out any other node only if lower ones make up all that it lacks.
+  claim @far is some(far) and every id in 0..@committee.size {
+    if not far.has(id) and not @has_fetched(id) and not passed_over.has(id) {
+      far.size == @committee.pieces_needed() - @fetched.size and every asked in far { asked < id }
+    }
+  }
+
+  candidates = @committee.ids().filter(id => not @has_piece(id) and not passed_over.has(id))
+  @far = copy candidates.first_items(@committee.pieces_needed() - @fetched.size)
+}
+
+// Whether this is one of the nodes that it fetches from, as things stand.
+pub spec fn Reader.has_source(self, id: NodeId) -> Bool {
+  @near is not some(near) or if @far is some(far) { far.has(id) } else { near.has(id) }
+}
 
 pub spec fn Reader.has_fetched(self, index: Int) -> Bool {
   any piece in @fetched { piece.share.index == index }
@@ -64,7 +90,7 @@ pub spec fn Reader.has_heard(self, from: Party, message: Message) -> Bool {
     :piece(piece) => @answer is not none
       or @has_fetched(piece.share.index)
       or not (from == :node(piece.share.index)
-        and (@near is not some(near) or near.has(piece.share.index))
+        and @has_source(piece.share.index)
         and @certificate is some(certificate)
         and piece.is_labeled_for(@committee, certificate.fingerprint))
     :store(_) | :ack(_) | :noted | :ask | :fetch(_) => true
@@ -72,7 +98,7 @@ pub spec fn Reader.has_heard(self, from: Party, message: Message) -> Bool {
 }
 
 // Whether it has to send this in each round. Until it has its answer, it asks every node for a
-// certificate, and then for each piece that it lacks, or just those that are nearby.
+// certificate, and then each of its sources for a piece that it lacks.
 pub spec fn Reader.must_send(self, envelope: Envelope) -> Bool {
   :node(to) = envelope.to else return false
   envelope.from == :reader(@id)
@@ -80,9 +106,8 @@ pub spec fn Reader.must_send(self, envelope: Envelope) -> Bool {
     and @answer is none
     and match envelope.message {
       :ask => @certificate is none
-      :fetch(certificate) => identical(@certificate, some(certificate))
-        and not @has_fetched(to)
-        and (@near is not some(near) or near.has(to))
+      :fetch(certificate) =>
+        identical(@certificate, some(certificate)) and not @has_fetched(to) and @has_source(to)
       :store(_) | :ack(_) | :certified(_) | :noted | :piece(_) => false
     }
 }
@@ -91,6 +116,7 @@ pub spec fn Reader.must_send(self, envelope: Envelope) -> Bool {
 pub fn Reader.receive(edit self, from: Party, message: Message) {
   claim terminates
   claim @committee == old @committee and @id == old @id and identical(@near, old @near)
+  claim (@far is none) == (old @far is none)
   claim @has_heard(from, message)
   claim identical(@certificate, old @certificate)
     or (old @certificate is none
@@ -116,6 +142,12 @@ pub fn Reader.receive(edit self, from: Party, message: Message) {
 pub fn Reader.outbox(self) -> List<Envelope> {
   claim every envelope: Envelope { envelope.is_among(result) == @must_send(envelope) }
 
+  // Rule 15: it never asks more far nodes for pieces than the pieces that it lacks.
+  claim if @near is some(near) {
+    result.count(sent => sent.message is :fetch(_) and sent.to is :node(id) and not near.has(id))
+      <= @committee.pieces_needed() - @fetched.size
+  }
+
   if @answer is not none { return [] }
   message: Message = if @certificate is some(certificate) { :fetch(certificate) } else { :ask }
   unheard = @committee.ids().filter(id => @certificate is none or @wants_piece(id))
@@ -124,6 +156,10 @@ pub fn Reader.outbox(self) -> List<Envelope> {
     if @must_send(envelope) { envelope.is_among(envelopes) }
   } by {
     if envelope.to is :node(to) { prove @committee.ids()[to] == to }
+  }
+
+  if @near is some(near) and @far is some(far) and @certificate is not none {
+    proof pigeonhole(unheard, id => id, far)  // Each node that it asks is one of those.
   }
 
   envelopes
@@ -135,7 +171,9 @@ pub fn Reader.has_piece(self, index: NodeId) -> Bool {
 
 // Whether it would take this node's piece, if it still needs any.
 pub fn Reader.wants_piece(self, index: NodeId) -> Bool {
-  not @has_piece(index) and (@near is not some(near) or near.has(index))
+  if @has_piece(index) { return false }
+  near = @near else return true
+  if @far is some(far) { far.has(index) } else { near.has(index) }
 }
 
 fn Reader.keep(edit self, piece: Piece) {
@@ -144,6 +182,7 @@ fn Reader.keep(edit self, piece: Piece) {
   if not piece.is_labeled_for(@committee, certificate.fingerprint) { return }
 
   @fetched.push(piece)
+  if edit @far is some(far) { far.retain(id => id != piece.share.index) }
   if @fetched.size == @committee.pieces_needed() {
     @answer = pieces.retrieve(@committee, certificate.fingerprint, @fetched)
   }

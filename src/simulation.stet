@@ -200,46 +200,90 @@ fn Simulation.play_round(edit self) {
   @deliver_all(@network.arrivals())
 }
 
-// The nodes nearby may lie or have no piece, and rule 6 says that a reader finishes even so. No
-// reader can tell that from lost messages, so this stands in for a timeout that's never too soon.
+// Any node may lie or have no piece, and rule 6 says that a reader finishes even so. No reader can
+// tell that from lost messages, so this stands in for a timeout that's never too soon.
 fn Simulation.time_out_readers(edit self) {
-  // No reader goes further while it lacks a piece that an honest node nearby holds.
-  claim every id, was in old @cluster.readers {
-    if was.near is some(near) and @cluster.readers[id].near is none {
-      was.certificate is some(certificate) and every holder, place in @cluster.nodes {
-        if near.has(holder) and place is some(node) and node.holds(certificate.fingerprint) {
-          was.has_fetched(holder)
-        }
-      }
-    }
-  }
+  claim every id, reader in @cluster.readers { @gave_up_fairly((old @cluster).readers[id], reader) }
 
-  // Nor is one left to wait in vain, while fewer than a third of the nodes lie.
+  // Nobody is left to wait in vain while there's a piece to be had, if fewer than a third lie.
   claim if @gang.is_small() {
-    every reader in @cluster.readers { not @waits_in_vain(reader) }
+    every reader in @cluster.readers { not @is_stranded(reader) }
   }
 
   if @gang.lies.size > @cluster.committee.max_liars() { return }  // Rule 6 doesn't apply.
 
   for id in 0..@cluster.readers.size {
+    invariant identical(@cluster.nodes, old @cluster.nodes)
     invariant every at, was in old @cluster.readers {
-      if at < id and @waits_in_vain(was) {
-        @cluster.readers[at].near is none
+      if at < id {
+        @gave_up_fairly(was, @cluster.readers[at]) and not @is_stranded(@cluster.readers[at])
       } else {
         identical(@cluster.readers[at], was)
       }
     }
 
-    if @waits_in_vain(@cluster.readers[id]) { @cluster.time_out(id) }
+    @time_out_reader(id)
   }
 }
 
-// Whether it needs more pieces, though it has every one that the nodes nearby would give it.
-fn Simulation.waits_in_vain(self, reader: Reader) -> Bool {
-  near = reader.near else return false
-  certificate = reader.certificate else return false
+// Sends a reader with nodes nearby further, if it waits in vain.
+fn Simulation.time_out_reader(edit self, id: Size) {
+  claim @gave_up_fairly((old @cluster).readers[id], @cluster.readers[id])
+  claim not @is_stranded(@cluster.readers[id])
+
+  reader = @cluster.readers[id]
+  certificate = reader.certificate else return
+  if reader.near is none or reader.answer is not none { return }
+
+  if not @waits_in_vain(reader, certificate.fingerprint) { return }
+
+  @cluster.time_out(id, @dead_ends(certificate.fingerprint))
+  prove if @cluster.readers[id].far?.first() is some(first) {
+    @could_help(first, @cluster.readers[id]) and @cluster.readers[id].has_source(first)
+  }
+}
+
+// Whether none of the nodes that it asks would give it a piece of this upload.
+fn Simulation.waits_in_vain(self, reader: Reader, fingerprint: Fingerprint) -> Bool {
+  claim result == every id in 0..@cluster.committee.size {
+    reader.has_fetched(id) or not reader.has_source(id) or not @would_serve(id, fingerprint)
+  }
+
+  @cluster.committee.ids()
+    .all(id => not reader.wants_piece(id) or not @would_serve(id, fingerprint))
+}
+
+// The nodes that would never give a good piece of this upload, however often they were asked.
+fn Simulation.dead_ends(self, fingerprint: Fingerprint) -> Set<NodeId> {
+  claim every id in 0..@cluster.committee.size { result.has(id) != @would_serve(id, fingerprint) }
+
+  Set.of(@cluster.committee.ids().filter(id => not @would_serve(id, fingerprint)))
+}
+
+// If the reader has turned to other nodes, it wasn't waiting for any that would serve it, and it
+// has skipped none that would for a higher one.
+spec fn Simulation.gave_up_fairly(self, was: Reader, reader: Reader) -> Bool {
+  identical(reader, was)
+    or (reader.far is some(far) and every id in 0..@cluster.committee.size {
+      if @could_help(id, was) {
+        not was.has_source(id) and (far.has(id) or every asked in far { asked < id })
+      }
+    })
+}
+
+// Some node would give it a piece that it needs, but none of those that it asks would.
+spec fn Simulation.is_stranded(self, reader: Reader) -> Bool {
+  (any id in 0..@cluster.committee.size { @could_help(id, reader) })
+    and not any id in 0..@cluster.committee.size {
+      @could_help(id, reader) and reader.has_source(id)
+    }
+}
+
+spec fn Simulation.could_help(self, id: NodeId, reader: Reader) -> Bool {
   reader.answer is none
-    and near.all(id => reader.has_piece(id) or not @would_serve(id, certificate.fingerprint))
+    and reader.certificate is some(certificate)
+    and not reader.has_fetched(id)
+    and @would_serve(id, certificate.fingerprint)
 }
 
 fn Simulation.would_serve(self, id: NodeId, fingerprint: Fingerprint) -> Bool {

@@ -31,3 +31,7 @@ heals medium --nodes 256 --wipe 0,1,2,253,254,255
 # The fewest nodes nearby that are allowed. Some of them lie, so the restore has to look further.
 "$PROGRAM" medium --nodes 256 --near "$(seq -s , 170 255)" > out
 [ "$(grep -c '^restore .* the file, byte for byte, from pieces' out)" = 3 ]
+
+# Every piece has to come from afar, and from the last nodes that a reader would try.
+"$PROGRAM" --nodes 256 --liars 0 --wipe "$(seq -s , 0 169)" --near "$(seq -s , 0 85)" > out
+[ "$(grep -c "^restore .* the file, byte for byte, from pieces $(seq -s ' ' 170 255)$" out)" = 3 ]
