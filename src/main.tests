@@ -761,19 +761,27 @@ test "a restore gets from afar just the pieces that the nodes nearby can't give 
   })
 }
 
-test "a restore stays nearby if a third of the nodes lie, though it can't finish there"
-    with scenarios {
-  later = """
-    restore 0    unfinished
-    audit        UNFINISHED: the rounds ran out, though no rule was broken
+test "a restore goes further though a third of the nodes lie" with scenarios {
+  report = """
+    nodes        7, of which 2 may lie
+    thresholds   5 to certify, 3 to rebuild
+    liars        0 hollow, 1 hollow, 4 hollow
+
+    upload       (sample), 64 bytes, honest
+    certificate  b84b8bd791f5d5e2, signed by nodes 0 1 2 5 6
+    stored       declared by 4 of 4 honest nodes, held by 4
+    uploader     has a certificate
+    reader 0     the file, byte for byte, from pieces 2 3 6
+    reader 1     the file, byte for byte, from pieces 3 5 6
+    reader 2     the file, byte for byte, from pieces 2 5 6
+    network      9 rounds, 503 messages, 87 lost, 0 forged
+    restore 0    the file, byte for byte, from pieces 2 3 5
+    restore 1    the file, byte for byte, from pieces 2 3 5
+    restore 2    the file, byte for byte, from pieces 2 3 5
+    audit        every rule held
 
     """
-  with_tool(() => {
-    options = "--liars 3 --lie hollow --readers 1"
-    expect run_command("{options} --wipe 0").exit_code == 0
-    run = run_command("{options} --near 0,1,2")
-    expect run.exit_code == 3 and run.stdout.ends_with(later)
-  })
+  expect_report("--liars 3 --lie hollow --near 0,1,2", 0, report)
 }
 
 test "a restore from nearby whose rounds run out names no pieces" with scenarios {
