@@ -977,6 +977,7 @@ test "the later steps agree with a model, and leave the upload's lines alone" (
 fn command_line(options: Options) -> Text {
   "--uploader {options.conducts[0].name} --nodes {options.nodes} --liars {options.liars else 0}"
     + " --readers {options.readers} --rounds {options.rounds} --seed {options.seed}"
+    + options.lies.map(lie => " --lie {lie.name}").join("")
 }
 
 // What the command gives without the later steps, with the model's lines in place of the audit's.
@@ -1026,11 +1027,28 @@ test "--near changes only the restore's lines, which use the nodes nearby and th
   })
 }
 
+test "--near restores whatever would be restored without it, with any liars that a backup can bear" (
+  size: SmallCount,
+  seed: u64,
+) with scenarios {
+  with_tool(() => {
+    var dice = random.new(seed)
+    committee = Committee { size }
+    needed = committee.pieces_needed()
+    for liars in 0..=size - needed {
+      // These liars all sign, so the upload gets its certificate however many there are.
+      lies = dice.sample([Lie.hollow, :corrupt, :fickle], 2)
+      options = Options { ..any_options(:honest, size, edit dice), liars, lies }
+      expect_nearby_restore(options, any_nodes(committee, needed, needed, edit dice))
+    }
+  })
+}
+
 fn any_nodes(committee: Committee, least: Int, most: Int, edit dice: random.Rng) -> NodeList {
   NodeList { nodes: Set.of(dice.sample(committee.ids(), dice.between(least, most))) }
 }
 
-// Compares the command with and without --near, by the ticket's rules and rule 6.
+// Compares the command with and without --near, for any number of liars.
 fn expect_nearby_restore(options: Options, near: NodeList) {
   line = command_line(options)
     + options.wipes.map(wipe => " --wipe {wipe}").join("")
@@ -1050,12 +1068,6 @@ fn expect_nearby_restore(options: Options, near: NodeList) {
   needed = committee.pieces_needed()
   serving = suppliers(options)
   at_hand = near.nodes.intersection(serving).size
-  if at_hand < needed and 3 * (options.liars else 0) >= options.nodes {
-    for id in 0..options.readers { expect lines[id] == "restore {id}    unfinished" }
-    expect nearby.exit_code == 3
-    return
-  }
-
   (_, some(reading)) = plain.stdout.cut_text("reader 0     ") else panic("there's a reader")
   answer = reading.cut_text(", from pieces").0
   far = committee.ids().filter(id => serving.has(id) and not near.nodes.has(id))

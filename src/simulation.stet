@@ -205,10 +205,8 @@ fn Simulation.play_round(edit self) {
 fn Simulation.time_out_readers(edit self) {
   claim every id, reader in @cluster.readers { @gave_up_fairly((old @cluster).readers[id], reader) }
 
-  // Nobody is left to wait in vain while there's a piece to be had, if fewer than a third lie.
-  claim if @gang.is_small() {
-    every reader in @cluster.readers { not @is_stranded(reader) }
-  }
+  // Nobody is left to wait in vain while there's a piece to be had, however many lie.
+  claim every reader in @cluster.readers { not @is_stranded(reader) }
 
   if @gang.lies.size > @cluster.committee.max_liars() { return }  // Rule 6 doesn't apply.
 
