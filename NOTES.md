@@ -72,8 +72,6 @@ the uploader do. Rules 8, 11, 12, 14 and 15 hold however many lie.
   piece that they would serve, even a liar's. If those are too few, it takes the rest from the
   lowest far nodes that would serve one. The simulator's timeout takes no rounds, so a far node that
   wouldn't is passed over without being asked.
-- If a third of the nodes or more lie, rule 6 doesn't apply, and a reader never goes past the nodes
-  nearby. Its restore is UNFINISHED if they can't supply it.
 - If `--near` is given more than once, the last list counts.
 - A `sly` liar's first reader is the upload's, and not a repairing node or a restore's reader.
 - A wipe that leaves too few honest holders is LOST, even if the upload is invalid, or the liars

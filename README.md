@@ -151,8 +151,7 @@ arrives, so a far node may send its piece more than once. Here node 0 lies:
 
 Lost messages only cost rounds. They never make a reader pass over a node, nearby or afar, since the
 simulator tells it which ones can't supply a piece. A real reader would need a timeout, which could
-come too soon. If a third of the nodes or more lie, rule 6 doesn't apply, and a reader stays nearby
-even if its rounds then run out.
+come too soon. A reader goes further in the same way however many nodes lie.
 
 ## What's proved
 
@@ -214,8 +213,8 @@ among the pieces involved. The rules have their numbers from NOTES.md.
   tells it to look further (src/reader.stet). It's never told to while a node that it asks would
   serve a piece that it lacks, and it then skips no node that would for a higher one. After each
   round's timeouts, if any node would serve a piece that it needs, it's asking one that would
-  (src/simulation.stet). An honest node would if it holds its piece. Which liars would is only
-  tested.
+  (src/simulation.stet). This is for any number of liars. An honest node would serve its piece if it
+  holds it, and which liars would is only tested.
 
 Signatures aren't real. The proofs take `is_signed` and `honest_holders` in src/cluster.stet as the
 meaning of "signed" and "hold", so those two are only tested.

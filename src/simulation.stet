@@ -208,8 +208,6 @@ fn Simulation.time_out_readers(edit self) {
   // Nobody is left to wait in vain while there's a piece to be had, however many lie.
   claim every reader in @cluster.readers { not @is_stranded(reader) }
 
-  if @gang.lies.size > @cluster.committee.max_liars() { return }  // Rule 6 doesn't apply.
-
   for id in 0..@cluster.readers.size {
     invariant identical(@cluster.nodes, old @cluster.nodes)
     invariant every at, was in old @cluster.readers {
