@@ -894,6 +894,39 @@ test "every reader takes the piece that it lacks from the lowest far node that h
   expect_report("--readers 5 --lie hollow --near 0,1,2", 0, report)
 }
 
+test "two lists of nodes nearby add up, though each is too short" with scenarios {
+  report = """
+    nodes        19, of which 6 may lie
+    thresholds   13 to certify, 7 to rebuild
+    liars        7 corrupt, 9 corrupt, 10 corrupt, 11 corrupt, 13 corrupt, 14 corrupt
+
+    upload       (sample), 64 bytes, honest
+    certificate  0464c89e0ec4e9b6, signed by nodes 0 1 2 4 5 6 7 8 13 15 16 17 18
+    stored       declared by 13 of 13 honest nodes, held by 13
+    uploader     has a certificate
+    reader 0     the file, byte for byte, from pieces 0 2 5 6 8 15 18
+    reader 1     the file, byte for byte, from pieces 1 5 6 8 12 17 18
+    network      12 rounds, 3,445 messages, 1,678 lost, 0 forged
+    wipe         nodes 1 2 8, held by 10
+    restore 0    the file, byte for byte, from pieces 0 3 4 5 6 12 15
+    restore 1    the file, byte for byte, from pieces 0 3 4 5 6 12 15
+    audit        every rule held
+
+    """
+  expect_report(
+    "--nodes 19 --readers 2 --lie corrupt --loss 50 --wipe 1,2,8 --near 0,1,2,3 --near 3,4,5,6",
+    0,
+    report,
+  )
+}
+
+test "a second --near doesn't hide a bad first one" with scenarios {
+  with_tool(() => {
+    run = run_command("--near {each("1,2,9", "x")} --near 1,2,3")
+    expect run.exit_code == 2 and run.stdout == "" and run.stderr.contains("--near")
+  })
+}
+
 // The ticket's rules for the lines that follow a certified upload's, given who holds a piece of it
 // and what its readers answer.
 fn later_lines(
