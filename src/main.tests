@@ -1077,6 +1077,31 @@ test "--near restores whatever would be restored without it, with any liars that
   })
 }
 
+test "several lists nearby mean what they would as one, and a bad one is refused wherever it is" (
+  size: SmallCount,
+  seed: u64,
+) with scenarios {
+  with_tool(() => {
+    var dice = random.new(seed)
+    lists = List.filled_by(
+      dice.between(2, 4),
+      _ => "{any_nodes(Committee { size }, 1, size / 2 + 1, edit dice)}",
+    )
+    options = "--nodes {size} --seed {seed}"
+    expect run_command("{options} --near={lists.join(" --near=")}")
+      == run_command("{options} --near={lists.join(",")}")
+
+    for option in ["--near", "--wipe"] {
+      for bad in ["", "x", "0,", "{size}", "0,256"] {
+        var given = copy lists
+        given.insert(dice.below(lists.size + 1), bad)
+        run = run_command("{options} {option}={given.join(" {option}=")}")
+        expect run.exit_code == 2 and run.stdout == "" and run.stderr.contains(option)
+      }
+    }
+  })
+}
+
 fn any_nodes(committee: Committee, least: Int, most: Int, edit dice: random.Rng) -> NodeList {
   NodeList { nodes: Set.of(dice.sample(committee.ids(), dice.between(least, most))) }
 }
