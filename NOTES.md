@@ -72,7 +72,7 @@ the uploader do. Rules 8, 11, 12, 14 and 15 hold however many lie.
   piece that they would serve, even a liar's. If those are too few, it takes the rest from the
   lowest far nodes that would serve one. The simulator's timeout takes no rounds, so a far node that
   wouldn't is passed over without being asked.
-- If `--near` is given more than once, the last list counts.
+- If an option that takes a number is given more than once, only the last is read.
 - A `sly` liar's first reader is the upload's, and not a repairing node or a restore's reader.
 - A wipe that leaves too few honest holders is LOST, even if the upload is invalid, or the liars
   would serve the rest.

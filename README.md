@@ -129,8 +129,9 @@ Each node that rebuilds its piece takes about twice as long as a reader does.
 pieces from those, though they may ask any node for the certificate. The first readers and the
 repairs take no notice of it.
 
-The list is written as for `--wipe`, and has to name at least as many nodes as it takes to rebuild.
-It works with `--wipe` and `--repair`, or by itself, which takes the same uploads straight on to a
+The list is written as for `--wipe`. Repeated lists add up, so `--near 1,2 --near 3` means
+`--near 1,2,3`, and together they have to name at least as many nodes as it takes to rebuild. It
+works with `--wipe` and `--repair`, or by itself, which takes the same uploads straight on to a
 restore. Each restore that finishes then says which pieces it used.
 
     tmp/main --readers 2 --near 1,2,3

@@ -26,15 +26,15 @@ data Options {
   loss: Percent = 20,       // the percentage of messages that are lost
   wipes: List<NodeList>,    // later, lose these nodes' disks together, as in 1,2
   repair: Bool,             // have the nodes rebuild missing pieces, before and after each wipe
-  near: NodeList?,          // restore from these nodes' pieces where they're enough, as in 1,2,3
+  near: List<NodeList>,     // restore from these nodes' pieces where they're enough, as in 1,2,3
   rounds: Size = 500,       // give up on an upload or a later step after this many rounds
   seed: u64 = 1,            // the same seed repeats a run
 }
   where liars is not some(count) or count <= nodes, "--liars is more than --nodes",
     wipes.all(wipe => wipe.nodes.all(id => id < nodes)), "--wipe names a node that isn't there",
-    near is not some(list) or list.nodes.all(id => id < nodes),
-    "--near names a node that isn't there",
-    near is not some(list) or list.nodes.size >= Committee { size: nodes }.pieces_needed(),
+    near.all(list => list.nodes.all(id => id < nodes)), "--near names a node that isn't there",
+    steps.combined(near) is not some(list)
+      or list.nodes.size >= Committee { size: nodes }.pieces_needed(),
     "--near names fewer nodes than it takes to rebuild"
 
 Options is cli.Cli {
@@ -59,7 +59,7 @@ fn make_setup(options: Options, edit rng: random.Rng) -> Setup {
     reader_count: options.readers,
     loss: options.loss,
     max_rounds: options.rounds,
-    steps: steps.plan(options.wipes, options.repair, options.readers, options.near),
+    steps: steps.plan(options.wipes, options.repair, options.readers, steps.combined(options.near)),
   }
 }
 

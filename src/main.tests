@@ -979,7 +979,7 @@ fn any_options(conduct: Conduct, size: SmallCount, edit dice: random.Rng) -> Opt
     readers: dice.between(1, 2),
     wipes: [],
     repair: false,
-    near: none,
+    near: [],
     rounds: 100,
     seed: dice.next(),
   }

@@ -18,6 +18,12 @@ pub NodeList is FromText {
   }
 }
 
+// The nodes that any of these names, or none if there's no list.
+pub fn combined(lists: [NodeList]) -> NodeList? {
+  if lists.is_empty() { return none }
+  NodeList { nodes: Set.of(lists.flat_map(list => list.nodes.keys())) }
+}
+
 pub type Step =
   | wipe(NodeList)  // of these nodes' disks, together
   | repair
