@@ -927,6 +927,14 @@ test "a second --near doesn't hide a bad first one" with scenarios {
   })
 }
 
+test "more than 100,000 readers is a bad option" with scenarios {
+  with_tool(() => {
+    // With no rounds, the test fails quickly if the readers are made.
+    run = run_command("--readers 100001 --rounds 0")
+    expect run.exit_code == 2 and run.stdout == "" and run.stderr.contains("--readers")
+  })
+}
+
 // The ticket's rules for the lines that follow a certified upload's, given who holds a piece of it
 // and what its readers answer.
 fn later_lines(

@@ -25,6 +25,10 @@ expect_text out 'reader 2     the file, byte for byte'
 expect_exit 2 "$PROGRAM" missing
 expect_text err 'no such file or folder'
 
+expect_exit 2 "$PROGRAM" --readers 99999999999
+expect_text err --readers
+[ ! -s out ]
+
 expect_exit 0 "$PROGRAM" --help
 expect_text out usage
 expect_text out '--near LIST'
