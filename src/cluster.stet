@@ -8,7 +8,7 @@ import ./committee { Committee, NodeId }
 import ./messages { Ack, Certificate, Envelope, Message, Party }
 import ./node { Node }
 import ./pieces { Answer, Fingerprint }
-import ./reader { Reader }
+import ./reader { Reader, ReaderCount }
 import ./steps { Step }
 import ./uploader { Delivery, Uploader }
 
@@ -134,7 +134,7 @@ pub fn Cluster.new(
   committee: Committee,
   deliveries: [Delivery],
   liars: [NodeId],
-  reader_count: Size,
+  reader_count: ReaderCount,
 ) -> Cluster {
   claim result.committee == committee and identical(result.uploader.deliveries, deliveries)
   claim result.is_uploading

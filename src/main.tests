@@ -935,6 +935,21 @@ test "more than 100,000 readers is a bad option" with scenarios {
   })
 }
 
+type HugeNumber = Int where 100_000 < it <= 1 << 56
+
+test "a huge number is refused by every option that counts things, and crashes none" (
+  number: HugeNumber,
+) with scenarios {
+  with_tool(() => {
+    for option in ["--nodes", "--liars", "--readers", "--loss", "--wipe", "--near"] {
+      run = run_command("{option} {number}")
+      expect run.exit_code == 2 and run.stdout == "" and run.stderr.contains(option)
+    }
+
+    expect run_command("--rounds {number} --seed {number}").exit_code == 0
+  })
+}
+
 // The ticket's rules for the lines that follow a certified upload's, given who holds a piece of it
 // and what its readers answer.
 fn later_lines(

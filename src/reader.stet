@@ -9,6 +9,9 @@ import ./committee { Committee, NodeId }
 import ./messages { Certificate, Envelope, Message, Party }
 import ./pieces { Answer, Piece }
 
+// How many readers an upload or a restore has. They're all held in memory at once.
+pub type ReaderCount = Int where 0 <= it <= 100_000
+
 pub type Reader {
   pub readonly committee: Committee,
   pub readonly id: Size,

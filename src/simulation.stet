@@ -9,14 +9,14 @@ import ./messages { Ack, Certificate, Envelope, Message }
 import ./network { Network, Percent }
 import ./node { Node }
 import ./pieces { Fingerprint }
-import ./reader { Reader }
+import ./reader { Reader, ReaderCount }
 import ./steps { Step }
 import ./uploader
 
 pub data Setup {
   committee: Committee,
   liars: List<Liar>,
-  reader_count: Size,
+  reader_count: ReaderCount,
   loss: Percent,
   max_rounds: Size,
   // What follows each upload that's certified.

@@ -1,5 +1,6 @@
 // What happens to a backup after it's certified.
 import ./committee { NodeId }
+import ./reader { ReaderCount }
 
 // The nodes that an option names. It's written as their numbers, with commas between.
 pub data NodeList { nodes: Set<NodeId> }
@@ -27,13 +28,13 @@ pub fn combined(lists: [NodeList]) -> NodeList? {
 pub type Step =
   | wipe(NodeList)  // of these nodes' disks, together
   | repair
-  | restore(Size, NodeList?)  // by this many new readers, with any nodes that are nearby
+  | restore(ReaderCount, NodeList?)  // by this many new readers, with any nodes that are nearby
 
 // The steps that the options ask for, in order.
 pub fn plan(
   disasters: [NodeList],
   should_repair: Bool,
-  reader_count: Size,
+  reader_count: ReaderCount,
   near: NodeList?,
 ) -> List<Step> {
   if disasters.is_empty() and not should_repair and near is none { return [] }
