@@ -41,6 +41,8 @@ That uploads a sample twice, and prints:
     audit        every rule held
 
 Name your own files to upload those. `--help` lists every option, and a seed repeats its run.
+`--readers` may be 0 to 100,000. Time and memory grow with the readers, the nodes and the file, so
+the most readers suit only a small file on a few nodes.
 
     tmp/main SPEC.md README.md --nodes 19 --loss 60 --seed 7
     tmp/main --nodes 4 --liars 2 --lie fickle --uploader twofold --seed 4

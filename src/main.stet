@@ -8,6 +8,7 @@ import ./committee { Committee, NodeCount }
 import ./conduct { Conduct }
 import ./liars { Liar, Lie }
 import ./network { Percent }
+import ./reader { ReaderCount }
 import ./report
 import ./simulation { Setup, Simulation }
 import ./steps { NodeList }
@@ -18,17 +19,17 @@ const sample_file = "A backup is only as good as the last time that you restored
 // Uploads each FILE, or a sample, to simulated storage nodes, and reads it back.
 data Options {
   files: List<cli.File>,
-  conducts: List<Conduct>,  // upload each file once in each of these ways (default: honest)
-  nodes: NodeCount = 7,     // how many storage nodes there are
-  liars: Size?,             // how many of them lie (default: the most that's under a third)
-  lies: List<Lie>,          // how they lie, taken in turn (default: a mix)
-  readers: Size = 3,        // how many readers fetch each upload
-  loss: Percent = 20,       // the percentage of messages that are lost
-  wipes: List<NodeList>,    // later, lose these nodes' disks together, as in 1,2
-  repair: Bool,             // have the nodes rebuild missing pieces, before and after each wipe
-  near: List<NodeList>,     // restore from these nodes' pieces where they're enough, as in 1,2,3
-  rounds: Size = 500,       // give up on an upload or a later step after this many rounds
-  seed: u64 = 1,            // the same seed repeats a run
+  conducts: List<Conduct>,   // upload each file once in each of these ways (default: honest)
+  nodes: NodeCount = 7,      // how many storage nodes there are
+  liars: Size?,              // how many of them lie (default: the most that's under a third)
+  lies: List<Lie>,           // how they lie, taken in turn (default: a mix)
+  readers: ReaderCount = 3,  // how many readers fetch each upload
+  loss: Percent = 20,        // the percentage of messages that are lost
+  wipes: List<NodeList>,     // later, lose these nodes' disks together, as in 1,2
+  repair: Bool,              // have the nodes rebuild missing pieces, before and after each wipe
+  near: List<NodeList>,      // restore from these nodes' pieces where they're enough, as in 1,2,3
+  rounds: Size = 500,        // give up on an upload or a later step after this many rounds
+  seed: u64 = 1,             // the same seed repeats a run
 }
   where liars is not some(count) or count <= nodes, "--liars is more than --nodes",
     wipes.all(wipe => wipe.nodes.all(id => id < nodes)), "--wipe names a node that isn't there",

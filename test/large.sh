@@ -35,3 +35,7 @@ heals medium --nodes 256 --wipe 0,1,2,253,254,255
 # Every piece has to come from afar, and from the last nodes that a reader would try.
 "$PROGRAM" --nodes 256 --liars 0 --wipe "$(seq -s , 0 169)" --near "$(seq -s , 0 85)" > out
 [ "$(grep -c "^restore .* the file, byte for byte, from pieces $(seq -s ' ' 170 255)$" out)" = 3 ]
+
+# The most readers that are allowed, each of whom has to look further.
+"$PROGRAM" --readers 100000 --near 0,1,2 > out
+[ "$(grep -c '^restore .* the file, byte for byte, from pieces 1 2 3$' out)" = 100000 ]

@@ -32,3 +32,4 @@ expect_text err --readers
 expect_exit 0 "$PROGRAM" --help
 expect_text out usage
 expect_text out '--near LIST'
+expect_text out 'readers fetch each upload (0 to 100000)'
