@@ -1,32 +1,27 @@
 # Notes
 
-## Open questions about the spec
-None.
-
 ## Rules that must always hold
-Rules 1 to 7, 9, 10 and 13 hold while fewer than a third of the nodes lie, whatever the network and
-the uploader do. Rules 8, 11, 12, 14 and 15 hold however many lie.
+Rules 1 to 7 and 9 hold while fewer than a third of the nodes lie, whatever the network and the
+uploader do. Rules 8 and 10 to 12 hold however many lie.
 
 1. No certificate is issued unless enough honest nodes hold pieces to rebuild my backup without
    the liars.
 2. Nobody is shown two different backups as the same upload: all its certificates agree.
 3. If I upload honestly, every reader who finishes gets my file back, byte for byte.
 4. If an upload's pieces never belonged together, every reader who finishes reports it invalid.
-5. Every reader of an upload gets the same answer, whichever nodes it hears from.
+5. Every reader of an upload who finishes gets the same answer, whichever nodes it hears from. That
+   includes a restore's readers, after any wipes and repairs, and with or without `--near`.
 6. Lost messages and liars only delay me. An honest upload gets its certificate, and once an honest
    node has a certificate, every honest node gets one and every reader finishes, even with `--near`.
 7. If an upload has no certificate and I'm told that every rule held, more rounds would never have
    given it one.
-8. If any report says BROKEN, the command exits with 1.
+8. If any report says BROKEN, the command exits with 1. If a wipe leaves too few honest holders to
+   rebuild my backup, it never exits with 0.
 9. A repair only ever gives a node the very piece that the uploader labeled for it in the certified
    upload, and never takes such a piece away.
-10. Every restore that finishes gets the answer that the first readers got, however many wipes and
-    repairs came between.
-11. If a wipe leaves too few honest holders to rebuild my backup, the command never exits with 0.
-12. For the same seed, `--near` changes no line above the restore's.
-13. A restore that finishes gives the same answer with `--near` as without it.
-14. If an honest upload finishes, every honest node holds its piece.
-15. With `--near`, a restore's reader never asks more far nodes for pieces in one round than the
+10. For the same seed, `--near` changes no line above the restore's.
+11. If an honest upload finishes, every honest node holds its piece.
+12. With `--near`, a restore's reader never asks more far nodes for pieces in one round than the
     pieces that it lacks.
 
 ## Other rules

@@ -195,22 +195,22 @@ among the pieces involved. The rules have their numbers from NOTES.md.
 - **Rule 7.** If the audit passes an upload that has no certificate, no uploader, honest node or
   reader accepts one, however many more rounds are played (src/cutoff.stet). Unlike the rest, this
   is about the six lies above, since the count depends on what each of them signs.
-- **Rules 8 and 11.** The command exits with 1 just when a report says BROKEN, and with 0 only if
+- **Rule 8.** The command exits with 1 just when a report says BROKEN, and with 0 only if
   every report says that every rule held. If a step leaves too few honest holders to rebuild the
   file, it exits with 4, or with 1 if a rule broke too (src/main.stet). This is for any number of
   liars, but leaves out a command that's stopped first, as by a closed pipe or a lack of memory.
 - **Rule 9.** A repair never touches a node's piece of the certified upload. Any piece that it gives
   a node has the certified fingerprint, and the bytes that were labeled for that node under it
   (src/recovery.stet, as is the next). A node that finds the upload invalid keeps no new piece.
-- **Rule 10.** After any wipes and repairs, a reader who finishes has the answer of every earlier
+- **Rule 5, later on.** After any wipes and repairs, a reader who finishes has the answer of every earlier
   reader who did.
-- **Rule 13.** Two restores of the same finished upload give the same answer, if both finish,
+- **Rule 5, from nearby.** Two restores of the same finished upload give the same answer, if both finish,
   whichever nodes are nearby (src/recovery.stet). That `--near` leaves the upload itself the same is
-  rule 12, which is only tested.
-- **Rule 14.** If an honest upload finishes, every honest node holds its piece of the file, for any
+  rule 10, which is only tested.
+- **Rule 11.** If an honest upload finishes, every honest node holds its piece of the file, for any
   number of liars (src/simulation.stet). That a cheat's upload waits for its good pieces too, and
   that no upload waits for longer, is only tested.
-- **Rule 15.** A reader that's given nodes nearby never asks more far nodes for pieces in a round
+- **Rule 12.** A reader that's given nodes nearby never asks more far nodes for pieces in a round
   than the pieces that it lacks, for any number of liars (src/reader.stet).
 - **Staying nearby.** Such a reader asks for and keeps only the pieces nearby, until the simulator
   tells it to look further (src/reader.stet). It's never told to while a node that it asks would
@@ -229,7 +229,7 @@ meaning of "signed" and "hold", so those two are only tested.
   repairs and restores, and for every node that lacks a piece getting one.
 - That the steps are the ones that the options ask for, in their order, and that they leave the
   upload's lines alone. Their lines are compared with a model's (src/main.tests).
-- Rule 12, and that the restore's readers are given the nodes that `--near` names. Generated
+- Rule 10, and that the restore's readers are given the nodes that `--near` names. Generated
   commands are run with and without it, and have to use as many pieces from nearby as are to be had,
   and then the lowest from afar.
 - That the audit is shown the answers of the repairing nodes.
@@ -250,5 +250,5 @@ meaning of "signed" and "hold", so those two are only tested.
 
 Each message is checked for forged signatures as it arrives. Each run is also audited, after its
 upload and after each later step, which gives the report's last line. The audit looks for a breach
-of rules 1 to 5 or 10, a lost backup, and rounds that ran out too soon. It doesn't look at where a
+of rules 1 to 5, a lost backup, and rounds that ran out too soon. It doesn't look at where a
 restore's pieces came from, so "every rule held" doesn't mean that they were all nearby.

@@ -145,7 +145,7 @@ pub fn Reader.receive(edit self, from: Party, message: Message) {
 pub fn Reader.outbox(self) -> List<Envelope> {
   claim every envelope: Envelope { envelope.is_among(result) == @must_send(envelope) }
 
-  // Rule 15: it never asks more far nodes for pieces than the pieces that it lacks.
+  // Rule 12: it never asks more far nodes for pieces than the pieces that it lacks.
   claim if @near is some(near) {
     result.count(sent => sent.message is :fetch(_) and sent.to is :node(id) and not near.has(id))
       <= @committee.pieces_needed() - @fetched.size

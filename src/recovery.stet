@@ -1,4 +1,4 @@
-// Rules 9, 10 and 13: what the wipes, the repairs and the restore can't change. None of this runs.
+// Rules 5 and 9: what the wipes, the repairs and the restore can't change. None of this runs.
 //
 // `Simulation.play_step` claims the relations that these require, of the cluster before and after.
 import ./cluster { Cluster }

@@ -73,7 +73,7 @@ pub fn run(setup: Setup, conduct: Conduct, file: [u8], seed: u64) -> Simulation 
     uploader.are_honest(result.cluster.uploader.deliveries, setup.committee, file)
   }
 
-  // Rule 14: if an honest upload finishes, every honest node holds its piece of the file.
+  // Rule 11: if an honest upload finishes, every honest node holds its piece of the file.
   claim if conduct is :honest and result.cluster.is_finished() {
     every place in result.cluster.nodes {
       if place is some(node) {
