@@ -17,6 +17,23 @@ fn with_tool(scene: fn()) {
   )
 }
 
+// Checks all that the command prints, and its exit code.
+fn expect_report(arguments: Str, exit_code: u8, report: Str, stderr: Str = "") {
+  with_tool(() => {
+    expect run_command(arguments) == CommandResult { exit_code, stdout: report, stderr }
+  })
+}
+
+// Checks that the command exits with 2 before any report, and names the option that's at fault.
+fn expect_bad_option(option: Str, arguments: Str) {
+  with_tool(() => {
+    run = run_command(arguments)
+    expect run.exit_code == 2 and run.stdout == "" and run.stderr.contains(option)
+  })
+}
+
+const missing_file_error = "backup-sim: \"nowhere\": no such file or folder\n"
+
 const readme_report = """
   nodes        7, of which 2 may lie
   thresholds   5 to certify, 3 to rebuild
@@ -45,10 +62,7 @@ const readme_report = """
   """
 
 test "the README's example" with scenarios {
-  with_tool(() => {
-    expect run_command("--uploader honest --uploader inconsistent")
-      == CommandResult { stdout: readme_report }
-  })
+  expect_report("--uploader honest --uploader inconsistent", 0, readme_report)
 }
 
 test "each file gets a report" with scenarios {
@@ -97,16 +111,16 @@ test "too many liars break a rule, which exits with 1" with scenarios {
   })
 }
 
-test "a bad option or a missing file exits with 2" with scenarios {
-  with_tool(() => {
-    for arguments in ["--nodes 0", "--nodes 257", "--loss 101", "--readers -1", "--liars 8"] {
-      run = run_command(arguments)
-      expect run.exit_code == 2 and run.stdout == ""
-    }
+test "a number that's out of range is a bad option" with scenarios {
+  (option, value) =
+    each(("--nodes", 0), ("--nodes", 257), ("--loss", 101), ("--readers", -1), ("--liars", 8))
+  expect_bad_option(option, "{option} {value}")
+}
 
-    missing = run_command("nowhere")
-    expect missing.exit_code == 2
-    expect missing.stderr == "backup-sim: \"nowhere\": no such file or folder\n"
+test "a missing file exits with 2" with scenarios {
+  with_tool(() => {
+    run = run_command("nowhere")
+    expect run.exit_code == 2 and run.stderr == missing_file_error
   })
 }
 
@@ -132,10 +146,7 @@ const rivals_report = """
 
 test "the README's broken run shows both certificates, and that the file isn't the one sent"
     with scenarios {
-  with_tool(() => {
-    expect run_command("--nodes 4 --liars 2 --lie fickle --uploader twofold --seed 4")
-      == CommandResult { exit_code: 1, stdout: rivals_report }
-  })
+  expect_report("--nodes 4 --liars 2 --lie fickle --uploader twofold --seed 4", 1, rivals_report)
 }
 
 test "an upload that's unfinished sets the exit code, though a later one holds" with scenarios {
@@ -173,13 +184,8 @@ const monday_report = """
   """
 
 test "a missing file doesn't hide a rule that an earlier upload broke" with scenarios {
-  with_tool(() => {
-    expect run_command("monday nowhere {each("", "diary")} {fickle_pair}") == CommandResult {
-      exit_code: 1,
-      stdout: monday_report,
-      stderr: "backup-sim: \"nowhere\": no such file or folder\n",
-    }
-  })
+  files = each("monday nowhere", "monday nowhere diary")
+  expect_report("{files} {fickle_pair}", 1, monday_report, missing_file_error)
 }
 
 test "a missing file exits with 2 after an upload that's only unfinished" with scenarios {
@@ -201,10 +207,7 @@ const tuesday_report = """
   """
 
 test "a rule that's broken sets the exit code, though a later file's upload holds" with scenarios {
-  with_tool(() => {
-    expect run_command("monday tuesday {fickle_pair}")
-      == CommandResult { exit_code: 1, stdout: "{monday_report}\n{tuesday_report}" }
-  })
+  expect_report("monday tuesday {fickle_pair}", 1, "{monday_report}\n{tuesday_report}")
 }
 
 test "any one upload can set the exit code, whichever file and way it is" with scenarios {
@@ -224,13 +227,6 @@ test "any one upload can set the exit code, whichever file and way it is" with s
     }
 
     expect deciders == Set.of([1, 2, 3, 4, 5, 6])
-  })
-}
-
-// Checks all that the command prints, and its exit code.
-fn expect_report(arguments: Str, exit_code: u8, report: Str) {
-  with_tool(() => {
-    expect run_command(arguments) == CommandResult { exit_code, stdout: report }
   })
 }
 
@@ -401,10 +397,7 @@ test "a wipe that leaves too few honest holders loses the backup, whatever a lia
 test "a wipe that's empty, malformed or out of range exits with 2 before any report"
     with scenarios {
   list = each("2,7", "256", "99999999999999999999", "", ",", "1,", ",1", "1,,2", "-1", "+1", "1-2")
-  with_tool(() => {
-    run = run_command("--wipe 1 --wipe={list}")
-    expect run.exit_code == 2 and run.stdout == "" and run.stderr.contains("--wipe")
-  })
+  expect_bad_option("--wipe", "--wipe 1 --wipe={list}")
 }
 
 test "an upload that's unfinished, broken or uncertified goes no further" with scenarios {
@@ -467,14 +460,8 @@ test "a stingy upload is one dead disk from being lost, which a missing file doe
     audit        every rule held
 
     """
-  with_tool(() => {
-    options = "--uploader stingy --uploader honest --lie fickle --readers 1 --wipe 5"
-    expect run_command("monday nowhere {options}") == CommandResult {
-      exit_code: 4,
-      stdout: report,
-      stderr: "backup-sim: \"nowhere\": no such file or folder\n",
-    }
-  })
+  options = "--uploader stingy --uploader honest --lie fickle --readers 1 --wipe 5"
+  expect_report("monday nowhere {options}", 4, report, missing_file_error)
 }
 
 test "a restore whose rounds run out is unfinished, though one of its readers finished"
@@ -744,10 +731,7 @@ test "a --near that's empty, malformed, out of range or too short exits with 2 b
     with scenarios {
   list =
     each("1,2,2", "1,2,7", "1,2,256", "", "1,2,3,", "1,,2,3", "1,2,-3", "1-3", "1,2,3 --nodes 6")
-  with_tool(() => {
-    run = run_command("--near={list}")
-    expect run.exit_code == 2 and run.stdout == "" and run.stderr.contains("--near")
-  })
+  expect_bad_option("--near", "--near={list}")
 }
 
 test "a restore gets from afar just the pieces that the nodes nearby can't give it" with scenarios {
@@ -921,18 +905,12 @@ test "two lists of nodes nearby add up, though each is too short" with scenarios
 }
 
 test "a second --near doesn't hide a bad first one" with scenarios {
-  with_tool(() => {
-    run = run_command("--near {each("1,2,9", "x")} --near 1,2,3")
-    expect run.exit_code == 2 and run.stdout == "" and run.stderr.contains("--near")
-  })
+  expect_bad_option("--near", "--near {each("1,2,9", "x")} --near 1,2,3")
 }
 
 test "more than 100,000 readers is a bad option" with scenarios {
-  with_tool(() => {
-    // With no rounds, the test fails quickly if the readers are made.
-    run = run_command("--readers 100001 --rounds 0")
-    expect run.exit_code == 2 and run.stdout == "" and run.stderr.contains("--readers")
-  })
+  // With no rounds, the test fails quickly if the readers are made.
+  expect_bad_option("--readers", "--readers 100001 --rounds 0")
 }
 
 type HugeNumber = Int where 100_000 < it <= 1 << 56
@@ -940,12 +918,11 @@ type HugeNumber = Int where 100_000 < it <= 1 << 56
 test "a huge number is refused by every option that counts things, and crashes none" (
   number: HugeNumber,
 ) with scenarios {
-  with_tool(() => {
-    for option in ["--nodes", "--liars", "--readers", "--loss", "--wipe", "--near"] {
-      run = run_command("{option} {number}")
-      expect run.exit_code == 2 and run.stdout == "" and run.stderr.contains(option)
-    }
+  for option in ["--nodes", "--liars", "--readers", "--loss", "--wipe", "--near"] {
+    expect_bad_option(option, "{option} {number}")
+  }
 
+  with_tool(() => {
     expect run_command("--rounds {number} --seed {number}").exit_code == 0
   })
 }
@@ -1104,25 +1081,24 @@ test "several lists nearby mean what they would as one, and a bad one is refused
   size: SmallCount,
   seed: u64,
 ) with scenarios {
+  var dice = random.new(seed)
+  lists = List.filled_by(
+    dice.between(2, 4),
+    _ => "{any_nodes(Committee { size }, 1, size / 2 + 1, edit dice)}",
+  )
+  options = "--nodes {size} --seed {seed}"
   with_tool(() => {
-    var dice = random.new(seed)
-    lists = List.filled_by(
-      dice.between(2, 4),
-      _ => "{any_nodes(Committee { size }, 1, size / 2 + 1, edit dice)}",
-    )
-    options = "--nodes {size} --seed {seed}"
     expect run_command("{options} --near={lists.join(" --near=")}")
       == run_command("{options} --near={lists.join(",")}")
-
-    for option in ["--near", "--wipe"] {
-      for bad in ["", "x", "0,", "{size}", "0,256"] {
-        var given = copy lists
-        given.insert(dice.below(lists.size + 1), bad)
-        run = run_command("{options} {option}={given.join(" {option}=")}")
-        expect run.exit_code == 2 and run.stdout == "" and run.stderr.contains(option)
-      }
-    }
   })
+
+  for option in ["--near", "--wipe"] {
+    for bad in ["", "x", "0,", "{size}", "0,256"] {
+      var given = copy lists
+      given.insert(dice.below(lists.size + 1), bad)
+      expect_bad_option(option, "{options} {option}={given.join(" {option}=")}")
+    }
+  }
 }
 
 fn any_nodes(committee: Committee, least: Int, most: Int, edit dice: random.Rng) -> NodeList {
