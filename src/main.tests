@@ -34,11 +34,31 @@ fn expect_bad_option(option: Str, arguments: Str) {
 
 const missing_file_error = "backup-sim: \"nowhere\": no such file or folder\n"
 
-const readme_report = """
-  nodes        7, of which 2 may lie
-  thresholds   5 to certify, 3 to rebuild
-  liars        0 corrupt, 4 fickle
+// The heading of a report on seven nodes, with the blank line after it.
+fn seven_nodes(liars: Str) -> Text {
+  """
+    nodes        7, of which 2 may lie
+    thresholds   5 to certify, 3 to rebuild
+    liars        {liars}
 
+
+    """
+}
+
+fn four_nodes(liars: Str) -> Text {
+  """
+    nodes        4, of which 1 may lie
+    thresholds   3 to certify, 2 to rebuild
+    liars        {liars}
+
+
+    """
+}
+
+const default_heading = seven_nodes("0 corrupt, 4 fickle")
+
+// What's printed with the default options, up to any later step.
+const default_upload = default_heading + """
   upload       (sample), 64 bytes, honest
   certificate  b84b8bd791f5d5e2, signed by nodes 0 1 4 5 6
   stored       declared by 5 of 5 honest nodes, held by 5
@@ -47,6 +67,44 @@ const readme_report = """
   reader 1     the file, byte for byte, from pieces 2 5 6
   reader 2     the file, byte for byte, from pieces 2 3 6
   network      9 rounds, 589 messages, 99 lost, 0 forged
+
+  """
+
+// What's printed with `--readers 1`, up to any later step.
+const one_reader_upload = default_heading + """
+  upload       (sample), 64 bytes, honest
+  certificate  b84b8bd791f5d5e2, signed by nodes 1 2 3 5 6
+  stored       declared by 5 of 5 honest nodes, held by 5
+  uploader     has a certificate
+  reader 0     the file, byte for byte, from pieces 2 3 4
+  network      7 rounds, 358 messages, 70 lost, 0 forged
+
+  """
+
+// What's printed with `--readers 2`, up to any later step.
+const two_readers_upload = default_heading + """
+  upload       (sample), 64 bytes, honest
+  certificate  b84b8bd791f5d5e2, signed by nodes 0 1 2 3 5
+  stored       declared by 5 of 5 honest nodes, held by 5
+  uploader     has a certificate
+  reader 0     the file, byte for byte, from pieces 2 4 6
+  reader 1     the file, byte for byte, from pieces 1 3 5
+  network      10 rounds, 558 messages, 100 lost, 0 forged
+
+  """
+
+// What's printed with `--uploader inconsistent --readers 1`, up to any later step.
+const inconsistent_upload = default_heading + """
+  upload       (sample), 64 bytes, inconsistent
+  certificate  c076c7f5f2381968, signed by nodes 1 2 3 5 6
+  stored       declared by 5 of 5 honest nodes, held by 5
+  uploader     has a certificate
+  reader 0     invalid, from pieces 2 3 4
+  network      7 rounds, 358 messages, 70 lost, 0 forged
+
+  """
+
+const readme_report = default_upload + """
   audit        every rule held
 
   upload       (sample), 64 bytes, inconsistent
@@ -124,11 +182,7 @@ test "a missing file exits with 2" with scenarios {
   })
 }
 
-const rivals_report = """
-  nodes        4, of which 1 may lie
-  thresholds   3 to certify, 2 to rebuild
-  liars        1 fickle, 3 fickle
-
+const rivals_report = four_nodes("1 fickle, 3 fickle") + """
   upload       (sample), 64 bytes, twofold
   certificate  452f85cb3fda15d0, signed by nodes 1 2 3
   stored       declared by 1 of 2 honest nodes, held by 1
@@ -168,11 +222,7 @@ test "a missing file ends the command, after the reports of the files before it"
 
 const fickle_pair = "--nodes 4 --liars 2 --lie fickle --uploader twofold --readers 1 --seed 2"
 
-const monday_report = """
-  nodes        4, of which 1 may lie
-  thresholds   3 to certify, 2 to rebuild
-  liars        0 fickle, 3 fickle
-
+const monday_report = four_nodes("0 fickle, 3 fickle") + """
   upload       monday, 13 bytes, twofold
   certificate  fd966603b9f260d6, signed by nodes 0 1 3
   stored       declared by 2 of 2 honest nodes, held by 1
@@ -232,11 +282,7 @@ test "any one upload can set the exit code, whichever file and way it is" with s
 
 test "a cheat's upload that's cut short before any reader could catch it is unfinished"
     with scenarios {
-  report = """
-    nodes        7, of which 2 may lie
-    thresholds   5 to certify, 3 to rebuild
-    liars        0 corrupt, 4 fickle
-
+  report = default_heading + """
     upload       (sample), 64 bytes, inconsistent
     certificate  none
     uploader     has no certificate
@@ -252,11 +298,7 @@ test "a cheat's upload that's cut short before any reader could catch it is unfi
 
 test "a cheat's upload whose certificate is only held up by lost messages is unfinished"
     with scenarios {
-  report = """
-    nodes        7, of which 2 may lie
-    thresholds   5 to certify, 3 to rebuild
-    liars        0 hollow, 4 hollow
-
+  report = seven_nodes("0 hollow, 4 hollow") + """
     upload       (sample), 64 bytes, stingy
     certificate  none
     uploader     has no certificate
@@ -269,11 +311,7 @@ test "a cheat's upload whose certificate is only held up by lost messages is unf
 }
 
 test "an upload that a sly liar could still certify to a reader is unfinished" with scenarios {
-  report = """
-    nodes        7, of which 2 may lie
-    thresholds   5 to certify, 3 to rebuild
-    liars        0 silent, 4 sly
-
+  report = seven_nodes("0 silent, 4 sly") + """
     upload       (sample), 64 bytes, stingy
     certificate  none
     uploader     has no certificate
@@ -286,11 +324,7 @@ test "an upload that a sly liar could still certify to a reader is unfinished" w
 }
 
 test "an upload that could never be certified passes, however soon it's cut short" with scenarios {
-  report = """
-    nodes        7, of which 2 may lie
-    thresholds   5 to certify, 3 to rebuild
-    liars        0 hollow, 4 sly
-
+  report = seven_nodes("0 hollow, 4 sly") + """
     upload       (sample), 64 bytes, stingy
     certificate  none
     uploader     has no certificate
@@ -319,11 +353,7 @@ test "an upload that could never be certified passes, however soon it's cut shor
 
 test "either of two files sent as one upload could be certified, before any piece arrives"
     with scenarios {
-  report = """
-    nodes        4, of which 1 may lie
-    thresholds   3 to certify, 2 to rebuild
-    liars        none
-
+  report = four_nodes("none") + """
     upload       (sample), 64 bytes, twofold
     certificate  none
     uploader     has no certificate
@@ -337,11 +367,7 @@ test "either of two files sent as one upload could be certified, before any piec
 
 test "two files sent as one upload pass once they've split the nodes so that neither has enough"
     with scenarios {
-  report = """
-    nodes        4, of which 1 may lie
-    thresholds   3 to certify, 2 to rebuild
-    liars        none
-
+  report = four_nodes("none") + """
     upload       (sample), 64 bytes, twofold
     certificate  none
     uploader     has no certificate
@@ -368,30 +394,15 @@ test "an upload that the liars block for ever may be called unfinished" with sce
   })
 }
 
-const two_readers_upload = """
-  nodes        7, of which 2 may lie
-  thresholds   5 to certify, 3 to rebuild
-  liars        0 corrupt, 4 fickle
-
-  upload       (sample), 64 bytes, honest
-  certificate  b84b8bd791f5d5e2, signed by nodes 0 1 2 3 5
-  stored       declared by 5 of 5 honest nodes, held by 5
-  uploader     has a certificate
-  reader 0     the file, byte for byte, from pieces 2 4 6
-  reader 1     the file, byte for byte, from pieces 1 3 5
-  network      10 rounds, 558 messages, 100 lost, 0 forged
-
-  """
-
 test "a wipe that leaves too few honest holders loses the backup, whatever a liar would serve"
     with scenarios {
-  later = """
+  report = two_readers_upload + """
     wipe         nodes 1 2, held by 3
     wipe         nodes 3 4, held by 2
     audit        LOST: too few honest nodes hold a piece
 
     """
-  expect_report("--readers 2 --wipe 2,1,1 --wipe 3,4 --wipe 5,6", 4, two_readers_upload + later)
+  expect_report("--readers 2 --wipe 2,1,1 --wipe 3,4 --wipe 5,6", 4, report)
 }
 
 test "a wipe that's empty, malformed or out of range exits with 2 before any report"
@@ -422,7 +433,7 @@ test "exit codes outrank each other in the order 1, 4, 2, 3" with scenarios {
 
 test "a backup is restored from just enough honest holders, and a wiped liar changes nothing"
     with scenarios {
-  later = """
+  report = two_readers_upload + """
     wipe         nodes 0 5, held by 4
     wipe         nodes 5 6, held by 3
     restore 0    the file, byte for byte
@@ -430,16 +441,12 @@ test "a backup is restored from just enough honest holders, and a wiped liar cha
     audit        every rule held
 
     """
-  expect_report("--readers 2 --wipe 0,5 --wipe 6,5", 0, two_readers_upload + later)
+  expect_report("--readers 2 --wipe 0,5 --wipe 6,5", 0, report)
 }
 
 test "a stingy upload is one dead disk from being lost, which a missing file doesn't hide"
     with scenarios {
-  report = """
-    nodes        7, of which 2 may lie
-    thresholds   5 to certify, 3 to rebuild
-    liars        0 fickle, 4 fickle
-
+  report = seven_nodes("0 fickle, 4 fickle") + """
     upload       monday, 13 bytes, stingy
     certificate  61f65cb2313afdd3, signed by nodes 0 2 4 5 6
     stored       declared by 5 of 5 honest nodes, held by 3
@@ -480,7 +487,7 @@ test "a restore whose rounds run out is unfinished, though one of its readers fi
 }
 
 test "repairs carry a backup through the wipes that would have lost it" with scenarios {
-  later = """
+  report = two_readers_upload + """
     repair       0 rebuilt, held by 5
     wipe         nodes 1 2, held by 3
     repair       2 rebuilt, held by 5
@@ -493,19 +500,11 @@ test "repairs carry a backup through the wipes that would have lost it" with sce
     audit        every rule held
 
     """
-  expect_report(
-    "--readers 2 --wipe 2,1,1 --wipe 3,4 --wipe 5,6 --repair",
-    0,
-    two_readers_upload + later,
-  )
+  expect_report("--readers 2 --wipe 2,1,1 --wipe 3,4 --wipe 5,6 --repair", 0, report)
 }
 
 test "a repair gives pieces to the nodes that a stingy upload missed" with scenarios {
-  report = """
-    nodes        7, of which 2 may lie
-    thresholds   5 to certify, 3 to rebuild
-    liars        0 corrupt, 4 corrupt
-
+  report = seven_nodes("0 corrupt, 4 corrupt") + """
     upload       (sample), 64 bytes, stingy
     certificate  b84b8bd791f5d5e2, signed by nodes 0 2 4 5 6
     stored       declared by 5 of 5 honest nodes, held by 3
@@ -534,17 +533,7 @@ test "a repair gives pieces to the nodes that a stingy upload missed" with scena
 }
 
 test "a repair that finds the upload invalid keeps nothing" with scenarios {
-  report = """
-    nodes        7, of which 2 may lie
-    thresholds   5 to certify, 3 to rebuild
-    liars        0 corrupt, 4 fickle
-
-    upload       (sample), 64 bytes, inconsistent
-    certificate  c076c7f5f2381968, signed by nodes 1 2 3 5 6
-    stored       declared by 5 of 5 honest nodes, held by 5
-    uploader     has a certificate
-    reader 0     invalid, from pieces 2 3 4
-    network      7 rounds, 358 messages, 70 lost, 0 forged
+  report = inconsistent_upload + """
     repair       0 rebuilt, held by 5
     wipe         nodes 1, held by 4
     repair       invalid, held by 4
@@ -556,11 +545,7 @@ test "a repair that finds the upload invalid keeps nothing" with scenarios {
 }
 
 test "a repair replaces a rival upload's piece, and is followed by a restore" with scenarios {
-  report = """
-    nodes        7, of which 2 may lie
-    thresholds   5 to certify, 3 to rebuild
-    liars        0 forger, 4 fickle
-
+  report = seven_nodes("0 forger, 4 fickle") + """
     upload       (sample), 64 bytes, twofold
     certificate  6bfd9903bc3c4fb5, signed by nodes 1 3 4 5 6
     stored       declared by 5 of 5 honest nodes, held by 4
@@ -594,19 +579,7 @@ test "a repair whose rounds run out is the last step" with scenarios {
 }
 
 test "--near alone restores from the nodes nearby, and names their pieces" with scenarios {
-  report = """
-    nodes        7, of which 2 may lie
-    thresholds   5 to certify, 3 to rebuild
-    liars        0 corrupt, 4 fickle
-
-    upload       (sample), 64 bytes, honest
-    certificate  b84b8bd791f5d5e2, signed by nodes 0 1 4 5 6
-    stored       declared by 5 of 5 honest nodes, held by 5
-    uploader     has a certificate
-    reader 0     the file, byte for byte, from pieces 1 2 6
-    reader 1     the file, byte for byte, from pieces 2 5 6
-    reader 2     the file, byte for byte, from pieces 2 3 6
-    network      9 rounds, 589 messages, 99 lost, 0 forged
+  report = default_upload + """
     restore 0    the file, byte for byte, from pieces 1 2 3
     restore 1    the file, byte for byte, from pieces 1 2 3
     restore 2    the file, byte for byte, from pieces 1 2 3
@@ -617,17 +590,7 @@ test "--near alone restores from the nodes nearby, and names their pieces" with 
 }
 
 test "the nodes nearby may be in any order, repeated, and more than enough" with scenarios {
-  report = """
-    nodes        7, of which 2 may lie
-    thresholds   5 to certify, 3 to rebuild
-    liars        0 corrupt, 4 fickle
-
-    upload       (sample), 64 bytes, honest
-    certificate  b84b8bd791f5d5e2, signed by nodes 1 2 3 5 6
-    stored       declared by 5 of 5 honest nodes, held by 5
-    uploader     has a certificate
-    reader 0     the file, byte for byte, from pieces 2 3 4
-    network      7 rounds, 358 messages, 70 lost, 0 forged
+  report = one_reader_upload + """
     wipe         nodes 1 2, held by 3
     restore 0    the file, byte for byte, from pieces 3 5 6
     audit        every rule held
@@ -637,18 +600,7 @@ test "the nodes nearby may be in any order, repeated, and more than enough" with
 }
 
 test "a restore takes rebuilt pieces from the nodes nearby" with scenarios {
-  report = """
-    nodes        7, of which 2 may lie
-    thresholds   5 to certify, 3 to rebuild
-    liars        0 corrupt, 4 fickle
-
-    upload       (sample), 64 bytes, honest
-    certificate  b84b8bd791f5d5e2, signed by nodes 0 1 2 3 5
-    stored       declared by 5 of 5 honest nodes, held by 5
-    uploader     has a certificate
-    reader 0     the file, byte for byte, from pieces 2 4 6
-    reader 1     the file, byte for byte, from pieces 1 3 5
-    network      10 rounds, 558 messages, 100 lost, 0 forged
+  report = two_readers_upload + """
     repair       0 rebuilt, held by 5
     wipe         nodes 1 2, held by 3
     repair       2 rebuilt, held by 5
@@ -662,17 +614,7 @@ test "a restore takes rebuilt pieces from the nodes nearby" with scenarios {
 
 test "an invalid upload is restored from nearby too, and one with no certificate isn't"
     with scenarios {
-  report = """
-    nodes        7, of which 2 may lie
-    thresholds   5 to certify, 3 to rebuild
-    liars        0 corrupt, 4 fickle
-
-    upload       (sample), 64 bytes, inconsistent
-    certificate  c076c7f5f2381968, signed by nodes 1 2 3 5 6
-    stored       declared by 5 of 5 honest nodes, held by 5
-    uploader     has a certificate
-    reader 0     invalid, from pieces 2 3 4
-    network      7 rounds, 358 messages, 70 lost, 0 forged
+  report = inconsistent_upload + """
     restore 0    invalid, from pieces 2 5 6
     audit        every rule held
 
@@ -688,11 +630,7 @@ test "an invalid upload is restored from nearby too, and one with no certificate
 }
 
 test "two of four nodes are enough to have nearby" with scenarios {
-  report = """
-    nodes        4, of which 1 may lie
-    thresholds   3 to certify, 2 to rebuild
-    liars        none
-
+  report = four_nodes("none") + """
     upload       ledger.txt, 35 bytes, honest
     certificate  0823e069ffebf3fc, signed by nodes 0 1 3
     stored       declared by 4 of 4 honest nodes, held by 4
@@ -709,17 +647,7 @@ test "two of four nodes are enough to have nearby" with scenarios {
 }
 
 test "a backup that's lost isn't restored from nearby" with scenarios {
-  report = """
-    nodes        7, of which 2 may lie
-    thresholds   5 to certify, 3 to rebuild
-    liars        0 corrupt, 4 fickle
-
-    upload       (sample), 64 bytes, honest
-    certificate  b84b8bd791f5d5e2, signed by nodes 1 2 3 5 6
-    stored       declared by 5 of 5 honest nodes, held by 5
-    uploader     has a certificate
-    reader 0     the file, byte for byte, from pieces 2 3 4
-    network      7 rounds, 358 messages, 70 lost, 0 forged
+  report = one_reader_upload + """
     wipe         nodes 3 5 6, held by 2
     audit        LOST: too few honest nodes hold a piece
 
@@ -746,11 +674,7 @@ test "a restore gets from afar just the pieces that the nodes nearby can't give 
 }
 
 test "a restore goes further though a third of the nodes lie" with scenarios {
-  report = """
-    nodes        7, of which 2 may lie
-    thresholds   5 to certify, 3 to rebuild
-    liars        0 hollow, 1 hollow, 4 hollow
-
+  report = seven_nodes("0 hollow, 1 hollow, 4 hollow") + """
     upload       (sample), 64 bytes, honest
     certificate  b84b8bd791f5d5e2, signed by nodes 0 1 2 5 6
     stored       declared by 4 of 4 honest nodes, held by 4
@@ -783,11 +707,7 @@ test "a restore from nearby whose rounds run out names no pieces" with scenarios
 
 test "an upload goes on until a lost piece arrives, so five honest nodes bear losing two"
     with scenarios {
-  report = """
-    nodes        7, of which 2 may lie
-    thresholds   5 to certify, 3 to rebuild
-    liars        1 fickle, 5 forger
-
+  report = seven_nodes("1 fickle, 5 forger") + """
     upload       (sample), 64 bytes, honest
     certificate  b84b8bd791f5d5e2, signed by nodes 0 1 2 3 6
     stored       declared by 5 of 5 honest nodes, held by 5
@@ -808,11 +728,7 @@ test "an upload goes on until a lost piece arrives, so five honest nodes bear lo
 
 test "a certified upload is unfinished if its rounds run out while a piece is on its way"
     with scenarios {
-  report = """
-    nodes        7, of which 2 may lie
-    thresholds   5 to certify, 3 to rebuild
-    liars        1 fickle, 5 forger
-
+  report = seven_nodes("1 fickle, 5 forger") + """
     upload       (sample), 64 bytes, honest
     certificate  b84b8bd791f5d5e2, signed by nodes 0 1 2 3 6
     stored       declared by 5 of 5 honest nodes, held by 4
@@ -828,11 +744,7 @@ test "a certified upload is unfinished if its rounds run out while a piece is on
 }
 
 test "a piece that's lost on its way to a node nearby isn't paid for from afar" with scenarios {
-  report = """
-    nodes        7, of which 2 may lie
-    thresholds   5 to certify, 3 to rebuild
-    liars        none
-
+  report = seven_nodes("none") + """
     upload       (sample), 64 bytes, honest
     certificate  b84b8bd791f5d5e2, signed by nodes 0 1 3 4 5
     stored       declared by 7 of 7 honest nodes, held by 7
@@ -852,11 +764,7 @@ test "a piece that's lost on its way to a node nearby isn't paid for from afar" 
 
 test "every reader takes the piece that it lacks from the lowest far node that has one"
     with scenarios {
-  report = """
-    nodes        7, of which 2 may lie
-    thresholds   5 to certify, 3 to rebuild
-    liars        0 hollow, 4 hollow
-
+  report = seven_nodes("0 hollow, 4 hollow") + """
     upload       (sample), 64 bytes, honest
     certificate  b84b8bd791f5d5e2, signed by nodes 1 2 3 4 5
     stored       declared by 5 of 5 honest nodes, held by 5
