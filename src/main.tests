@@ -835,22 +835,14 @@ test "a huge number is refused by every option that counts things, and crashes n
   })
 }
 
-// The ticket's rules for the lines that follow a certified upload's, given who holds a piece of it
-// and what its readers answer.
-fn later_lines(
-  setup: Setup,
-  take holders: Set<Int>,
-  answer: Str,
-  wipes: [List<Int>],
-  should_repair: Bool,
-) -> Text {
-  size = setup.committee.size
-  honest =
-    Set.of(List.filled_by(size, id => id).filter(id => setup.liars.all(liar => liar.id != id)))
+// A model of the lines that follow a certified upload's, given which nodes are honest, which hold a
+// piece of it and what its readers answer. It follows README.md, and shares no code with the steps.
+fn later_lines(trial: Trial, honest: Set<Int>, take holders: Set<Int>, answer: Str) -> Text {
+  size = trial.nodes
   var lines = ""
-  for done in 0..=wipes.size {
+  for done in 0..=trial.wipes.size {
     if done > 0 {
-      named = List.filled_by(size, id => id).filter(id => wipes[done - 1].has(id))
+      named = List.filled_by(size, id => id).filter(id => trial.wipes[done - 1].has(id))
       holders.retain(id => not named.has(id))
       lines += "wipe         nodes {named.map(id => "{id}").join(" ")}, held by {holders.size}\n"
       if holders.size < size - (size - 1) / 3 * 2 {
@@ -858,7 +850,7 @@ fn later_lines(
       }
     }
 
-    if not should_repair { continue }
+    if not trial.repair { continue }
     lacking = honest.size - holders.size
     if lacking > 0 and answer == "invalid" {
       lines += "repair       invalid, held by {holders.size}\n"
@@ -868,8 +860,8 @@ fn later_lines(
     }
   }
 
-  if should_repair or not wipes.is_empty() {
-    for id in 0..setup.reader_count { lines += "restore {id}    {answer}\n" }
+  if trial.repair or not trial.wipes.is_empty() {
+    for id in 0..trial.readers { lines += "restore {id}    {answer}\n" }
   }
 
   lines + "audit        every rule held\n"
@@ -877,20 +869,78 @@ fn later_lines(
 
 type SmallCount = Int where 1 <= it <= 10
 
-fn any_options(conduct: Conduct, size: SmallCount, edit dice: random.Rng) -> Options {
-  Options {
-    files: [],
-    conducts: [conduct],
+// A generated command, which uploads the sample once. Its lists are as a user would type them, so
+// they may be in any order and name a node twice.
+data Trial {
+  conduct: Conduct,
+  nodes: SmallCount,
+  liars: Size,
+  lies: List<Lie> = [],
+  readers: ReaderCount,
+  wipes: List<List<NodeId>> = [],
+  repair: Bool = false,
+  near: List<NodeId>? = none,
+  rounds: Size = 100,
+  seed: u64,
+}
+
+fn any_trial(conduct: Conduct, size: SmallCount, edit dice: random.Rng) -> Trial {
+  Trial {
+    conduct,
     nodes: size,
     liars: dice.below((size - 1) / 3 + 2),  // That may be one too many.
-    lies: [],
     readers: dice.between(1, 2),
-    wipes: [],
-    repair: false,
-    near: [],
-    rounds: 100,
     seed: dice.next(),
   }
+}
+
+fn Trial.run(self) -> CommandResult { run_command(@command_line()) }
+
+fn Trial.command_line(self) -> Text {
+  "--uploader {@conduct.name} --nodes {@nodes} --liars {@liars} --readers {@readers}"
+    + " --rounds {@rounds} --seed {@seed}"
+    + @lies.map(lie => " --lie {lie.name}").join("")
+    + @wipes.map(ids => " --wipe {comma_list(ids)}").join("")
+    + (if @repair { " --repair" } else { "" })
+    + (if @near is some(ids) { " --near {comma_list(ids)}" } else { "" })
+}
+
+// Plays the same upload and all of its steps without the command, so that a test can look inside.
+fn Trial.replay(self) -> (Setup, Simulation) {
+  options = Options {
+    files: [],
+    conducts: [@conduct],
+    nodes: @nodes,
+    liars: @liars,
+    lies: @lies,
+    readers: @readers,
+    wipes: @wipes.map(node_list),
+    repair: @repair,
+    near: if @near is some(ids) { [node_list(ids)] } else { [] },
+    rounds: @rounds,
+    seed: @seed,
+  }
+
+  var rng = random.new(@seed)
+  setup = make_setup(options, edit rng)
+  var run = simulation.run(setup, @conduct, sample_file, rng.next())
+  for step in setup.steps { _ = run.play_step(step, setup.max_rounds) }
+  (setup, run)
+}
+
+fn node_list(ids: [NodeId]) -> NodeList { NodeList { nodes: Set.of(ids) } }
+
+fn comma_list(ids: [NodeId]) -> Text { ids.map(id => "{id}").join(",") }
+
+// Whether the upload could go on to another step.
+fn passed_with_certificate(run: CommandResult) -> Bool {
+  run.exit_code == 0 and not run.stdout.contains("certificate  none")
+}
+
+// What the upload's first reader answered, in the report's words.
+fn reported_answer(run: CommandResult) -> Text {
+  (_, some(reading)) = run.stdout.cut_text("reader 0     ") else panic("there's a reader")
+  reading.cut_text(", from pieces").0
 }
 
 test "the later steps agree with a model, and leave the upload's lines alone" (
@@ -900,43 +950,32 @@ test "the later steps agree with a model, and leave the upload's lines alone" (
   with_tool(() => {
     var dice = random.new(seed)
     for conduct in Conduct.all {
-      options = any_options(conduct, size, edit dice)
-      wipes = List.filled_by(
-        dice.below(4),
-        _ => List.filled_by(dice.between(1, 3), _ => Int(dice.below(size))),
-      )
+      trial = Trial {
+        ..any_trial(conduct, size, edit dice),
+        wipes: List.filled_by(
+          dice.below(4),
+          _ => List.filled_by(dice.between(1, 3), _ => NodeId(dice.below(size))),
+        ),
+        repair: dice.below(3) > 0,
+      }
 
-      should_repair = dice.below(3) > 0
-      later = wipes.map(ids => " --wipe {ids.map(id => "{id}").join(",")}").join("")
-        + if should_repair { " --repair" } else { "" }
-      expect run_command(command_line(options) + later)
-        == expected_result(options, wipes, should_repair)
+      expect trial.run() == expected_result(trial)
     }
   })
 }
 
-fn command_line(options: Options) -> Text {
-  "--uploader {options.conducts[0].name} --nodes {options.nodes} --liars {options.liars else 0}"
-    + " --readers {options.readers} --rounds {options.rounds} --seed {options.seed}"
-    + options.lies.map(lie => " --lie {lie.name}").join("")
-}
-
 // What the command gives without the later steps, with the model's lines in place of the audit's.
-fn expected_result(options: Options, wipes: [List<Int>], should_repair: Bool) -> CommandResult {
-  plain = run_command(command_line(options))
-  if plain.exit_code != 0 or plain.stdout.contains("certificate  none") { return plain }
+fn expected_result(trial: Trial) -> CommandResult {
+  upload_only = Trial { ..trial, wipes: [], repair: false }
+  plain = upload_only.run()
+  if not passed_with_certificate(plain) { return plain }
 
-  var rng = random.new(options.seed)
-  setup = make_setup(options, edit rng)
-  run = simulation.run(setup, options.conducts[0], sample_file, rng.next())
+  (setup, run) = upload_only.replay()
   certified = run.certificates()[0].fingerprint
-  holders = List
-    .filled_by(options.nodes, id => id)
-    .filter(id => run.cluster.nodes[id]?.piece?.manifest.fingerprint == certified)
-
-  (_, some(reading)) = plain.stdout.cut_text("reader 0     ") else panic("there's a reader")
-  answer = reading.cut_text(", from pieces").0
-  later = later_lines(setup, Set.of(holders), answer, wipes, should_repair)
+  ids = List.filled_by(trial.nodes, id => id)
+  honest = ids.filter(id => setup.liars.all(liar => liar.id != id))
+  holders = ids.filter(id => run.cluster.nodes[id]?.piece?.manifest.fingerprint == certified)
+  later = later_lines(trial, Set.of(honest), Set.of(holders), reported_answer(plain))
   CommandResult {
     exit_code: if later.contains("LOST") { 4 } else { 0 },
     stdout: plain.stdout.trim_suffix("audit        every rule held\n") + later,
@@ -951,18 +990,16 @@ test "--near changes only the restore's lines, which use the nodes nearby and th
     var dice = random.new(seed)
     committee = Committee { size }
     for conduct in Conduct.all {
-      options = Options {
-        ..any_options(conduct, size, edit dice),
+      trial = Trial {
+        ..any_trial(conduct, size, edit dice),
         wipes: List.filled_by(dice.below(2), _ => any_nodes(committee, 1, 1, edit dice)),
         repair: dice.below(3) == 0,
       }
 
       // The shortest lists are the likeliest to send a reader further.
       for most in [size, committee.pieces_needed()] {
-        expect_nearby_restore(
-          options,
-          any_nodes(committee, committee.pieces_needed(), most, edit dice),
-        )
+        near = any_nodes(committee, committee.pieces_needed(), most, edit dice)
+        expect_nearby_restore(trial, near)
       }
     }
   })
@@ -979,8 +1016,8 @@ test "--near restores whatever would be restored without it, with any liars that
     for liars in 0..=size - needed {
       // These liars all sign, so the upload gets its certificate however many there are.
       lies = dice.sample([Lie.hollow, :corrupt, :fickle], 2)
-      options = Options { ..any_options(:honest, size, edit dice), liars, lies }
-      expect_nearby_restore(options, any_nodes(committee, needed, needed, edit dice))
+      trial = Trial { ..any_trial(:honest, size, edit dice), liars, lies }
+      expect_nearby_restore(trial, any_nodes(committee, needed, needed, edit dice))
     }
   })
 }
@@ -992,7 +1029,7 @@ test "several lists nearby mean what they would as one, and a bad one is refused
   var dice = random.new(seed)
   lists = List.filled_by(
     dice.between(2, 4),
-    _ => "{any_nodes(Committee { size }, 1, size / 2 + 1, edit dice)}",
+    _ => comma_list(any_nodes(Committee { size }, 1, size / 2 + 1, edit dice)),
   )
   options = "--nodes {size} --seed {seed}"
   with_tool(() => {
@@ -1009,53 +1046,44 @@ test "several lists nearby mean what they would as one, and a bad one is refused
   }
 }
 
-fn any_nodes(committee: Committee, least: Int, most: Int, edit dice: random.Rng) -> NodeList {
-  NodeList { nodes: Set.of(dice.sample(committee.ids(), dice.between(least, most))) }
+fn any_nodes(committee: Committee, least: Int, most: Int, edit dice: random.Rng) -> List<NodeId> {
+  dice.sample(committee.ids(), dice.between(least, most))
 }
 
 // Compares the command with and without --near, for any number of liars.
-fn expect_nearby_restore(options: Options, near: NodeList) {
-  line = command_line(options)
-    + options.wipes.map(wipe => " --wipe {wipe}").join("")
-    + if options.repair { " --repair" } else { "" }
-  plain = run_command(line)
-  nearby = run_command("{line} --near {near}")
-  if plain.exit_code != 0 or plain.stdout.contains("certificate  none") {
+fn expect_nearby_restore(trial: Trial, near: List<NodeId>) {
+  plain = trial.run()
+  nearby = Trial { ..trial, near }.run()
+  if not passed_with_certificate(plain) {
     expect nearby == plain
     return
   }
 
   above = plain.stdout.cut_text("restore 0").0.cut_text("audit   ").0
   lines = (nearby.stdout.strip_prefix(above) else panic("an earlier line has changed")).lines()
-  expect lines.size == options.readers + 1
+  expect lines.size == trial.readers + 1
 
-  committee = Committee { size: options.nodes }
+  committee = Committee { size: trial.nodes }
   needed = committee.pieces_needed()
-  serving = suppliers(options)
-  at_hand = near.nodes.intersection(serving).size
-  (_, some(reading)) = plain.stdout.cut_text("reader 0     ") else panic("there's a reader")
-  answer = reading.cut_text(", from pieces").0
-  far = committee.ids().filter(id => serving.has(id) and not near.nodes.has(id))
-  for id in 0..options.readers {
+  serving = suppliers(trial)
+  at_hand = serving.count(id => near.has(id))
+  answer = reported_answer(plain)
+  far = committee.ids().filter(id => serving.has(id) and not near.has(id))
+  for id in 0..trial.readers {
     list =
       lines[id].strip_prefix("restore {id}    {answer}, from pieces ") else panic("wrong answer")
     used = committee.ids().filter(index => list.words().has("{index}"))
     expect list == used.map(index => "{index}").join(" ") and used.size == needed
-    expect used.count(index => near.nodes.has(index)) == min(at_hand, needed)
-    expect used.filter(index => not near.nodes.has(index))
-      == far.first_items(max(needed - at_hand, 0))
+    expect used.count(index => near.has(index)) == min(at_hand, needed)
+    expect used.filter(index => not near.has(index)) == far.first_items(max(needed - at_hand, 0))
   }
 
   expect lines.last() == "audit        every rule held" and nearby.exit_code == 0
 }
 
 // The nodes that give a good piece when they're asked for one, after the wipes and the repairs.
-fn suppliers(options: Options) -> Set<NodeId> {
-  var rng = random.new(options.seed)
-  setup = make_setup(options, edit rng)
-  var run = simulation.run(setup, options.conducts[0], sample_file, rng.next())
-  for step in setup.steps { _ = run.play_step(step, setup.max_rounds) }
-
+fn suppliers(trial: Trial) -> Set<NodeId> {
+  (setup, run) = trial.replay()
   certificate = run.certificates()[0]
   var gang = copy run.gang
   Set.of(setup.committee.ids().filter(id => {
