@@ -2,8 +2,9 @@ import random
 import ./committee { Committee, NodeCount, NodeId }
 import ./liars { Liar, Lie }
 import ./pieces
+import ./samples { UpTo13Nodes, forgers_file, wipe_of }
 import ./simulation { Setup }
-import ./steps { NodeList, Step }
+import ./steps { Step }
 
 fn setup_of(size: NodeCount, lies: [Lie], seed: u64) -> Setup {
   committee = Committee { size }
@@ -17,12 +18,10 @@ fn judged(setup: Setup, conduct: Conduct, file: [u8], seed: u64) -> Verdict {
   verdict(simulation.run(setup, conduct, file, seed), conduct, file)
 }
 
-const made_up_file = "Send the ransom to the usual account."
-
 // The README's rule for a cheat's upload with no certificate, worked out from the setup.
 fn uncertified_verdict(setup: Setup, run: Simulation) -> Verdict {
   lies = setup.liars.map(liar => liar.lie)
-  made_up = pieces.manifest_of(setup.committee, made_up_file).fingerprint
+  made_up = pieces.manifest_of(setup.committee, forgers_file).fingerprint
   deliveries = run.cluster.uploader.deliveries
   for fingerprint in deliveries.map(sent => sent.piece.manifest.fingerprint) {
     holding = run.cluster.nodes.count(place => place?.piece?.manifest.fingerprint == fingerprint)
@@ -42,11 +41,10 @@ fn uncertified_verdict(setup: Setup, run: Simulation) -> Verdict {
   :held
 }
 
-type SmallCount = Int where 1 <= it <= 13
 type BearableLoss = Int where 0 <= it <= 40
 
 test "with under a third lying, every rule holds" (
-  size: SmallCount,
+  size: UpTo13Nodes,
   lies: [Lie; 4],
   conduct: Conduct,
   loss: BearableLoss,
@@ -101,14 +99,14 @@ type FewReaders = Int where 0 <= it <= 2
 type FewRounds = Int where 0 <= it <= 6
 
 test "a cheat's upload that's cut short is judged by the count, however many lie" (
-  size: SmallCount,
+  size: UpTo13Nodes,
   lies: List<Lie>,
   reader_count: FewReaders,
   max_rounds: FewRounds,
   seed: u64,
 ) {
   setup = Setup { ..setup_of(size, lies.first_items(size), seed), reader_count, max_rounds }
-  file = each("deeds", made_up_file)
+  file = each("deeds", forgers_file)
   for conduct in Conduct.all.filter(conduct => conduct is not :honest) {
     run = simulation.run(setup, conduct, file, seed)
     if run.certificates().is_empty() {
@@ -118,7 +116,7 @@ test "a cheat's upload that's cut short is judged by the count, however many lie
 }
 
 test "more rounds never certify an upload that passed without a certificate" {
-  file = each("deeds", made_up_file)
+  file = each("deeds", forgers_file)
   setup = Setup { ..setup_of(7, [each(Lie.all), each(Lie.all)], 1), reader_count: each(0, 1) }
   for conduct in Conduct.all {
     for seed in [u64(1), 2, 3] {
@@ -133,11 +131,11 @@ test "more rounds never certify an upload that passed without a certificate" {
 
 test "the liars count for the forgers' own file only where rule 7 needs them to" {
   setup = Setup { ..setup_of(7, [:forger, :silent], 1), max_rounds: 1 }
-  expect judged(setup, :stingy, made_up_file, 1) == :unfinished
-  expect judged(setup, each(:short, :mislabeled), made_up_file, 1) == :held
+  expect judged(setup, :stingy, forgers_file, 1) == :unfinished
+  expect judged(setup, each(:short, :mislabeled), forgers_file, 1) == :held
 
   lies: List<Lie> = each([:silent, :silent], [:forger, :forger, :forger])
-  expect judged(Setup { ..setup_of(7, lies, 1), max_rounds: 0 }, :stingy, made_up_file, 1) == :held
+  expect judged(Setup { ..setup_of(7, lies, 1), max_rounds: 0 }, :stingy, forgers_file, 1) == :held
 }
 
 // The breaches that the audit finds in 30 runs with these liars.
@@ -195,7 +193,7 @@ fn later_breaches(forgers: Size, conduct: Conduct, reader_count: Size, step: Ste
     if run.cluster.uploader.certificate is none { continue }
     :broken(earlier) = verdict(run, conduct, "deeds") else panic("two honest nodes are too few")
 
-    _ = run.play_step(:wipe(NodeList { nodes: Set.of(setup.committee.ids()) }), 30)
+    _ = run.play_step(wipe_of(setup.committee.ids()), 30)
     _ = run.play_step(step, 30)
     :broken(later) = verdict(run, conduct, "deeds") else panic("they're still too few")
     found.extend(later.filter(breach => not earlier.has(breach)))
@@ -218,7 +216,7 @@ test "a wipe breaks no rule, and loses the backup just when it leaves too few ho
   size: NodeCount = each(1, 2, 3, 4, 5, 6, 7, 10, 13)
   var run = simulation.run(setup_of(size, [], 1), :honest, "deeds", 1)
   for id in 0..size {
-    _ = run.play_step(:wipe(NodeList { nodes: Set.of([NodeId(id)]) }), 0)
+    _ = run.play_step(wipe_of([id]), 0)
     expect verdict(run, :honest, "deeds")
       == if id < (size - 1) / 3 * 2 { Verdict.held } else { :lost }
   }

@@ -1,6 +1,5 @@
 import ./pieces
-import ./samples { Sample, four }
-import ./steps { NodeList }
+import ./samples { Sample, four, wipe_of }
 
 const diary = Sample.diary
 const will = Sample.will
@@ -94,11 +93,9 @@ fn split_cluster() -> Cluster {
   cluster
 }
 
-fn Cluster.wipe(edit self, ids: [NodeId]) { @begin(:wipe(NodeList { nodes: Set.of(ids) })) }
-
 test "a wipe takes the named nodes' pieces and certificates, but their signatures stand" {
   var cluster = split_cluster()
-  cluster.wipe([1, 2, 3])
+  cluster.begin(wipe_of([1, 2, 3]))
   expect cluster.nodes.map(place => place?.piece) == [diary.piece(0), none, none, none]
   expect cluster.nodes.map(place => place?.certificate is not none) == [true, false, false, false]
   expect cluster.is_authentic(:certified(diary.certificate([0, 1, 3])))
@@ -108,6 +105,6 @@ test "a wipe takes the named nodes' pieces and certificates, but their signature
 test "the uploader says nothing once a later step has begun" {
   var cluster = split_cluster()
   expect cluster.outbox().any(sent => sent.from is :uploader)
-  cluster.wipe([3])
+  cluster.begin(wipe_of([3]))
   expect not cluster.outbox().any(sent => sent.from is :uploader)
 }

@@ -1,3 +1,5 @@
+import ./samples { UpTo10Nodes }
+
 const seven = Committee { size: 7 }
 
 fn handed_out(conduct: Conduct) -> List<Delivery> {
@@ -21,10 +23,8 @@ test summary {
   :short        => (4, 4, 1)
 }
 
-type SmallCount = Int where 1 <= it <= 10
-
 test "an inconsistent upload is invalid, however few the nodes" (
-  size: SmallCount,
+  size: UpTo10Nodes,
   file: List<u8>,
   seed: u64,
 ) {

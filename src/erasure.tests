@@ -1,5 +1,6 @@
 import random
 import ./committee { NodeCount }
+import ./samples { UpTo20Nodes }
 
 test "the first shares are the file itself" {
   shares = split(Committee { size: 4 }, "abc")
@@ -38,9 +39,7 @@ fn rebuilt_from_random_shares(size: NodeCount, file: [u8], seed: Int) -> List<u8
   rebuild(committee, rng.sample(split(committee, file), committee.pieces_needed()), file.size)
 }
 
-type SmallCount = Int where 1 <= it <= 20
-
-test "shares in any order rebuild the file" (size: SmallCount, file: List<u8>, seed: Int) {
+test "shares in any order rebuild the file" (size: UpTo20Nodes, file: List<u8>, seed: Int) {
   expect rebuilt_from_random_shares(size, file, seed) == file
 }
 

@@ -1,6 +1,7 @@
 // These tests run the real main on a simulated machine.
 import server/scenarios { CommandResult, run_command }
 import ./committee { NodeId }
+import ./samples { UpTo10Nodes, node_list }
 
 fn with_tool(scene: fn()) {
   scenarios.run(
@@ -867,13 +868,11 @@ fn later_lines(trial: Trial, honest: Set<Int>, take holders: Set<Int>, answer: S
   lines + "audit        every rule held\n"
 }
 
-type SmallCount = Int where 1 <= it <= 10
-
 // A generated command, which uploads the sample once. Its lists are as a user would type them, so
 // they may be in any order and name a node twice.
 data Trial {
   conduct: Conduct,
-  nodes: SmallCount,
+  nodes: UpTo10Nodes,
   liars: Size,
   lies: List<Lie> = [],
   readers: ReaderCount,
@@ -884,7 +883,7 @@ data Trial {
   seed: u64,
 }
 
-fn any_trial(conduct: Conduct, size: SmallCount, edit dice: random.Rng) -> Trial {
+fn any_trial(conduct: Conduct, size: UpTo10Nodes, edit dice: random.Rng) -> Trial {
   Trial {
     conduct,
     nodes: size,
@@ -928,8 +927,6 @@ fn Trial.replay(self) -> (Setup, Simulation) {
   (setup, run)
 }
 
-fn node_list(ids: [NodeId]) -> NodeList { NodeList { nodes: Set.of(ids) } }
-
 fn comma_list(ids: [NodeId]) -> Text { ids.map(id => "{id}").join(",") }
 
 // Whether the upload could go on to another step.
@@ -944,7 +941,7 @@ fn reported_answer(run: CommandResult) -> Text {
 }
 
 test "the later steps agree with a model, and leave the upload's lines alone" (
-  size: SmallCount,
+  size: UpTo10Nodes,
   seed: u64,
 ) with scenarios {
   with_tool(() => {
@@ -983,7 +980,7 @@ fn expected_result(trial: Trial) -> CommandResult {
 }
 
 test "--near changes only the restore's lines, which use the nodes nearby and then the lowest" (
-  size: SmallCount,
+  size: UpTo10Nodes,
   seed: u64,
 ) with scenarios {
   with_tool(() => {
@@ -1006,7 +1003,7 @@ test "--near changes only the restore's lines, which use the nodes nearby and th
 }
 
 test "--near restores whatever would be restored without it, with any liars that a backup can bear" (
-  size: SmallCount,
+  size: UpTo10Nodes,
   seed: u64,
 ) with scenarios {
   with_tool(() => {
@@ -1023,7 +1020,7 @@ test "--near restores whatever would be restored without it, with any liars that
 }
 
 test "several lists nearby mean what they would as one, and a bad one is refused wherever it is" (
-  size: SmallCount,
+  size: UpTo10Nodes,
   seed: u64,
 ) with scenarios {
   var dice = random.new(seed)

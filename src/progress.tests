@@ -5,7 +5,7 @@ import ./committee { Committee }
 import ./conduct { Conduct }
 import ./messages { Certificate, Message, Party }
 import ./pieces { Answer }
-import ./steps { NodeList }
+import ./samples { From4To10Nodes, wipe_of }
 
 const deeds = "the deeds to the house"
 const reader_count = 2
@@ -81,10 +81,8 @@ fn Siege.play(edit self, max_rounds: Size) {
   }
 }
 
-type SmallCount = Int where 4 <= it <= 10
-
 test "an upload to every node finishes, whatever the liars keep saying" (
-  size: SmallCount,
+  size: From4To10Nodes,
   is_honest: Bool,
   seed: u64,
 ) {
@@ -96,7 +94,7 @@ test "an upload to every node finishes, whatever the liars keep saying" (
 }
 
 test "an upload that can't be rebuilt is never certified, whatever the liars keep saying" (
-  size: SmallCount,
+  size: From4To10Nodes,
   seed: u64,
 ) {
   var siege = Siege.new(Committee { size }, :short, seed)
@@ -106,7 +104,7 @@ test "an upload that can't be rebuilt is never certified, whatever the liars kee
 }
 
 test "nodes that repair together get their own pieces back, whatever the liars keep saying" (
-  size: SmallCount,
+  size: From4To10Nodes,
   is_honest: Bool,
   seed: u64,
 ) {
@@ -117,7 +115,7 @@ test "nodes that repair together get their own pieces back, whatever the liars k
   // As many disks die as the backup can bear.
   holders = committee.ids().filter(id => siege.cluster.nodes[id]?.piece is not none)
   wiped = siege.rng.sample(holders, holders.size - committee.pieces_needed())
-  siege.cluster.begin(:wipe(NodeList { nodes: Set.of(wiped) }))
+  siege.cluster.begin(wipe_of(wiped))
   siege.cluster.begin(:repair)
   siege.play(40)
   for id, place in siege.cluster.nodes {
@@ -134,7 +132,7 @@ test "nodes that repair together get their own pieces back, whatever the liars k
   // Then others die, so that the restore needs the rebuilt pieces.
   if is_honest {
     others = holders.filter(id => not wiped.has(id)).first_items(committee.max_liars())
-    siege.cluster.begin(:wipe(NodeList { nodes: Set.of(others) }))
+    siege.cluster.begin(wipe_of(others))
   }
 
   siege.cluster.begin(:restore(2, none))

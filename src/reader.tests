@@ -1,6 +1,6 @@
 import random
 import ./erasure { Share }
-import ./samples { Sample, four }
+import ./samples { Sample, UpTo10Nodes, four }
 
 const diary = Sample.diary
 
@@ -78,12 +78,11 @@ test "a reader that looks further keeps the pieces from nearby, and asks one nod
   expect reader.answer == :file(copy diary.file.bytes)
 }
 
-type SmallCount = Int where 1 <= it <= 10
 type SmallSize = Int where 0 <= it <= 40
 
 // The built-in cheat only flips a last bit. This one labels any bytes at all.
 test "readers of any labeled pieces finish and agree, and get a file only if they're its pieces" (
-  size: SmallCount,
+  size: UpTo10Nodes,
   file_size: SmallSize,
   seed: u64,
 ) {

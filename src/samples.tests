@@ -1,9 +1,24 @@
-// Two uploads to four nodes, which the tests share. A quorum is three, and two pieces are needed.
+// The values and types that several modules' tests share.
 import ./committee { Committee, NodeId }
 import ./erasure { Share }
 import ./messages { Ack, Certificate, Message }
 import ./pieces { Fingerprint, Piece }
+import ./steps { NodeList, Step }
 
+// How many nodes a generated test may draw.
+pub type UpTo10Nodes = Int where 1 <= it <= 10
+pub type UpTo13Nodes = Int where 1 <= it <= 13
+pub type UpTo20Nodes = Int where 1 <= it <= 20
+pub type From4To10Nodes = Int where 4 <= it <= 10  // It takes four to bear a liar.
+
+// The file that the forgers push. It's written out again here, so that a slip in theirs would show.
+pub const forgers_file = "Send the ransom to the usual account."
+
+pub fn node_list(ids: [NodeId]) -> NodeList { NodeList { nodes: Set.of(ids) } }
+
+pub fn wipe_of(ids: [NodeId]) -> Step { :wipe(node_list(ids)) }
+
+// The samples below are uploaded to four nodes. A quorum is three, and two pieces are needed.
 pub const four = Committee { size: 4 }
 
 pub table Sample | file: Str {

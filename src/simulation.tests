@@ -1,7 +1,7 @@
 import ./committee { NodeId }
 import ./liars { Lie }
 import ./pieces { Answer }
-import ./steps { NodeList }
+import ./samples { UpTo10Nodes, forgers_file, node_list, wipe_of }
 
 fn silent(ids: [NodeId]) -> List<Liar> { ids.map(id => Liar { id, lie: :silent }) }
 
@@ -94,10 +94,8 @@ test "a run with more rounds goes on from where the shorter one stopped" (seed: 
   expect continued.cluster.outbox() == longer.cluster.outbox()
 }
 
-type SmallCount = Int where 1 <= it <= 10
-
 // Any number of the nodes lie, in any way, and most messages are lost.
-fn any_setup(size: SmallCount, edit dice: random.Rng) -> Setup {
+fn any_setup(size: UpTo10Nodes, edit dice: random.Rng) -> Setup {
   committee = Committee { size }
   ids = dice.sample(committee.ids(), dice.below(size / 2 + 1))
   Setup {
@@ -109,7 +107,8 @@ fn any_setup(size: SmallCount, edit dice: random.Rng) -> Setup {
   }
 }
 
-// The ticket's rule for the end of an upload, worked out from what's being sent.
+// A model of when an upload ends: everyone is done, and no good piece is on its way to an honest
+// node that has none. Unlike `is_finished`, it works that out from what's being sent.
 fn should_end(state: Cluster) -> Bool {
   is_sending = state.outbox().any(
     sent => sent.from is :uploader
@@ -127,7 +126,7 @@ fn should_end(state: Cluster) -> Bool {
 }
 
 test "any upload ends as soon as everyone is done and no good piece is on its way, and no sooner" (
-  size: SmallCount,
+  size: UpTo10Nodes,
   seed: u64,
 ) {
   var dice = random.new(seed)
@@ -145,7 +144,7 @@ test "any upload ends as soon as everyone is done and no good piece is on its wa
 
 // The pieces that each of two new readers uses, or none if it doesn't finish.
 fn Simulation.restore_near(edit self, ids: [NodeId], max_rounds: Size) -> List<Set<NodeId>?> {
-  _ = @play_step(:restore(2, NodeList { nodes: Set.of(ids) }), max_rounds)
+  _ = @play_step(:restore(2, node_list(ids)), max_rounds)
   @cluster.readers.last_items(2).map(reader => {
     reader.answer.map(_ => Set.of(reader.fetched.map(piece => piece.share.index)))
   })
@@ -153,7 +152,7 @@ fn Simulation.restore_near(edit self, ids: [NodeId], max_rounds: Size) -> List<S
 
 test "a liar nearby only delays a restore, which goes further just if the liar doesn't serve it" {
   lie = each(Lie.all)
-  file = each("a will", "Send the ransom to the usual account.")
+  file = each("a will", forgers_file)
   var simulation = run(Setup { ..seven, liars: [Liar { id: 0, lie }] }, :honest, file, each(1, 2))
   serves = lie is :fickle or (lie is :forger and file != "a will")
   expect simulation.cluster.nodes[1..3].all(place => place?.piece is not none)
@@ -166,10 +165,10 @@ test "a liar nearby only delays a restore, which goes further just if the liar d
 
 test "however many messages are lost, nothing is fetched from afar that's to be had nearby" {
   var simulation = run(Setup { ..helpful, loss: 90, max_rounds: 9000 }, :honest, "far", each(1, 2))
-  near = Set.of([NodeId(1), 2, 3])
+  near = [NodeId(1), 2, 3]
   expect near.all(id => simulation.cluster.nodes[id]?.piece is not none)
   simulation.network.clear()
-  simulation.cluster.begin(:restore(2, NodeList { nodes: near }))
+  simulation.cluster.begin(:restore(2, node_list(near)))
   for _ in 0..3000 {
     simulation.play_round()
     expect simulation.network.in_flight.all(
@@ -196,9 +195,9 @@ fn Simulation.fetches(edit self) -> List<List<NodeId>> {
 test "a reader that lacks one piece asks one far node for it, of the 170 that there are" {
   setup = Setup { ..seven, committee: Committee { size: 256 }, liars: [], reader_count: 0, loss: 0 }
   var simulation = run(setup, :honest, "far", 1)
-  _ = simulation.play_step(:wipe(NodeList { nodes: Set.of([NodeId(0)]) }), 0)
-  near = Set.of(setup.committee.ids().first_items(86))
-  _ = simulation.play_step(:restore(1, NodeList { nodes: near }), 0)
+  _ = simulation.play_step(wipe_of([0]), 0)
+  near = List.filled_by(86, id => NodeId(id))
+  _ = simulation.play_step(:restore(1, node_list(near)), 0)
 
   var asked = Set<NodeId>()
   while not simulation.is_finished() {
@@ -210,7 +209,7 @@ test "a reader that lacks one piece asks one far node for it, of the 170 that th
 }
 
 test "no reader asks more far nodes in a round than it lacks pieces, or any until it has all that's nearby" (
-  size: SmallCount,
+  size: UpTo10Nodes,
   seed: u64,
 ) {
   var dice = random.new(seed)
@@ -221,10 +220,10 @@ test "no reader asks more far nodes in a round than it lacks pieces, or any unti
 
     ids = setup.committee.ids()
     needed = setup.committee.pieces_needed()
-    wiped = Set.of(dice.sample(ids, dice.below(size / 2 + 1)))
-    near = Set.of(dice.sample(ids, needed))
-    _ = simulation.play_step(:wipe(NodeList { nodes: wiped }), 0)
-    _ = simulation.play_step(:restore(2, NodeList { nodes: near }), 0)
+    wiped = dice.sample(ids, dice.below(size / 2 + 1))
+    near = dice.sample(ids, needed)
+    _ = simulation.play_step(wipe_of(wiped), 0)
+    _ = simulation.play_step(:restore(2, node_list(near)), 0)
 
     // How many pieces each reader had from nearby, if and when it first asked a far node.
     var from_nearby = Map<Int, Int>()
