@@ -10,8 +10,24 @@ fn cluster_of(liars: [NodeId], reader_count: Size) -> Cluster {
   Cluster.new(four, uploader.deliveries_of(uploaded), liars, reader_count)
 }
 
+// Delivers a message, unless it's forged or for a liar, and returns the reply.
+pub fn hand(edit cluster: Cluster, envelope: Envelope) -> Message? {
+  if envelope.to is :node(id) and cluster.nodes[id] is none { return none }
+  if cluster.is_authentic(envelope.message) { cluster.deliver(envelope) } else { none }
+}
+
+// Plays a round with no network: `carry` takes each message, and then takes its reply straight
+// back.
+pub fn exchange(outbox: [Envelope], carry: fn(Envelope) -> Message?) {
+  for sent in outbox {
+    if carry(sent) is some(reply) {
+      _ = carry(Envelope { from: sent.to, to: sent.from, message: reply })
+    }
+  }
+}
+
 fn Cluster.send(edit self, from: Party, to: Party, message: Message) -> Message? {
-  if @is_authentic(message) { @deliver(Envelope { from, to, message }) } else { none }
+  hand(edit self, Envelope { from, to, message })
 }
 
 fn Cluster.store(edit self, sample: Sample, id: NodeId) {
@@ -22,12 +38,7 @@ fn Cluster.store(edit self, sample: Sample, id: NodeId) {
 // gets one. The liars hear nothing and say nothing.
 fn Cluster.settle(edit self) {
   for _ in 0..4 {
-    for sent in @outbox() {
-      if sent.message is :store(_) or (sent.to is :node(id) and @nodes[id] is none) { continue }
-      if @send(sent.from, sent.to, sent.message) is some(reply) {
-        _ = @send(sent.to, sent.from, reply)
-      }
-    }
+    exchange(@outbox().filter(sent => sent.message is not :store(_)), sent => hand(edit self, sent))
   }
 }
 

@@ -1,6 +1,7 @@
 // The built-in lies are only six. Here the liars say anything that they can sign, to anyone,
 // between any two honest messages, and never stop.
 import random
+import ./cluster { exchange, hand }
 import ./committee { Committee }
 import ./conduct { Conduct }
 import ./messages { Certificate, Message, Party }
@@ -45,20 +46,15 @@ fn Siege.any_message(edit self) -> Message {
   }
 }
 
-// Delivers a message, unless it's forged or for a liar, and returns the reply.
-fn Siege.hand(edit self, envelope: Envelope) -> Message? {
-  if envelope.to is :node(id) and @liars.has(id) { return none }
-  if @cluster.is_authentic(envelope.message) { @cluster.deliver(envelope) } else { none }
-}
-
 // The liars have their say first, and then the message is lost one time in four.
 fn Siege.carry(edit self, envelope: Envelope) -> Message? {
   for _ in 0..5 {
     from = Party.node(@liars[@rng.below(@liars.size)])
-    _ = @hand(Envelope { from, to: envelope.to, message: @any_message() })
+    message = @any_message()
+    _ = hand(edit @cluster, Envelope { from, to: envelope.to, message })
   }
 
-  if @rng.below(4) == 0 { none } else { @hand(envelope) }
+  if @rng.below(4) == 0 { none } else { hand(edit @cluster, envelope) }
 }
 
 fn Siege.answers(self) -> List<Answer?> { @cluster.readers.map(reader => reader.answer) }
@@ -73,11 +69,7 @@ fn Siege.play(edit self, max_rounds: Size) {
   for _ in 0..max_rounds {
     is_repairing = @cluster.nodes.any(place => place?.repair is not none)
     if not @answers().has(none) and not @certified().has(none) and not is_repairing { return }
-    for sent in @cluster.outbox() {
-      if @carry(sent) is some(reply) {
-        _ = @carry(Envelope { from: sent.to, to: sent.from, message: reply })
-      }
-    }
+    exchange(@cluster.outbox(), sent => @carry(sent))
   }
 }
 
