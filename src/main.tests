@@ -1,9 +1,13 @@
 // These tests run the real main on a simulated machine.
 import server/scenarios { CommandResult, run_command }
+import ./command/reports {
+  default_heading, default_upload, fickle_pair, four_nodes, inconsistent_upload, missing_file_error,
+  seven_nodes, two_readers_upload,
+}
 import ./committee { NodeId }
 import ./samples { UpTo10Nodes, node_list }
 
-fn with_tool(scene: fn()) {
+pub fn with_tool(scene: fn()) {
   scenarios.run(
     main,
     autostart: false,
@@ -19,91 +23,19 @@ fn with_tool(scene: fn()) {
 }
 
 // Checks all that the command prints, and its exit code.
-fn expect_report(arguments: Str, exit_code: u8, report: Str, stderr: Str = "") {
+pub fn expect_report(arguments: Str, exit_code: u8, report: Str, stderr: Str = "") {
   with_tool(() => {
     expect run_command(arguments) == CommandResult { exit_code, stdout: report, stderr }
   })
 }
 
 // Checks that the command exits with 2 before any report, and names the option that's at fault.
-fn expect_bad_option(option: Str, arguments: Str) {
+pub fn expect_bad_option(option: Str, arguments: Str) {
   with_tool(() => {
     run = run_command(arguments)
     expect run.exit_code == 2 and run.stdout == "" and run.stderr.contains(option)
   })
 }
-
-const missing_file_error = "backup-sim: \"nowhere\": no such file or folder\n"
-
-// The heading of a report on seven nodes, with the blank line after it.
-fn seven_nodes(liars: Str) -> Text {
-  """
-    nodes        7, of which 2 may lie
-    thresholds   5 to certify, 3 to rebuild
-    liars        {liars}
-
-
-    """
-}
-
-fn four_nodes(liars: Str) -> Text {
-  """
-    nodes        4, of which 1 may lie
-    thresholds   3 to certify, 2 to rebuild
-    liars        {liars}
-
-
-    """
-}
-
-const default_heading = seven_nodes("0 corrupt, 4 fickle")
-
-// What's printed with the default options, up to any later step.
-const default_upload = default_heading + """
-  upload       (sample), 64 bytes, honest
-  certificate  b84b8bd791f5d5e2, signed by nodes 0 1 4 5 6
-  stored       declared by 5 of 5 honest nodes, held by 5
-  uploader     has a certificate
-  reader 0     the file, byte for byte, from pieces 1 2 6
-  reader 1     the file, byte for byte, from pieces 2 5 6
-  reader 2     the file, byte for byte, from pieces 2 3 6
-  network      9 rounds, 589 messages, 99 lost, 0 forged
-
-  """
-
-// What's printed with `--readers 1`, up to any later step.
-const one_reader_upload = default_heading + """
-  upload       (sample), 64 bytes, honest
-  certificate  b84b8bd791f5d5e2, signed by nodes 1 2 3 5 6
-  stored       declared by 5 of 5 honest nodes, held by 5
-  uploader     has a certificate
-  reader 0     the file, byte for byte, from pieces 2 3 4
-  network      7 rounds, 358 messages, 70 lost, 0 forged
-
-  """
-
-// What's printed with `--readers 2`, up to any later step.
-const two_readers_upload = default_heading + """
-  upload       (sample), 64 bytes, honest
-  certificate  b84b8bd791f5d5e2, signed by nodes 0 1 2 3 5
-  stored       declared by 5 of 5 honest nodes, held by 5
-  uploader     has a certificate
-  reader 0     the file, byte for byte, from pieces 2 4 6
-  reader 1     the file, byte for byte, from pieces 1 3 5
-  network      10 rounds, 558 messages, 100 lost, 0 forged
-
-  """
-
-// What's printed with `--uploader inconsistent --readers 1`, up to any later step.
-const inconsistent_upload = default_heading + """
-  upload       (sample), 64 bytes, inconsistent
-  certificate  c076c7f5f2381968, signed by nodes 1 2 3 5 6
-  stored       declared by 5 of 5 honest nodes, held by 5
-  uploader     has a certificate
-  reader 0     invalid, from pieces 2 3 4
-  network      7 rounds, 358 messages, 70 lost, 0 forged
-
-  """
 
 const readme_report = default_upload + """
   audit        every rule held
@@ -220,8 +152,6 @@ test "a missing file ends the command, after the reports of the files before it"
     expect run.stdout.count("upload       ") == 1 and run.stdout.ends_with("every rule held\n")
   })
 }
-
-const fickle_pair = "--nodes 4 --liars 2 --lie fickle --uploader twofold --readers 1 --seed 2"
 
 const monday_report = four_nodes("0 fickle, 3 fickle") + """
   upload       monday, 13 bytes, twofold
@@ -579,133 +509,6 @@ test "a repair whose rounds run out is the last step" with scenarios {
   })
 }
 
-test "--near alone restores from the nodes nearby, and names their pieces" with scenarios {
-  report = default_upload + """
-    restore 0    the file, byte for byte, from pieces 1 2 3
-    restore 1    the file, byte for byte, from pieces 1 2 3
-    restore 2    the file, byte for byte, from pieces 1 2 3
-    audit        every rule held
-
-    """
-  expect_report("--near 1,2,3", 0, report)
-}
-
-test "the nodes nearby may be in any order, repeated, and more than enough" with scenarios {
-  report = one_reader_upload + """
-    wipe         nodes 1 2, held by 3
-    restore 0    the file, byte for byte, from pieces 3 5 6
-    audit        every rule held
-
-    """
-  expect_report("--readers 1 --wipe 1,2 --near 6,3,1,5,3", 0, report)
-}
-
-test "a restore takes rebuilt pieces from the nodes nearby" with scenarios {
-  report = two_readers_upload + """
-    repair       0 rebuilt, held by 5
-    wipe         nodes 1 2, held by 3
-    repair       2 rebuilt, held by 5
-    restore 0    the file, byte for byte, from pieces 1 2 6
-    restore 1    the file, byte for byte, from pieces 1 2 6
-    audit        every rule held
-
-    """
-  expect_report("--readers 2 --wipe 1,2 --repair --near 1,2,6", 0, report)
-}
-
-test "an invalid upload is restored from nearby too, and one with no certificate isn't"
-    with scenarios {
-  report = inconsistent_upload + """
-    restore 0    invalid, from pieces 2 5 6
-    audit        every rule held
-
-    upload       (sample), 64 bytes, short
-    certificate  none
-    uploader     has no certificate
-    reader 0     unfinished, with no certificate
-    network      500 rounds, 14,673 messages, 2,977 lost, 0 forged
-    audit        every rule held
-
-    """
-  expect_report("--uploader inconsistent --uploader short --readers 1 --near 2,5,6", 0, report)
-}
-
-test "two of four nodes are enough to have nearby" with scenarios {
-  report = four_nodes("none") + """
-    upload       ledger.txt, 35 bytes, honest
-    certificate  0823e069ffebf3fc, signed by nodes 0 1 3
-    stored       declared by 4 of 4 honest nodes, held by 4
-    uploader     has a certificate
-    reader 0     the file, byte for byte, from pieces 0 1
-    reader 1     the file, byte for byte, from pieces 0 3
-    network      6 rounds, 188 messages, 0 lost, 0 forged
-    restore 0    the file, byte for byte, from pieces 2 3
-    restore 1    the file, byte for byte, from pieces 2 3
-    audit        every rule held
-
-    """
-  expect_report("ledger.txt --nodes 4 --liars 0 --loss 0 --readers 2 --near 3,2", 0, report)
-}
-
-test "a backup that's lost isn't restored from nearby" with scenarios {
-  report = one_reader_upload + """
-    wipe         nodes 3 5 6, held by 2
-    audit        LOST: too few honest nodes hold a piece
-
-    """
-  expect_report("--readers 1 --wipe 3,5,6 --near 1,2,3", 4, report)
-}
-
-test "a --near that's empty, malformed, out of range or too short exits with 2 before any report"
-    with scenarios {
-  list =
-    each("1,2,2", "1,2,7", "1,2,256", "", "1,2,3,", "1,,2,3", "1,2,-3", "1-3", "1,2,3 --nodes 6")
-  expect_bad_option("--near", "--near={list}")
-}
-
-test "a restore gets from afar just the pieces that the nodes nearby can't give it" with scenarios {
-  // Node 0 is corrupt, and the wipe leaves three honest holders.
-  near = each("0,1,2", "0,3,5", "1,2,6", "1,3,5,0")
-  with_tool(() => {
-    run = run_command("--readers 2 --lie corrupt --wipe 1,2 --near {near}")
-    expect run.exit_code == 0
-    expect run.stdout.count("the file, byte for byte, from pieces 3 5 6\nrestore 1") == 1
-    expect run.stdout.ends_with("from pieces 3 5 6\naudit        every rule held\n")
-  })
-}
-
-test "a restore goes further though a third of the nodes lie" with scenarios {
-  report = seven_nodes("0 hollow, 1 hollow, 4 hollow") + """
-    upload       (sample), 64 bytes, honest
-    certificate  b84b8bd791f5d5e2, signed by nodes 0 1 2 5 6
-    stored       declared by 4 of 4 honest nodes, held by 4
-    uploader     has a certificate
-    reader 0     the file, byte for byte, from pieces 2 3 6
-    reader 1     the file, byte for byte, from pieces 3 5 6
-    reader 2     the file, byte for byte, from pieces 2 5 6
-    network      9 rounds, 503 messages, 87 lost, 0 forged
-    restore 0    the file, byte for byte, from pieces 2 3 5
-    restore 1    the file, byte for byte, from pieces 2 3 5
-    restore 2    the file, byte for byte, from pieces 2 3 5
-    audit        every rule held
-
-    """
-  expect_report("--liars 3 --lie hollow --near 0,1,2", 0, report)
-}
-
-test "a restore from nearby whose rounds run out names no pieces" with scenarios {
-  later = """
-    restore 0    unfinished
-    restore 1    the file, byte for byte, from pieces 1 2 3
-    audit        UNFINISHED: the rounds ran out, though no rule was broken
-
-    """
-  with_tool(() => {
-    run = run_command("--readers 2 --liars 0 --near 1,2,3 --rounds 10 --seed 15")
-    expect run.exit_code == 3 and run.stdout.ends_with(later)
-  })
-}
-
 test "an upload goes on until a lost piece arrives, so five honest nodes bear losing two"
     with scenarios {
   report = seven_nodes("1 fickle, 5 forger") + """
@@ -742,79 +545,6 @@ test "a certified upload is unfinished if its rounds run out while a piece is on
 
     """
   expect_report("--loss 50 --seed 484 --wipe 2,3 --rounds 11", 3, report)
-}
-
-test "a piece that's lost on its way to a node nearby isn't paid for from afar" with scenarios {
-  report = seven_nodes("none") + """
-    upload       (sample), 64 bytes, honest
-    certificate  b84b8bd791f5d5e2, signed by nodes 0 1 3 4 5
-    stored       declared by 7 of 7 honest nodes, held by 7
-    uploader     has a certificate
-    reader 0     the file, byte for byte, from pieces 1 5 6
-    reader 1     the file, byte for byte, from pieces 0 1 3
-    reader 2     the file, byte for byte, from pieces 1 3 6
-    network      11 rounds, 748 messages, 373 lost, 0 forged
-    restore 0    the file, byte for byte, from pieces 1 2 3
-    restore 1    the file, byte for byte, from pieces 1 2 3
-    restore 2    the file, byte for byte, from pieces 1 2 3
-    audit        every rule held
-
-    """
-  expect_report("--liars 0 --loss 50 --seed 246 --near 1,2,3", 0, report)
-}
-
-test "every reader takes the piece that it lacks from the lowest far node that has one"
-    with scenarios {
-  report = seven_nodes("0 hollow, 4 hollow") + """
-    upload       (sample), 64 bytes, honest
-    certificate  b84b8bd791f5d5e2, signed by nodes 1 2 3 4 5
-    stored       declared by 5 of 5 honest nodes, held by 5
-    uploader     has a certificate
-    reader 0     the file, byte for byte, from pieces 2 3 5
-    reader 1     the file, byte for byte, from pieces 1 2 6
-    reader 2     the file, byte for byte, from pieces 1 3 5
-    reader 3     the file, byte for byte, from pieces 1 2 6
-    reader 4     the file, byte for byte, from pieces 3 5 6
-    network      8 rounds, 685 messages, 130 lost, 0 forged
-    restore 0    the file, byte for byte, from pieces 1 2 3
-    restore 1    the file, byte for byte, from pieces 1 2 3
-    restore 2    the file, byte for byte, from pieces 1 2 3
-    restore 3    the file, byte for byte, from pieces 1 2 3
-    restore 4    the file, byte for byte, from pieces 1 2 3
-    audit        every rule held
-
-    """
-  expect_report("--readers 5 --lie hollow --near 0,1,2", 0, report)
-}
-
-test "two lists of nodes nearby add up, though each is too short" with scenarios {
-  report = """
-    nodes        19, of which 6 may lie
-    thresholds   13 to certify, 7 to rebuild
-    liars        7 corrupt, 9 corrupt, 10 corrupt, 11 corrupt, 13 corrupt, 14 corrupt
-
-    upload       (sample), 64 bytes, honest
-    certificate  0464c89e0ec4e9b6, signed by nodes 0 1 2 4 5 6 7 8 13 15 16 17 18
-    stored       declared by 13 of 13 honest nodes, held by 13
-    uploader     has a certificate
-    reader 0     the file, byte for byte, from pieces 0 2 5 6 8 15 18
-    reader 1     the file, byte for byte, from pieces 1 5 6 8 12 17 18
-    network      12 rounds, 3,445 messages, 1,678 lost, 0 forged
-    wipe         nodes 1 2 8, held by 10
-    restore 0    the file, byte for byte, from pieces 0 3 4 5 6 12 15
-    restore 1    the file, byte for byte, from pieces 0 3 4 5 6 12 15
-    audit        every rule held
-
-    """
-  expect_report(
-    "--nodes 19 --readers 2 --lie corrupt --loss 50 --wipe 1,2,8 --near 0,1,2,3 --near 3,4,5,6",
-    0,
-    report,
-  )
-}
-
-test "a second --near doesn't hide a bad first one" with scenarios {
-  expect_bad_option("--near", "--near {each("1,2,9", "x")} --near 1,2,3")
 }
 
 test "more than 100,000 readers is a bad option" with scenarios {
@@ -870,7 +600,7 @@ fn later_lines(trial: Trial, honest: Set<Int>, take holders: Set<Int>, answer: S
 
 // A generated command, which uploads the sample once. Its lists are as a user would type them, so
 // they may be in any order and name a node twice.
-data Trial {
+pub data Trial {
   conduct: Conduct,
   nodes: UpTo10Nodes,
   liars: Size,
@@ -883,7 +613,7 @@ data Trial {
   seed: u64,
 }
 
-fn any_trial(conduct: Conduct, size: UpTo10Nodes, edit dice: random.Rng) -> Trial {
+pub fn any_trial(conduct: Conduct, size: UpTo10Nodes, edit dice: random.Rng) -> Trial {
   Trial {
     conduct,
     nodes: size,
@@ -893,7 +623,7 @@ fn any_trial(conduct: Conduct, size: UpTo10Nodes, edit dice: random.Rng) -> Tria
   }
 }
 
-fn Trial.run(self) -> CommandResult { run_command(@command_line()) }
+pub fn Trial.run(self) -> CommandResult { run_command(@command_line()) }
 
 fn Trial.command_line(self) -> Text {
   "--uploader {@conduct.name} --nodes {@nodes} --liars {@liars} --readers {@readers}"
@@ -905,7 +635,7 @@ fn Trial.command_line(self) -> Text {
 }
 
 // Plays the same upload and all of its steps without the command, so that a test can look inside.
-fn Trial.replay(self) -> (Setup, Simulation) {
+pub fn Trial.replay(self) -> (Setup, Simulation) {
   options = Options {
     files: [],
     conducts: [@conduct],
@@ -927,15 +657,15 @@ fn Trial.replay(self) -> (Setup, Simulation) {
   (setup, run)
 }
 
-fn comma_list(ids: [NodeId]) -> Text { ids.map(id => "{id}").join(",") }
+pub fn comma_list(ids: [NodeId]) -> Text { ids.map(id => "{id}").join(",") }
 
 // Whether the upload could go on to another step.
-fn passed_with_certificate(run: CommandResult) -> Bool {
+pub fn passed_with_certificate(run: CommandResult) -> Bool {
   run.exit_code == 0 and not run.stdout.contains("certificate  none")
 }
 
 // What the upload's first reader answered, in the report's words.
-fn reported_answer(run: CommandResult) -> Text {
+pub fn reported_answer(run: CommandResult) -> Text {
   (_, some(reading)) = run.stdout.cut_text("reader 0     ") else panic("there's a reader")
   reading.cut_text(", from pieces").0
 }
@@ -977,120 +707,4 @@ fn expected_result(trial: Trial) -> CommandResult {
     exit_code: if later.contains("LOST") { 4 } else { 0 },
     stdout: plain.stdout.trim_suffix("audit        every rule held\n") + later,
   }
-}
-
-test "--near changes only the restore's lines, which use the nodes nearby and then the lowest" (
-  size: UpTo10Nodes,
-  seed: u64,
-) with scenarios {
-  with_tool(() => {
-    var dice = random.new(seed)
-    committee = Committee { size }
-    for conduct in Conduct.all {
-      trial = Trial {
-        ..any_trial(conduct, size, edit dice),
-        wipes: List.filled_by(dice.below(2), _ => any_nodes(committee, 1, 1, edit dice)),
-        repair: dice.below(3) == 0,
-      }
-
-      // The shortest lists are the likeliest to send a reader further.
-      for most in [size, committee.pieces_needed()] {
-        near = any_nodes(committee, committee.pieces_needed(), most, edit dice)
-        expect_nearby_restore(trial, near)
-      }
-    }
-  })
-}
-
-test "--near restores whatever would be restored without it, with any liars that a backup can bear" (
-  size: UpTo10Nodes,
-  seed: u64,
-) with scenarios {
-  with_tool(() => {
-    var dice = random.new(seed)
-    committee = Committee { size }
-    needed = committee.pieces_needed()
-    for liars in 0..=size - needed {
-      // These liars all sign, so the upload gets its certificate however many there are.
-      lies = dice.sample([Lie.hollow, :corrupt, :fickle], 2)
-      trial = Trial { ..any_trial(:honest, size, edit dice), liars, lies }
-      expect_nearby_restore(trial, any_nodes(committee, needed, needed, edit dice))
-    }
-  })
-}
-
-test "several lists nearby mean what they would as one, and a bad one is refused wherever it is" (
-  size: UpTo10Nodes,
-  seed: u64,
-) with scenarios {
-  var dice = random.new(seed)
-  lists = List.filled_by(
-    dice.between(2, 4),
-    _ => comma_list(any_nodes(Committee { size }, 1, size / 2 + 1, edit dice)),
-  )
-  options = "--nodes {size} --seed {seed}"
-  with_tool(() => {
-    expect run_command("{options} --near={lists.join(" --near=")}")
-      == run_command("{options} --near={lists.join(",")}")
-  })
-
-  for option in ["--near", "--wipe"] {
-    for bad in ["", "x", "0,", "{size}", "0,256"] {
-      var given = copy lists
-      given.insert(dice.below(lists.size + 1), bad)
-      expect_bad_option(option, "{options} {option}={given.join(" {option}=")}")
-    }
-  }
-}
-
-fn any_nodes(committee: Committee, least: Int, most: Int, edit dice: random.Rng) -> List<NodeId> {
-  dice.sample(committee.ids(), dice.between(least, most))
-}
-
-// Compares the command with and without --near, for any number of liars.
-fn expect_nearby_restore(trial: Trial, near: List<NodeId>) {
-  plain = trial.run()
-  nearby = Trial { ..trial, near }.run()
-  if not passed_with_certificate(plain) {
-    expect nearby == plain
-    return
-  }
-
-  above = plain.stdout.cut_text("restore 0").0.cut_text("audit   ").0
-  lines = (nearby.stdout.strip_prefix(above) else panic("an earlier line has changed")).lines()
-  expect lines.size == trial.readers + 1
-
-  committee = Committee { size: trial.nodes }
-  needed = committee.pieces_needed()
-  serving = suppliers(trial)
-  at_hand = serving.count(id => near.has(id))
-  answer = reported_answer(plain)
-  far = committee.ids().filter(id => serving.has(id) and not near.has(id))
-  for id in 0..trial.readers {
-    list =
-      lines[id].strip_prefix("restore {id}    {answer}, from pieces ") else panic("wrong answer")
-    used = committee.ids().filter(index => list.words().has("{index}"))
-    expect list == used.map(index => "{index}").join(" ") and used.size == needed
-    expect used.count(index => near.has(index)) == min(at_hand, needed)
-    expect used.filter(index => not near.has(index)) == far.first_items(max(needed - at_hand, 0))
-  }
-
-  expect lines.last() == "audit        every rule held" and nearby.exit_code == 0
-}
-
-// The nodes that give a good piece when they're asked for one, after the wipes and the repairs.
-fn suppliers(trial: Trial) -> Set<NodeId> {
-  (setup, run) = trial.replay()
-  certificate = run.certificates()[0]
-  var gang = copy run.gang
-  Set.of(setup.committee.ids().filter(id => {
-    reply = if run.cluster.nodes[id] is some(node) {
-      var asked = copy node
-      asked.receive(:reader(0), :fetch(certificate))
-    } else {
-      gang.receive(id, :reader(0), :fetch(certificate))
-    }
-
-    reply is some(:piece(piece)) and piece.is_labeled_for(setup.committee, certificate.fingerprint)
-  }))
 }
