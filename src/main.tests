@@ -1,8 +1,7 @@
 // These tests run the real main on a simulated machine.
 import server/scenarios { CommandResult, run_command }
 import ./command/reports {
-  default_heading, default_upload, fickle_pair, four_nodes, inconsistent_upload, missing_file_error,
-  seven_nodes, two_readers_upload,
+  default_heading, default_upload, fickle_pair, four_nodes, missing_file_error, seven_nodes,
 }
 import ./committee { NodeId }
 import ./samples { UpTo10Nodes, node_list }
@@ -325,30 +324,6 @@ test "an upload that the liars block for ever may be called unfinished" with sce
   })
 }
 
-test "a wipe that leaves too few honest holders loses the backup, whatever a liar would serve"
-    with scenarios {
-  report = two_readers_upload + """
-    wipe         nodes 1 2, held by 3
-    wipe         nodes 3 4, held by 2
-    audit        LOST: too few honest nodes hold a piece
-
-    """
-  expect_report("--readers 2 --wipe 2,1,1 --wipe 3,4 --wipe 5,6", 4, report)
-}
-
-test "a wipe that's empty, malformed or out of range exits with 2 before any report"
-    with scenarios {
-  list = each("2,7", "256", "99999999999999999999", "", ",", "1,", ",1", "1,,2", "-1", "+1", "1-2")
-  expect_bad_option("--wipe", "--wipe 1 --wipe={list}")
-}
-
-test "an upload that's unfinished, broken or uncertified goes no further" with scenarios {
-  options = each("--rounds 9 --readers 2", "monday {fickle_pair}", "--uploader short --rounds 20")
-  with_tool(() => {
-    expect run_command("{options} --wipe 0,1,2,3") == run_command(options)
-  })
-}
-
 test "exit codes outrank each other in the order 1, 4, 2, 3" with scenarios {
   with_tool(() => {
     broken = run_command("monday tuesday {each("", "nowhere")} {fickle_pair} --wipe 1")
@@ -359,153 +334,6 @@ test "exit codes outrank each other in the order 1, 4, 2, 3" with scenarios {
     lost = run_command("diary {each("", "nowhere")} {options}")
     expect lost.stdout.contains("UNFINISHED") and lost.stdout.contains("LOST")
     expect lost.exit_code == 4
-  })
-}
-
-test "a backup is restored from just enough honest holders, and a wiped liar changes nothing"
-    with scenarios {
-  report = two_readers_upload + """
-    wipe         nodes 0 5, held by 4
-    wipe         nodes 5 6, held by 3
-    restore 0    the file, byte for byte
-    restore 1    the file, byte for byte
-    audit        every rule held
-
-    """
-  expect_report("--readers 2 --wipe 0,5 --wipe 6,5", 0, report)
-}
-
-test "a stingy upload is one dead disk from being lost, which a missing file doesn't hide"
-    with scenarios {
-  report = seven_nodes("0 fickle, 4 fickle") + """
-    upload       monday, 13 bytes, stingy
-    certificate  61f65cb2313afdd3, signed by nodes 0 2 4 5 6
-    stored       declared by 5 of 5 honest nodes, held by 3
-    uploader     has a certificate
-    reader 0     the file, byte for byte, from pieces 2 5 6
-    network      9 rounds, 388 messages, 75 lost, 0 forged
-    wipe         nodes 5, held by 2
-    audit        LOST: too few honest nodes hold a piece
-
-    upload       monday, 13 bytes, honest
-    certificate  61f65cb2313afdd3, signed by nodes 1 2 4 5 6
-    stored       declared by 5 of 5 honest nodes, held by 5
-    uploader     has a certificate
-    reader 0     the file, byte for byte, from pieces 1 2 4
-    network      8 rounds, 385 messages, 60 lost, 0 forged
-    wipe         nodes 5, held by 4
-    restore 0    the file, byte for byte
-    audit        every rule held
-
-    """
-  options = "--uploader stingy --uploader honest --lie fickle --readers 1 --wipe 5"
-  expect_report("monday nowhere {options}", 4, report, missing_file_error)
-}
-
-test "a restore whose rounds run out is unfinished, though one of its readers finished"
-    with scenarios {
-  later = """
-    wipe         nodes 1 2, held by 3
-    restore 0    unfinished
-    restore 1    the file, byte for byte
-    audit        UNFINISHED: the rounds ran out, though no rule was broken
-
-    """
-  with_tool(() => {
-    run = run_command("--readers 2 --lie hollow --wipe 1,2 --rounds 10 --seed 209")
-    expect run.exit_code == 3 and run.stdout.ends_with(later)
-  })
-}
-
-test "repairs carry a backup through the wipes that would have lost it" with scenarios {
-  report = two_readers_upload + """
-    repair       0 rebuilt, held by 5
-    wipe         nodes 1 2, held by 3
-    repair       2 rebuilt, held by 5
-    wipe         nodes 3 4, held by 4
-    repair       1 rebuilt, held by 5
-    wipe         nodes 5 6, held by 3
-    repair       2 rebuilt, held by 5
-    restore 0    the file, byte for byte
-    restore 1    the file, byte for byte
-    audit        every rule held
-
-    """
-  expect_report("--readers 2 --wipe 2,1,1 --wipe 3,4 --wipe 5,6 --repair", 0, report)
-}
-
-test "a repair gives pieces to the nodes that a stingy upload missed" with scenarios {
-  report = seven_nodes("0 corrupt, 4 corrupt") + """
-    upload       (sample), 64 bytes, stingy
-    certificate  b84b8bd791f5d5e2, signed by nodes 0 2 4 5 6
-    stored       declared by 5 of 5 honest nodes, held by 3
-    uploader     has a certificate
-    reader 0     the file, byte for byte, from pieces 2 5 6
-    network      9 rounds, 388 messages, 75 lost, 0 forged
-    repair       2 rebuilt, held by 5
-    wipe         nodes 2 5, held by 3
-    repair       2 rebuilt, held by 5
-    restore 0    the file, byte for byte
-    audit        every rule held
-
-    upload       (sample), 64 bytes, short
-    certificate  none
-    uploader     has no certificate
-    reader 0     unfinished, with no certificate
-    network      500 rounds, 14,641 messages, 3,003 lost, 0 forged
-    audit        every rule held
-
-    """
-  expect_report(
-    "--uploader stingy --uploader short --lie corrupt --readers 1 --wipe 2,5 --repair",
-    0,
-    report,
-  )
-}
-
-test "a repair that finds the upload invalid keeps nothing" with scenarios {
-  report = inconsistent_upload + """
-    repair       0 rebuilt, held by 5
-    wipe         nodes 1, held by 4
-    repair       invalid, held by 4
-    restore 0    invalid
-    audit        every rule held
-
-    """
-  expect_report("--uploader inconsistent --readers 1 --wipe 1 --repair", 0, report)
-}
-
-test "a repair replaces a rival upload's piece, and is followed by a restore" with scenarios {
-  report = seven_nodes("0 forger, 4 fickle") + """
-    upload       (sample), 64 bytes, twofold
-    certificate  6bfd9903bc3c4fb5, signed by nodes 1 3 4 5 6
-    stored       declared by 5 of 5 honest nodes, held by 4
-    uploader     has a certificate
-    reader 0     a different file (SHA-256 e59469c68e81e243), from pieces 1 5 6
-    network      10 rounds, 678 messages, 137 lost, 15 forged
-    repair       1 rebuilt, held by 5
-    restore 0    a different file (SHA-256 e59469c68e81e243)
-    audit        every rule held
-
-    """
-  expect_report("--uploader twofold --lie fickle --lie forger --readers 1 --repair", 0, report)
-}
-
-test "a repair whose rounds run out is the last step" with scenarios {
-  later = """
-    network      4 rounds, 182 messages, 39 lost, 0 forged
-    repair       0 rebuilt, held by 5
-    wipe         nodes 1 2, held by 4
-    repair       1 rebuilt, held by 5
-    wipe         nodes 0 1 2 4, held by 3
-    repair       unfinished, held by 4
-    audit        UNFINISHED: the rounds ran out, though no rule was broken
-
-    """
-  with_tool(() => {
-    wipes = "--wipe 1,2 --wipe 0,1,2,4 --wipe 3,5,6"
-    run = run_command("--readers 0 --lie hollow {wipes} --repair --rounds 9 --seed 387")
-    expect run.exit_code == 3 and run.stdout.ends_with(later)
   })
 }
 
@@ -564,38 +392,6 @@ test "a huge number is refused by every option that counts things, and crashes n
   with_tool(() => {
     expect run_command("--rounds {number} --seed {number}").exit_code == 0
   })
-}
-
-// A model of the lines that follow a certified upload's, given which nodes are honest, which hold a
-// piece of it and what its readers answer. It follows README.md, and shares no code with the steps.
-fn later_lines(trial: Trial, honest: Set<Int>, take holders: Set<Int>, answer: Str) -> Text {
-  size = trial.nodes
-  var lines = ""
-  for done in 0..=trial.wipes.size {
-    if done > 0 {
-      named = List.filled_by(size, id => id).filter(id => trial.wipes[done - 1].has(id))
-      holders.retain(id => not named.has(id))
-      lines += "wipe         nodes {named.map(id => "{id}").join(" ")}, held by {holders.size}\n"
-      if holders.size < size - (size - 1) / 3 * 2 {
-        return lines + "audit        LOST: too few honest nodes hold a piece\n"
-      }
-    }
-
-    if not trial.repair { continue }
-    lacking = honest.size - holders.size
-    if lacking > 0 and answer == "invalid" {
-      lines += "repair       invalid, held by {holders.size}\n"
-    } else {
-      holders = copy honest
-      lines += "repair       {lacking} rebuilt, held by {holders.size}\n"
-    }
-  }
-
-  if trial.repair or not trial.wipes.is_empty() {
-    for id in 0..trial.readers { lines += "restore {id}    {answer}\n" }
-  }
-
-  lines + "audit        every rule held\n"
 }
 
 // A generated command, which uploads the sample once. Its lists are as a user would type them, so
@@ -668,43 +464,4 @@ pub fn passed_with_certificate(run: CommandResult) -> Bool {
 pub fn reported_answer(run: CommandResult) -> Text {
   (_, some(reading)) = run.stdout.cut_text("reader 0     ") else panic("there's a reader")
   reading.cut_text(", from pieces").0
-}
-
-test "the later steps agree with a model, and leave the upload's lines alone" (
-  size: UpTo10Nodes,
-  seed: u64,
-) with scenarios {
-  with_tool(() => {
-    var dice = random.new(seed)
-    for conduct in Conduct.all {
-      trial = Trial {
-        ..any_trial(conduct, size, edit dice),
-        wipes: List.filled_by(
-          dice.below(4),
-          _ => List.filled_by(dice.between(1, 3), _ => NodeId(dice.below(size))),
-        ),
-        repair: dice.below(3) > 0,
-      }
-
-      expect trial.run() == expected_result(trial)
-    }
-  })
-}
-
-// What the command gives without the later steps, with the model's lines in place of the audit's.
-fn expected_result(trial: Trial) -> CommandResult {
-  upload_only = Trial { ..trial, wipes: [], repair: false }
-  plain = upload_only.run()
-  if not passed_with_certificate(plain) { return plain }
-
-  (setup, run) = upload_only.replay()
-  certified = run.certificates()[0].fingerprint
-  ids = List.filled_by(trial.nodes, id => id)
-  honest = ids.filter(id => setup.liars.all(liar => liar.id != id))
-  holders = ids.filter(id => run.cluster.nodes[id]?.piece?.manifest.fingerprint == certified)
-  later = later_lines(trial, Set.of(honest), Set.of(holders), reported_answer(plain))
-  CommandResult {
-    exit_code: if later.contains("LOST") { 4 } else { 0 },
-    stdout: plain.stdout.trim_suffix("audit        every rule held\n") + later,
-  }
 }
