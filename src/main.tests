@@ -2,7 +2,7 @@
 // src/command/, by option.
 import server/scenarios { CommandResult, run_command }
 import ./committee { NodeId }
-import ./samples { UpTo10Nodes, node_list }
+import ./samples { UpTo10Nodes, forgers_file, node_list }
 
 pub fn with_tool(scene: fn()) {
   scenarios.run(
@@ -13,6 +13,7 @@ pub fn with_tool(scene: fn()) {
       ("empty", ""),
       ("ledger.txt", "January: 1,250.00\nFebruary: 980.50\n"),
       ("monday", "first backup\n"),
+      ("note.txt", forgers_file),
       ("tuesday", "second backup\n"),
     ],
     scene,

@@ -10,7 +10,7 @@ import ../main {
 }
 import ../samples { UpTo10Nodes }
 import ./reports {
-  default_upload, four_nodes, inconsistent_upload, one_reader_upload, seven_nodes,
+  default_heading, default_upload, four_nodes, inconsistent_upload, one_reader_upload, seven_nodes,
   two_readers_upload,
 }
 
@@ -50,6 +50,26 @@ test "two of four nodes are enough to have nearby" with scenarios {
 
     """
   expect_report("ledger.txt --nodes 4 --liars 0 --loss 0 --readers 2 --near 3,2", 0, report)
+}
+
+test "one node is enough to store, repair and restore an empty file" with scenarios {
+  report = """
+    nodes        1, of which 0 may lie
+    thresholds   1 to certify, 1 to rebuild
+    liars        none
+
+    upload       empty, 0 bytes, honest
+    certificate  3a37d7c7b7e06216, signed by nodes 0
+    stored       declared by 1 of 1 honest nodes, held by 1
+    uploader     has a certificate
+    reader 0     the file, byte for byte, from pieces 0
+    network      10 rounds, 24 messages, 6 lost, 0 forged
+    repair       0 rebuilt, held by 1
+    restore 0    the file, byte for byte, from pieces 0
+    audit        every rule held
+
+    """
+  expect_report("empty --nodes 1 --readers 1 --repair --near 0", 0, report)
 }
 
 test "two lists of nodes nearby add up, though each is too short" with scenarios {
@@ -108,6 +128,22 @@ test "an invalid upload is restored from nearby too, and one with no certificate
   expect_report("--uploader inconsistent --uploader short --readers 1 --near 2,5,6", 0, report)
 }
 
+test "a twofold upload's other file may be the one that's restored, though every rule held"
+    with scenarios {
+  report = seven_nodes("0 fickle, 4 hollow") + """
+    upload       (sample), 64 bytes, twofold
+    certificate  6bfd9903bc3c4fb5, signed by nodes 0 2 3 5 6
+    stored       declared by 5 of 5 honest nodes, held by 4
+    uploader     has a certificate
+    reader 0     a different file (SHA-256 e59469c68e81e243), from pieces 2 5 6
+    network      9 rounds, 545 messages, 103 lost, 0 forged
+    restore 0    a different file (SHA-256 e59469c68e81e243), from pieces 0 2 3
+    audit        every rule held
+
+    """
+  expect_report("--uploader twofold --seed 3 --readers 1 --near 1,2,3", 0, report)
+}
+
 test "a piece that's lost on its way to a node nearby isn't paid for from afar" with scenarios {
   report = seven_nodes("none") + """
     upload       (sample), 64 bytes, honest
@@ -162,6 +198,25 @@ test "every reader takes the piece that it lacks from the lowest far node that h
   expect_report("--readers 5 --lie hollow --near 0,1,2", 0, report)
 }
 
+test "a forger nearby serves its piece, if the forgers' own file is what was uploaded"
+    with scenarios {
+  report = seven_nodes("0 forger, 4 forger") + """
+    upload       note.txt, 37 bytes, honest
+    certificate  b3ea9c114c3a2809, signed by nodes 2 3 4 5 6
+    stored       declared by 5 of 5 honest nodes, held by 5
+    uploader     has a certificate
+    reader 0     the file, byte for byte, from pieces 1 2 6
+    reader 1     the file, byte for byte, from pieces 0 3 6
+    network      7 rounds, 488 messages, 107 lost, 4 forged
+    wipe         nodes 1, held by 4
+    restore 0    the file, byte for byte, from pieces 0 2 3
+    restore 1    the file, byte for byte, from pieces 0 2 3
+    audit        every rule held
+
+    """
+  expect_report("note.txt --lie forger --readers 2 --wipe 1 --near 0,1,2", 0, report)
+}
+
 test "a restore goes further though a third of the nodes lie" with scenarios {
   report = seven_nodes("0 hollow, 1 hollow, 4 hollow") + """
     upload       (sample), 64 bytes, honest
@@ -191,16 +246,20 @@ test "a backup that's lost isn't restored from nearby" with scenarios {
 }
 
 test "a restore from nearby whose rounds run out names no pieces" with scenarios {
-  later = """
+  report = seven_nodes("none") + """
+    upload       (sample), 64 bytes, honest
+    certificate  b84b8bd791f5d5e2, signed by nodes 0 3 4 5 6
+    stored       declared by 7 of 7 honest nodes, held by 7
+    uploader     has a certificate
+    reader 0     the file, byte for byte, from pieces 1 3 4
+    reader 1     the file, byte for byte, from pieces 1 2 4
+    network      6 rounds, 444 messages, 87 lost, 0 forged
     restore 0    unfinished
     restore 1    the file, byte for byte, from pieces 1 2 3
     audit        UNFINISHED: the rounds ran out, though no rule was broken
 
     """
-  with_tool(() => {
-    run = run_command("--readers 2 --liars 0 --near 1,2,3 --rounds 10 --seed 15")
-    expect run.exit_code == 3 and run.stdout.ends_with(later)
-  })
+  expect_report("--readers 2 --liars 0 --near 1,2,3 --rounds 10 --seed 15", 3, report)
 }
 
 test "a --near that's empty, malformed, out of range or too short exits with 2 before any report"

@@ -1,7 +1,7 @@
 // The nodes' rebuilding of their missing pieces, with --repair.
-import server/scenarios { run_command }
-import ../main { expect_report, with_tool }
-import ./reports { inconsistent_upload, seven_nodes, two_readers_upload }
+import server/scenarios
+import ../main { expect_report }
+import ./reports { default_heading, inconsistent_upload, seven_nodes, two_readers_upload }
 
 test "repairs carry a backup through the wipes that would have lost it" with scenarios {
   report = two_readers_upload + """
@@ -77,8 +77,27 @@ test "a repair that finds the upload invalid keeps nothing" with scenarios {
   expect_report("--uploader inconsistent --readers 1 --wipe 1 --repair", 0, report)
 }
 
+test "with no reader and nothing to rebuild, no line says that an upload is invalid"
+    with scenarios {
+  report = default_heading + """
+    upload       (sample), 64 bytes, inconsistent
+    certificate  c076c7f5f2381968, signed by nodes 1 2 3 5 6
+    stored       declared by 5 of 5 honest nodes, held by 5
+    uploader     has a certificate
+    network      5 rounds, 206 messages, 35 lost, 0 forged
+    repair       0 rebuilt, held by 5
+    audit        every rule held
+
+    """
+  expect_report("--uploader inconsistent --readers 0 --repair --near 1,2,3", 0, report)
+}
+
 test "a repair whose rounds run out is the last step" with scenarios {
-  later = """
+  report = seven_nodes("0 hollow, 2 hollow") + """
+    upload       (sample), 64 bytes, honest
+    certificate  b84b8bd791f5d5e2, signed by nodes 0 1 3 4 5
+    stored       declared by 5 of 5 honest nodes, held by 5
+    uploader     has a certificate
     network      4 rounds, 182 messages, 39 lost, 0 forged
     repair       0 rebuilt, held by 5
     wipe         nodes 1 2, held by 4
@@ -88,9 +107,9 @@ test "a repair whose rounds run out is the last step" with scenarios {
     audit        UNFINISHED: the rounds ran out, though no rule was broken
 
     """
-  with_tool(() => {
-    wipes = "--wipe 1,2 --wipe 0,1,2,4 --wipe 3,5,6"
-    run = run_command("--readers 0 --lie hollow {wipes} --repair --rounds 9 --seed 387")
-    expect run.exit_code == 3 and run.stdout.ends_with(later)
-  })
+  expect_report(
+    "--readers 0 --lie hollow --wipe 1,2 --wipe 0,1,2,4 --wipe 3,5,6 --repair --rounds 9 --seed 387",
+    3,
+    report,
+  )
 }

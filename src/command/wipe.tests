@@ -1,7 +1,7 @@
 // Lost disks, and the restore that follows them, with --wipe.
 import server/scenarios { run_command }
 import ../main { expect_bad_option, expect_report, with_tool }
-import ./reports { fickle_pair, missing_file_error, seven_nodes, two_readers_upload }
+import ./reports { fickle_pair, four_nodes, missing_file_error, seven_nodes, two_readers_upload }
 
 test "a backup is restored from just enough honest holders, and a wiped liar changes nothing"
     with scenarios {
@@ -59,6 +59,29 @@ test "an upload that's unfinished, broken or uncertified goes no further" with s
   with_tool(() => {
     expect run_command("{options} --wipe 0,1,2,3") == run_command(options)
   })
+}
+
+test "an upload whose readers disagree is neither wiped nor repaired" with scenarios {
+  report = four_nodes("0 fickle, 2 fickle") + """
+    upload       (sample), 64 bytes, twofold
+    certificate  caf938dc18e02927, signed by nodes 0 2 3
+    stored       declared by 1 of 2 honest nodes, held by 1
+    certificate  452f85cb3fda15d0, signed by nodes 0 1 2
+    stored       declared by 1 of 2 honest nodes, held by 1
+    uploader     has a certificate
+    reader 0     a different file (SHA-256 e59469c68e81e243), from pieces 0 2
+    reader 1     the file, byte for byte, from pieces 0 2
+    network      9 rounds, 240 messages, 55 lost, 0 forged
+    audit        BROKEN: a certificate has too few honest holders
+    audit        BROKEN: two different uploads were certified
+    audit        BROKEN: the readers got different answers
+
+    """
+  expect_report(
+    "--nodes 4 --liars 2 --lie fickle --uploader twofold --readers 2 --wipe 0 --repair --seed 1",
+    1,
+    report,
+  )
 }
 
 test "a restore whose rounds run out is unfinished, though one of its readers finished"
