@@ -203,7 +203,7 @@ fn later_breaches(forgers: Size, conduct: Conduct, reader_count: Size, step: Ste
 }
 
 test "the audit checks the certificates and answers of a repair and of a restore" {
-  step: Step = each(:repair, :restore(1, none))
+  step: Step = each(:repair, :restore(1, :anywhere))
   expect later_breaches(2, :honest, 1, step) == Set.of([Breach.rival_certificates])
 
   // It takes three forgers to serve their made-up file.

@@ -37,7 +37,7 @@ pub type Cluster {
   }
   claim every id, reader in @readers { reader.id == id and reader.committee == @committee }
   // The first readers fetch from any node.
-  claim every reader in @readers { not @is_uploading or reader.near is none }
+  claim every reader in @readers { not @is_uploading or reader.sources is :anywhere }
   // The honest nodes sign only for what the uploader handed out. While the upload lasts, that's
   // just what they hold.
   claim every place in @nodes {
@@ -186,14 +186,16 @@ pub fn Cluster.begin(edit self, step: Step) {
     :repair => for edit place in @nodes {
       if edit place is some(node) { node.start_repair() }
     }
-    :restore(count, near) => for _ in 0..count {
-      @readers.push(Reader.new(@committee, @readers.size, near?.nodes))
+    :restore(count, sources) => for _ in 0..count {
+      @readers.push(Reader.new(@committee, @readers.size, sources))
     }
   }
 }
 
 // Has this reader stop waiting for these nodes, and look further.
 pub fn Cluster.time_out(edit self, id: Size, passed_over: Set<NodeId>) {
+  proved require id < @readers.size and @readers[id].sources is not :anywhere
+
   @readers[id].look_further(passed_over)
 }
 

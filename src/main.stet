@@ -34,8 +34,8 @@ data Options {
   where liars is not some(count) or count <= nodes, "--liars is more than --nodes",
     wipes.all(wipe => wipe.nodes.all(id => id < nodes)), "--wipe names a node that isn't there",
     near.all(list => list.nodes.all(id => id < nodes)), "--near names a node that isn't there",
-    steps.combined(near) is not some(list)
-      or list.nodes.size >= Committee { size: nodes }.pieces_needed(),
+    steps.sources_of(near) is not :near(ids)
+      or ids.size >= Committee { size: nodes }.pieces_needed(),
     "--near names fewer nodes than it takes to rebuild"
 
 Options is cli.Cli {
@@ -60,7 +60,12 @@ fn make_setup(options: Options, edit rng: random.Rng) -> Setup {
     reader_count: options.readers,
     loss: options.loss,
     max_rounds: options.rounds,
-    steps: steps.plan(options.wipes, options.repair, options.readers, steps.combined(options.near)),
+    steps: steps.plan(
+      options.wipes,
+      options.repair,
+      options.readers,
+      steps.sources_of(options.near),
+    ),
   }
 }
 

@@ -127,7 +127,7 @@ test "nodes that repair together get their own pieces back, whatever the liars k
     siege.cluster.begin(wipe_of(others))
   }
 
-  siege.cluster.begin(:restore(2, none))
+  siege.cluster.begin(:restore(2, :anywhere))
   siege.play(40)
   due: Answer = if is_honest { :file(copy deeds.bytes) } else { :invalid }
   expect siege.answers() == [due, due, due, due]

@@ -12,13 +12,31 @@ import ./pieces { Answer, Piece }
 // How many readers an upload or a restore has. They're all held in memory at once.
 pub type ReaderCount = Int where 0 <= it <= 100_000
 
+// The nodes that a reader fetches pieces from. It may ask any node for the certificate.
+pub type Sources =
+  // Every node. That's so for an upload's readers, a repair, and a restore without --near.
+  | anywhere
+  // Only the nodes nearby. A restore with --near starts here.
+  | near(Set<NodeId>)
+  // The far nodes that it has turned to instead, at most one for each piece that it lacks. Each is
+  // struck off when its piece arrives.
+  | far(List<NodeId>)
+
+// No reader starts out afar.
+pub type FirstSources = Sources where it is not :far(_)
+
+fn Sources.includes(self, id: NodeId) -> Bool {
+  match self {
+    :anywhere => true
+    :near(ids) => ids.has(id)
+    :far(ids) => ids.has(id)
+  }
+}
+
 pub type Reader {
   pub readonly committee: Committee,
   pub readonly id: Size,
-  // The nodes that it fetches pieces from first, or none if any will do.
-  pub readonly near: Set<NodeId>? = none,
-  // The nodes whose pieces it's waiting for instead, once it has been told to look further.
-  pub readonly far: List<NodeId>? = none,
+  pub readonly sources: Sources,
   pub readonly certificate: Frozen<Certificate>? = none,
   pub readonly fetched: List<Piece> = [],
   pub readonly answer: Answer? = none,
@@ -30,12 +48,10 @@ pub type Reader {
     @fetched.is_empty()
   }
   claim @fetched.all_distinct(piece => piece.share.index)
-  claim if @near is some(near) and @far is none {
+  claim if @sources is :near(near) {
     every piece in @fetched { near.has(piece.share.index) }
   }
-  claim if @near is not none and @far is some(far) {
-    far.size <= @committee.pieces_needed() - @fetched.size
-  }
+  claim if @sources is :far(far) { far.size <= @committee.pieces_needed() - @fetched.size }
   // It answers as soon as it has enough pieces, and not before.
   claim if @answer is some(answer) {
     @fetched.size == @committee.pieces_needed()
@@ -54,31 +70,38 @@ pub spec fn Reader.has_kept(self, earlier: Reader) -> Bool {
     and (earlier.answer is none or identical(@answer, earlier.answer))
 }
 
-pub fn Reader.new(committee: Committee, id: Size, take near: Set<NodeId>? = none) -> Reader {
-  Reader { committee, id, near }
+pub fn Reader.new(
+  committee: Committee,
+  id: Size,
+  take sources: FirstSources = :anywhere,
+) -> Reader {
+  Reader { committee, id, sources }
 }
 
 // Gives up on these nodes, and turns to the lowest of the rest, one for each piece that it lacks.
 pub fn Reader.look_further(edit self, passed_over: Set<NodeId>) {
-  claim identical(self, Reader { ..old self, far: @far })
-  claim @far is some(far) and every asked in far {
+  proved require @sources is not :anywhere
+  claim identical(self, Reader { ..old self, sources: @sources })
+  claim @sources is :far(far) and every asked in far {
     asked < @committee.size and not @has_fetched(asked) and not passed_over.has(asked)
   }
 
   // It leaves out any other node only if lower ones make up all that it lacks.
-  claim @far is some(far) and every id in 0..@committee.size {
+  claim @sources is :far(far) and every id in 0..@committee.size {
     if not far.has(id) and not @has_fetched(id) and not passed_over.has(id) {
       far.size == @committee.pieces_needed() - @fetched.size and every asked in far { asked < id }
     }
   }
 
   candidates = @committee.ids().filter(id => not @has_piece(id) and not passed_over.has(id))
-  @far = copy candidates.first_items(@committee.pieces_needed() - @fetched.size)
+  @sources = :far(copy candidates.first_items(@committee.pieces_needed() - @fetched.size))
 }
 
 // Whether this is one of the nodes that it fetches from, as things stand.
 pub spec fn Reader.has_source(self, id: NodeId) -> Bool {
-  @near is not some(near) or if @far is some(far) { far.has(id) } else { near.has(id) }
+  @sources is :anywhere
+    or (@sources is :near(near) and near.has(id))
+    or (@sources is :far(far) and far.has(id))
 }
 
 pub spec fn Reader.has_fetched(self, index: Int) -> Bool {
@@ -118,8 +141,13 @@ pub spec fn Reader.must_send(self, envelope: Envelope) -> Bool {
 // Handles a message whose signatures have been checked.
 pub fn Reader.receive(edit self, from: Party, message: Message) {
   claim terminates
-  claim @committee == old @committee and @id == old @id and identical(@near, old @near)
-  claim (@far is none) == (old @far is none)
+  claim @committee == old @committee and @id == old @id
+  claim if old @sources is :far(_) {
+    @sources is :far(_)
+  } else {
+    identical(@sources, old @sources)
+  }
+
   claim @has_heard(from, message)
   claim identical(@certificate, old @certificate)
     or (old @certificate is none
@@ -146,9 +174,13 @@ pub fn Reader.outbox(self) -> List<Envelope> {
   claim every envelope: Envelope { envelope.is_among(result) == @must_send(envelope) }
 
   // Rule 12: it never asks more far nodes for pieces than the pieces that it lacks.
-  claim if @near is some(near) {
-    result.count(sent => sent.message is :fetch(_) and sent.to is :node(id) and not near.has(id))
-      <= @committee.pieces_needed() - @fetched.size
+  claim match @sources {
+    :anywhere => true
+    :near(near) => every sent in result {
+      if sent.message is :fetch(_) { sent.to is :node(id) and near.has(id) }
+    }
+    :far(_) =>
+      result.count(sent => sent.message is :fetch(_)) <= @committee.pieces_needed() - @fetched.size
   }
 
   if @answer is not none { return [] }
@@ -161,7 +193,7 @@ pub fn Reader.outbox(self) -> List<Envelope> {
     if envelope.to is :node(to) { prove @committee.ids()[to] == to }
   }
 
-  if @near is some(near) and @far is some(far) and @certificate is not none {
+  if @sources is :far(far) and @certificate is not none {
     proof pigeonhole(unheard, id => id, far)  // Each node that it asks is one of those.
   }
 
@@ -174,9 +206,7 @@ pub fn Reader.has_piece(self, index: NodeId) -> Bool {
 
 // Whether it would take this node's piece, if it still needs any.
 pub fn Reader.wants_piece(self, index: NodeId) -> Bool {
-  if @has_piece(index) { return false }
-  near = @near else return true
-  if @far is some(far) { far.has(index) } else { near.has(index) }
+  not @has_piece(index) and @sources.includes(index)
 }
 
 fn Reader.keep(edit self, piece: Piece) {
@@ -185,7 +215,7 @@ fn Reader.keep(edit self, piece: Piece) {
   if not piece.is_labeled_for(@committee, certificate.fingerprint) { return }
 
   @fetched.push(piece)
-  if edit @far is some(far) { far.retain(id => id != piece.share.index) }
+  if edit @sources is :far(far) { far.retain(id => id != piece.share.index) }
   if @fetched.size == @committee.pieces_needed() {
     @answer = pieces.retrieve(@committee, certificate.fingerprint, @fetched)
   }

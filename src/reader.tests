@@ -53,7 +53,7 @@ test "a reader keeps its pieces and its answer, whatever a liar says" {
   expect reader.answer == :file(copy diary.file.bytes)
 }
 
-fn reader_near(ids: [NodeId]) -> Reader { Reader.new(four, 0, Set.of(ids)) }
+fn reader_near(ids: [NodeId]) -> Reader { Reader.new(four, 0, :near(Set.of(ids))) }
 
 test "a reader asks any node for the certificate, but takes pieces only from those nearby" {
   var reader = reader_near([3, 1])

@@ -46,11 +46,11 @@ pub fn step_lines(step: Step, holders: Holders, file: [u8], run: Simulation) -> 
   match step {
     :wipe(disaster) => [row("wipe", "nodes {id_list(disaster.nodes.keys())}, {held}")]
     :repair => [row("repair", "{repairing(holders, run)}, {held}")]
-    :restore(count, near) => {
+    :restore(count, sources) => {
       readers = run.cluster.readers.last_items(count)
       List.filled_by(
         count,
-        at => row("restore {at}", restoring(readers[at], file, near is not none)),
+        at => row("restore {at}", restoring(readers[at], file, sources is not :anywhere)),
       )
     }
   }

@@ -229,12 +229,12 @@ fn Simulation.time_out_reader(edit self, id: Size) {
 
   reader = @cluster.readers[id]
   certificate = reader.certificate else return
-  if reader.near is none or reader.answer is not none { return }
+  if reader.sources is :anywhere or reader.answer is not none { return }
 
   if not @waits_in_vain(reader, certificate.fingerprint) { return }
 
   @cluster.time_out(id, @dead_ends(certificate.fingerprint))
-  prove if @cluster.readers[id].far?.first() is some(first) {
+  prove if @cluster.readers[id].sources is :far(far) and far.first() is some(first) {
     @could_help(first, @cluster.readers[id]) and @cluster.readers[id].has_source(first)
   }
 }
@@ -260,7 +260,7 @@ fn Simulation.dead_ends(self, fingerprint: Fingerprint) -> Set<NodeId> {
 // has skipped none that would for a higher one.
 spec fn Simulation.gave_up_fairly(self, was: Reader, reader: Reader) -> Bool {
   identical(reader, was)
-    or (reader.far is some(far) and every id in 0..@cluster.committee.size {
+    or (reader.sources is :far(far) and every id in 0..@cluster.committee.size {
       if @could_help(id, was) {
         not was.has_source(id) and (far.has(id) or every asked in far { asked < id })
       }

@@ -1,7 +1,7 @@
 import ./committee { NodeId }
 import ./liars { Lie }
 import ./pieces { Answer }
-import ./samples { UpTo10Nodes, forgers_file, node_list, wipe_of }
+import ./samples { UpTo10Nodes, forgers_file, wipe_of }
 
 fn silent(ids: [NodeId]) -> List<Liar> { ids.map(id => Liar { id, lie: :silent }) }
 
@@ -144,7 +144,7 @@ test "any upload ends as soon as everyone is done and no good piece is on its wa
 
 // The pieces that each of two new readers uses, or none if it doesn't finish.
 fn Simulation.restore_near(edit self, ids: [NodeId], max_rounds: Size) -> List<Set<NodeId>?> {
-  _ = @play_step(:restore(2, node_list(ids)), max_rounds)
+  _ = @play_step(:restore(2, :near(Set.of(ids))), max_rounds)
   @cluster.readers.last_items(2).map(reader => {
     reader.answer.map(_ => Set.of(reader.fetched.map(piece => piece.share.index)))
   })
@@ -168,7 +168,7 @@ test "however many messages are lost, nothing is fetched from afar that's to be 
   near = [NodeId(1), 2, 3]
   expect near.all(id => simulation.cluster.nodes[id]?.piece is not none)
   simulation.network.clear()
-  simulation.cluster.begin(:restore(2, node_list(near)))
+  simulation.cluster.begin(:restore(2, :near(Set.of(near))))
   for _ in 0..3000 {
     simulation.play_round()
     expect simulation.network.in_flight.all(
@@ -197,7 +197,7 @@ test "a reader that lacks one piece asks one far node for it, of the 170 that th
   var simulation = run(setup, :honest, "far", 1)
   _ = simulation.play_step(wipe_of([0]), 0)
   near = List.filled_by(86, id => NodeId(id))
-  _ = simulation.play_step(:restore(1, node_list(near)), 0)
+  _ = simulation.play_step(:restore(1, :near(Set.of(near))), 0)
 
   var asked = Set<NodeId>()
   while not simulation.is_finished() {
@@ -223,7 +223,7 @@ test "no reader asks more far nodes in a round than it lacks pieces, or any unti
     wiped = dice.sample(ids, dice.below(size / 2 + 1))
     near = dice.sample(ids, needed)
     _ = simulation.play_step(wipe_of(wiped), 0)
-    _ = simulation.play_step(:restore(2, node_list(near)), 0)
+    _ = simulation.play_step(:restore(2, :near(Set.of(near))), 0)
 
     // How many pieces each reader had from nearby, if and when it first asked a far node.
     var from_nearby = Map<Int, Int>()

@@ -1,6 +1,6 @@
 // What happens to a backup after it's certified.
 import ./committee { NodeId }
-import ./reader { ReaderCount }
+import ./reader { FirstSources, ReaderCount }
 
 // The nodes that an option names. It's written as their numbers, with commas between.
 pub data NodeList { nodes: Set<NodeId> }
@@ -19,28 +19,27 @@ pub NodeList is FromText {
   }
 }
 
-// The nodes that any of these names, or none if there's no list.
-pub fn combined(lists: [NodeList]) -> NodeList? {
-  if lists.is_empty() { return none }
-  NodeList { nodes: Set.of(lists.flat_map(list => list.nodes.keys())) }
+// Where a restore fetches from, given the lists of nodes nearby. The lists add up.
+pub fn sources_of(near: [NodeList]) -> FirstSources {
+  if near.is_empty() { :anywhere } else { :near(Set.of(near.flat_map(list => list.nodes.keys()))) }
 }
 
 pub type Step =
   | wipe(NodeList)  // of these nodes' disks, together
   | repair
-  | restore(ReaderCount, NodeList?)  // by this many new readers, with any nodes that are nearby
+  | restore(ReaderCount, FirstSources)  // by this many new readers
 
 // The steps that the options ask for, in order.
 pub fn plan(
   disasters: [NodeList],
   should_repair: Bool,
   reader_count: ReaderCount,
-  near: NodeList?,
+  sources: FirstSources,
 ) -> List<Step> {
-  if disasters.is_empty() and not should_repair and near is none { return [] }
+  if disasters.is_empty() and not should_repair and sources is :anywhere { return [] }
 
   repair: List<Step> = if should_repair { [:repair] } else { [] }
   repair
     + disasters.flat_map(disaster => [Step.wipe(disaster)] + repair)
-    + [:restore(reader_count, near)]
+    + [:restore(reader_count, sources)]
 }
