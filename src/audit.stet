@@ -4,6 +4,7 @@ import ./cluster { Cluster }
 import ./conduct { Conduct }
 import ./messages { Certificate }
 import ./pieces { Answer, Fingerprint }
+import ./signers { could_be_certified }
 import ./simulation { Simulation }
 
 pub table Breach       | description: Str {
@@ -69,7 +70,7 @@ pub fn verdict(run: Simulation, conduct: Conduct, file: [u8]) -> Verdict {
     (result is :unfinished)
       == (not run.cluster.is_finished()
         and (conduct is :honest
-          or run.could_be_certified()
+          or could_be_certified(run)
           or any certificate: Certificate { run.cluster.has_accepted(certificate) }))
   }
 
@@ -83,7 +84,7 @@ pub fn verdict(run: Simulation, conduct: Conduct, file: [u8]) -> Verdict {
 
   // Once anyone honest has a certificate, the rest are owed theirs. Until then a cheat is owed
   // nothing, but its upload can't be passed while it could still get one.
-  is_owed = conduct is :honest or not run.certificates().is_empty() or run.could_be_certified()
+  is_owed = conduct is :honest or not run.certificates().is_empty() or could_be_certified(run)
   prove if run.certificates().first() is some(first) { run.cluster.has_accepted(first.value) }
   if is_owed and not run.is_finished() { :unfinished } else { :held }
 }

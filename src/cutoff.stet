@@ -9,6 +9,7 @@ import ./cluster
 import ./conduct { Conduct }
 import ./messages { Ack, Certificate }
 import ./pieces { Fingerprint }
+import ./signers { is_possible_signer, possible_signers }
 import ./simulation { Simulation }
 
 pub proof fn passed_upload_stays_uncertified(
@@ -42,14 +43,14 @@ proof fn small_gang_is_few_liars(run: Simulation) {
 proof fn signers_were_counted(run: Simulation, later: Simulation, certificate: Certificate) {
   require run.gang.is_small(), later.follows(run), later.cluster.has_few_liars()
   require run.cluster.is_uploading, later.cluster.has_accepted(certificate)
-  claim run.possible_signers(certificate.fingerprint, run.cluster.nodes.size)
+  claim possible_signers(run, certificate.fingerprint, run.cluster.nodes.size)
     >= run.cluster.committee.quorum()
 
   spec size = run.cluster.nodes.size
   spec fingerprint = certificate.fingerprint
   prove every id in 0..size {
     if certificate.holders.has(id) and later.cluster.nodes[id] is not none {
-      run.is_possible_signer(id, fingerprint)
+      is_possible_signer(run, id, fingerprint)
     }
   } by {
     if certificate.holders.has(id) { prove certificate.includes(Ack { holder: id, fingerprint }) }
@@ -59,7 +60,7 @@ proof fn signers_were_counted(run: Simulation, later: Simulation, certificate: C
     honest_nodes_add_up(run, later, fingerprint, size)
   } else {
     prove every id in 0..size {
-      if certificate.holders.has(id) { run.is_possible_signer(id, fingerprint) }
+      if certificate.holders.has(id) { is_possible_signer(run, id, fingerprint) }
     } by {
       if certificate.holders.has(id) { prove certificate.includes(Ack { holder: id, fingerprint }) }
     }
@@ -71,11 +72,11 @@ proof fn signers_were_counted(run: Simulation, later: Simulation, certificate: C
 proof fn holders_add_up(run: Simulation, certificate: Certificate, end: Int) {
   require 0 <= end <= run.cluster.nodes.size
   require every id in 0..end {
-    if certificate.holders.has(id) { run.is_possible_signer(id, certificate.fingerprint) }
+    if certificate.holders.has(id) { is_possible_signer(run, id, certificate.fingerprint) }
   }
 
   claim range_list(0, end).count(id => certificate.holders.has(id))
-    <= run.possible_signers(certificate.fingerprint, end)
+    <= possible_signers(run, certificate.fingerprint, end)
 }
 
 proof fn honest_nodes_add_up(
@@ -86,9 +87,9 @@ proof fn honest_nodes_add_up(
 ) {
   require 0 <= end <= run.cluster.nodes.size == later.cluster.nodes.size
   require every id in 0..end {
-    if later.cluster.nodes[id] is not none { run.is_possible_signer(id, fingerprint) }
+    if later.cluster.nodes[id] is not none { is_possible_signer(run, id, fingerprint) }
   }
 
-  claim run.possible_signers(fingerprint, end)
+  claim possible_signers(run, fingerprint, end)
     >= end - later.cluster.nodes[..end].count(place => place is none)
 }

@@ -35,7 +35,7 @@ pub type Simulation {
   claim every id, place in @cluster.nodes { (place is none) == @gang.lies.has(id) }
   // Nobody sends a piece in the uploader's name, or notes a certificate in an honest node's.
   claim every sent in @network.in_flight { @cluster.could_have_sent(sent.from, sent.message) }
-  // No liar's signature gets about unless `could_be_certified` allows for it.
+  // No liar's signature gets about unless `signers.could_be_certified` allows for it.
   claim @gang.committee == @cluster.committee
   claim every sent in @network.in_flight { @foresees(sent) }
   claim every ack: Ack {
@@ -144,44 +144,6 @@ pub fn Simulation.certificates(self) -> List<Frozen<Certificate>> {
   [@cluster.uploader.certificate].filter_map(certificate => certificate)
     + @cluster.nodes.filter_map(place => place?.certificate)
     + @cluster.readers.filter_map(reader => reader.certificate)
-}
-
-// Whether enough nodes could still sign for one of the uploader's fingerprints. That doesn't mean
-// that they will, since the network may lose everything, and the liars may sign for a rival.
-pub fn Simulation.could_be_certified(self) -> Bool {
-  claim result == any sent in @cluster.uploader.deliveries {
-    @possible_signers(sent.piece.manifest.fingerprint, @cluster.committee.size)
-      >= @cluster.committee.quorum()
-  }
-
-  committee = @cluster.committee
-  Set.of(@cluster.uploader.deliveries.map(sent => sent.piece.manifest.fingerprint)).any(
-    fingerprint => committee.ids().count(id => @could_sign(id, fingerprint)) >= committee.quorum()
-  )
-}
-
-// How many of the nodes below `end` could sign for this fingerprint.
-pub spec fn Simulation.possible_signers(self, fingerprint: Fingerprint, end: Int) -> Int {
-  range_list(0, end).count(id => @is_possible_signer(id, fingerprint))
-}
-
-pub spec fn Simulation.is_possible_signer(self, id: Int, fingerprint: Fingerprint) -> Bool {
-  0 <= id < @cluster.nodes.size
-    and if @cluster.nodes[id] is some(node) {
-      @cluster.could_hold(node, fingerprint)
-    } else {
-      @gang.could_sign(id, fingerprint, @cluster.readers.size > 0)
-    }
-}
-
-fn Simulation.could_sign(self, id: NodeId, fingerprint: Fingerprint) -> Bool {
-  claim result == @is_possible_signer(id, fingerprint)
-
-  if @cluster.nodes[id] is some(node) {
-    @cluster.could_hold(node, fingerprint)
-  } else {
-    @gang.could_sign(id, fingerprint, not @cluster.readers.is_empty())
-  }
 }
 
 fn Simulation.play_round(edit self) {
