@@ -192,11 +192,11 @@ pub fn Cluster.begin(edit self, step: Step) {
   }
 }
 
-// Has this reader stop waiting for these nodes, and look further.
-pub fn Cluster.time_out(edit self, id: Size, passed_over: Set<NodeId>) {
+// Times this reader out. src/timeouts.stet decides when.
+pub fn Cluster.time_out(edit self, id: Size, dead_ends: Set<NodeId>) {
   proved require id < @readers.size and @readers[id].sources is not :anywhere
 
-  @readers[id].look_further(passed_over)
+  @readers[id].time_out(dead_ends)
 }
 
 pub fn Cluster.is_authentic(self, message: Message) -> Bool {

@@ -2,7 +2,7 @@
 //
 // 1. Ask the nodes for a certificate, and keep the first that has a quorum.
 // 2. Fetch pieces of that upload, and keep those that match their labels. If some nodes are named
-//    as nearby, fetch only from those, until told to look further. Then ask one far node for each
+//    as nearby, fetch only from those, until it times out. Then ask one far node for each
 //    piece that's still lacking, lowest numbers first.
 // 3. With enough of them, rebuild the file, encode it again, and answer.
 import ./committee { Committee, NodeId }
@@ -18,8 +18,8 @@ pub type Sources =
   | anywhere
   // Only the nodes nearby. A restore with --near starts here.
   | near(Set<NodeId>)
-  // The far nodes that it has turned to instead, at most one for each piece that it lacks. Each is
-  // struck off when its piece arrives.
+  // The far nodes that it turned to when it timed out, at most one for each piece that it lacks.
+  // Each is struck off when its piece arrives.
   | far(List<NodeId>)
 
 // No reader starts out afar.
@@ -78,22 +78,22 @@ pub fn Reader.new(
   Reader { committee, id, sources }
 }
 
-// Gives up on these nodes, and turns to the lowest of the rest, one for each piece that it lacks.
-pub fn Reader.look_further(edit self, passed_over: Set<NodeId>) {
+// Turns to the lowest nodes that aren't dead ends, one for each piece that it lacks.
+pub fn Reader.time_out(edit self, dead_ends: Set<NodeId>) {
   proved require @sources is not :anywhere
   claim identical(self, Reader { ..old self, sources: @sources })
   claim @sources is :far(far) and every asked in far {
-    asked < @committee.size and not @has_fetched(asked) and not passed_over.has(asked)
+    asked < @committee.size and not @has_fetched(asked) and not dead_ends.has(asked)
   }
 
   // It leaves out any other node only if lower ones make up all that it lacks.
   claim @sources is :far(far) and every id in 0..@committee.size {
-    if not far.has(id) and not @has_fetched(id) and not passed_over.has(id) {
+    if not far.has(id) and not @has_fetched(id) and not dead_ends.has(id) {
       far.size == @committee.pieces_needed() - @fetched.size and every asked in far { asked < id }
     }
   }
 
-  candidates = @committee.ids().filter(id => not @has_piece(id) and not passed_over.has(id))
+  candidates = @committee.ids().filter(id => not @has_piece(id) and not dead_ends.has(id))
   @sources = :far(copy candidates.first_items(@committee.pieces_needed() - @fetched.size))
 }
 

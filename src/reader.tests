@@ -65,13 +65,13 @@ test "a reader asks any node for the certificate, but takes pieces only from tho
   expect reader.answer == :file(copy diary.file.bytes)
 }
 
-test "a reader that looks further keeps the pieces from nearby, and asks one node for each other" {
+test "a reader that times out keeps the pieces from nearby, and asks one node for each other" {
   var reader = reader_near([3, 1])
   reader.receive(:node(0), :certified(diary.certificate([0, 1, 2])))
   reader.hear_piece(diary.piece(1))
-  reader.look_further(Set.of([NodeId(3)]))
+  reader.time_out(Set.of([NodeId(3)]))
   expect reader.outbox().map(sent => sent.to) == [:node(0)]
-  reader.look_further(Set.of([NodeId(3), 0]))
+  reader.time_out(Set.of([NodeId(3), 0]))
   expect reader.outbox().map(sent => sent.to) == [:node(2)]
   reader.hear_piece(diary.piece(2))
   expect reader.fetched == [diary.piece(1), diary.piece(2)]

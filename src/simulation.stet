@@ -1,5 +1,7 @@
 // Runs one upload over the simulated network, round by round. The readers start at once, so they
 // race with the upload. The later steps are then played in the same way, one at a time.
+part timeouts
+
 import random
 import ./cluster { Cluster }
 import ./committee { Committee, NodeId }
@@ -105,7 +107,7 @@ pub fn Simulation.play_step(edit self, step: Step, max_rounds: Size) -> Holders 
   claim @cluster.is_finished() or @rounds >= max_rounds
   claim @cluster.uploader.certificate is some(certificate)
     and result.at_end == @cluster.honest_holders(certificate.fingerprint)
-  claim never uses Reader.look_further except [Simulation.time_out_readers]
+  claim never uses Reader.time_out except [Simulation.time_out_readers]
 
   at_start = @cluster.certified_holders()
   @network.clear()
@@ -160,96 +162,6 @@ fn Simulation.play_round(edit self) {
   @time_out_readers()
   @send_outboxes()
   @deliver_all(@network.arrivals())
-}
-
-// Any node may lie or have no piece, and rule 6 says that a reader finishes even so. No reader can
-// tell that from lost messages, so this stands in for a timeout that's never too soon.
-fn Simulation.time_out_readers(edit self) {
-  claim every id, reader in @cluster.readers { @gave_up_fairly((old @cluster).readers[id], reader) }
-
-  // Nobody is left to wait in vain while there's a piece to be had, however many lie.
-  claim every reader in @cluster.readers { not @is_stranded(reader) }
-
-  for id in 0..@cluster.readers.size {
-    invariant identical(@cluster.nodes, old @cluster.nodes)
-    invariant every at, was in old @cluster.readers {
-      if at < id {
-        @gave_up_fairly(was, @cluster.readers[at]) and not @is_stranded(@cluster.readers[at])
-      } else {
-        identical(@cluster.readers[at], was)
-      }
-    }
-
-    @time_out_reader(id)
-  }
-}
-
-// Sends a reader with nodes nearby further, if it waits in vain.
-fn Simulation.time_out_reader(edit self, id: Size) {
-  claim @gave_up_fairly((old @cluster).readers[id], @cluster.readers[id])
-  claim not @is_stranded(@cluster.readers[id])
-
-  reader = @cluster.readers[id]
-  certificate = reader.certificate else return
-  if reader.sources is :anywhere or reader.answer is not none { return }
-
-  if not @waits_in_vain(reader, certificate.fingerprint) { return }
-
-  @cluster.time_out(id, @dead_ends(certificate.fingerprint))
-  prove if @cluster.readers[id].sources is :far(far) and far.first() is some(first) {
-    @could_help(first, @cluster.readers[id]) and @cluster.readers[id].has_source(first)
-  }
-}
-
-// Whether none of the nodes that it asks would give it a piece of this upload.
-fn Simulation.waits_in_vain(self, reader: Reader, fingerprint: Fingerprint) -> Bool {
-  claim result == every id in 0..@cluster.committee.size {
-    reader.has_fetched(id) or not reader.has_source(id) or not @would_serve(id, fingerprint)
-  }
-
-  @cluster.committee.ids()
-    .all(id => not reader.wants_piece(id) or not @would_serve(id, fingerprint))
-}
-
-// The nodes that would never give a good piece of this upload, however often they were asked.
-fn Simulation.dead_ends(self, fingerprint: Fingerprint) -> Set<NodeId> {
-  claim every id in 0..@cluster.committee.size { result.has(id) != @would_serve(id, fingerprint) }
-
-  Set.of(@cluster.committee.ids().filter(id => not @would_serve(id, fingerprint)))
-}
-
-// If the reader has turned to other nodes, it wasn't waiting for any that would serve it, and it
-// has skipped none that would for a higher one.
-spec fn Simulation.gave_up_fairly(self, was: Reader, reader: Reader) -> Bool {
-  identical(reader, was)
-    or (reader.sources is :far(far) and every id in 0..@cluster.committee.size {
-      if @could_help(id, was) {
-        not was.has_source(id) and (far.has(id) or every asked in far { asked < id })
-      }
-    })
-}
-
-// Some node would give it a piece that it needs, but none of those that it asks would.
-spec fn Simulation.is_stranded(self, reader: Reader) -> Bool {
-  (any id in 0..@cluster.committee.size { @could_help(id, reader) })
-    and not any id in 0..@cluster.committee.size {
-      @could_help(id, reader) and reader.has_source(id)
-    }
-}
-
-spec fn Simulation.could_help(self, id: NodeId, reader: Reader) -> Bool {
-  reader.answer is none
-    and reader.certificate is some(certificate)
-    and not reader.has_fetched(id)
-    and @would_serve(id, certificate.fingerprint)
-}
-
-fn Simulation.would_serve(self, id: NodeId, fingerprint: Fingerprint) -> Bool {
-  if @cluster.nodes[id] is some(node) {
-    node.holds(fingerprint)
-  } else {
-    @gang.would_serve(id, fingerprint)
-  }
 }
 
 fn Simulation.send_outboxes(edit self) {

@@ -150,7 +150,7 @@ fn Simulation.restore_near(edit self, ids: [NodeId], max_rounds: Size) -> List<S
   })
 }
 
-test "a liar nearby only delays a restore, which goes further just if the liar doesn't serve it" {
+test "a liar nearby only delays a restore, which fetches from afar just if the liar doesn't serve it" {
   lie = each(Lie.all)
   file = each("a will", forgers_file)
   var simulation = run(Setup { ..seven, liars: [Liar { id: 0, lie }] }, :honest, file, each(1, 2))

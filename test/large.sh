@@ -28,7 +28,7 @@ heals large --uploader stingy --lie corrupt --wipe 1,2 --wipe 3,5 --wipe 6
 heals medium --nodes 256 --wipe 0,1,2,253,254,255
 [ "$(grep -c 'rebuilt, held by 171$' out)" = 2 ]
 
-# The fewest nodes nearby that are allowed. Some of them lie, so the restore has to look further.
+# The fewest nodes nearby that are allowed. Some of them lie, so the restore has to time out.
 "$PROGRAM" medium --nodes 256 --near "$(seq -s , 170 255)" > out
 [ "$(grep -c '^restore .* the file, byte for byte, from pieces' out)" = 3 ]
 
@@ -36,6 +36,6 @@ heals medium --nodes 256 --wipe 0,1,2,253,254,255
 "$PROGRAM" --nodes 256 --liars 0 --wipe "$(seq -s , 0 169)" --near "$(seq -s , 0 85)" > out
 [ "$(grep -c "^restore .* the file, byte for byte, from pieces $(seq -s ' ' 170 255)$" out)" = 3 ]
 
-# The most readers that are allowed, each of whom has to look further.
+# The most readers that are allowed, each of whom has to time out.
 "$PROGRAM" --readers 100000 --near 0,1,2 > out
 [ "$(grep -c '^restore .* the file, byte for byte, from pieces 1 2 3$' out)" = 100000 ]

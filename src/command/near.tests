@@ -217,7 +217,7 @@ test "a forger nearby serves its piece, if the forgers' own file is what was upl
   expect_report("note.txt --lie forger --readers 2 --wipe 1 --near 0,1,2", 0, report)
 }
 
-test "a restore goes further though a third of the nodes lie" with scenarios {
+test "a restore fetches from afar though a third of the nodes lie" with scenarios {
   report = seven_nodes("0 hollow, 1 hollow, 4 hollow") + """
     upload       (sample), 64 bytes, honest
     certificate  b84b8bd791f5d5e2, signed by nodes 0 1 2 5 6
@@ -363,7 +363,7 @@ test "--near changes only the restore's lines, which use the nodes nearby and th
         repair: dice.below(3) == 0,
       }
 
-      // The shortest lists are the likeliest to send a reader further.
+      // The shortest lists are the likeliest to make a reader time out.
       for most in [size, committee.pieces_needed()] {
         near = any_nodes(committee, committee.pieces_needed(), most, edit dice)
         expect_nearby_restore(trial, near)
