@@ -1,5 +1,6 @@
 // Runs one upload over the simulated network, round by round. The readers start at once, so they
 // race with the upload. The later steps are then played in the same way, one at a time.
+// The readers' timeouts are in src/timeouts.stet.
 part timeouts
 
 import random
@@ -123,31 +124,6 @@ fn Simulation.play_rounds(edit self, max_rounds: Size) {
   while not @is_finished() and @rounds < max_rounds { @play_round() }
 }
 
-pub fn Simulation.is_finished(self) -> Bool {
-  claim result == @cluster.is_finished()
-
-  @cluster.uploader.certificate is not none
-    and not (@cluster.is_uploading
-      and @cluster.uploader.unacknowledged.any(sent => @cluster.awaits(sent)))
-    and @cluster.nodes.all(
-      place => place is not some(node)
-        or if @cluster.is_uploading { node.certificate is not none } else { node.repair is none }
-    )
-    and @cluster.readers.all(reader => reader.answer is not none)
-}
-
-// Every certificate that the uploader, an honest node or a reader has accepted, in that order.
-pub fn Simulation.certificates(self) -> List<Frozen<Certificate>> {
-  claim every certificate: Certificate {
-    @cluster.has_accepted(certificate)
-      == any listed in result { identical(listed.value, certificate) }
-  }
-
-  [@cluster.uploader.certificate].filter_map(certificate => certificate)
-    + @cluster.nodes.filter_map(place => place?.certificate)
-    + @cluster.readers.filter_map(reader => reader.certificate)
-}
-
 fn Simulation.play_round(edit self) {
   claim Simulation.send_outboxes called
   claim any Network.arrivals(_) returned arrived {
@@ -230,4 +206,44 @@ fn Simulation.deliver(edit self, envelope: Envelope) -> Message? {
     :node(id) if @cluster.nodes[id] is none => @gang.receive(id, envelope.from, envelope.message)
     :uploader | :node(_) | :reader(_) => @cluster.deliver(envelope)
   }
+}
+
+// Whether the upload is finished, or else the latest step.
+pub fn Simulation.is_finished(self) -> Bool {
+  claim result == @cluster.is_finished()
+
+  if @cluster.is_uploading { @is_upload_finished() } else { @is_step_finished() }
+}
+
+fn Simulation.is_upload_finished(self) -> Bool {
+  @cluster.uploader.certificate is not none
+    and @have_pieces_arrived()
+    and @cluster.nodes.all(place => place is not some(node) or node.certificate is not none)
+    and @have_readers_answered()
+}
+
+fn Simulation.is_step_finished(self) -> Bool {
+  @cluster.nodes.all(place => place?.repair is none) and @have_readers_answered()
+}
+
+// A quorum can certify while a piece is still on its way to another honest node. The upload waits
+// for that piece too, or the backup would bear one dead disk fewer.
+fn Simulation.have_pieces_arrived(self) -> Bool {
+  @cluster.uploader.unacknowledged.all(sent => not @cluster.awaits(sent))
+}
+
+fn Simulation.have_readers_answered(self) -> Bool {
+  @cluster.readers.all(reader => reader.answer is not none)
+}
+
+// Every certificate that the uploader, an honest node or a reader has accepted, in that order.
+pub fn Simulation.certificates(self) -> List<Frozen<Certificate>> {
+  claim every certificate: Certificate {
+    @cluster.has_accepted(certificate)
+      == any listed in result { identical(listed.value, certificate) }
+  }
+
+  [@cluster.uploader.certificate].filter_map(certificate => certificate)
+    + @cluster.nodes.filter_map(place => place?.certificate)
+    + @cluster.readers.filter_map(reader => reader.certificate)
 }
