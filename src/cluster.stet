@@ -328,11 +328,14 @@ pub fn Cluster.deliver(edit self, envelope: Envelope) -> Message? {
   match envelope.to {
     :node(id) => {
       edit node = @nodes[id] else panic("the cluster doesn't run the liars")
-      if node.mend(envelope.from, envelope.message) is some(answer) {
+
+      // Another node's piece is only of use to a repair, and needs no reply.
+      :piece(piece) = envelope.message else return node.receive(envelope.from, envelope.message)
+      if node.continue_repair(envelope.from, piece) is some(answer) {
         @findings.push_unique(answer)
       }
 
-      node.receive(envelope.from, envelope.message)
+      none
     }
     :reader(id) => {
       @readers[id].receive(envelope.from, envelope.message)

@@ -33,11 +33,12 @@ pub type Node {
     (@piece is none or (@acks.has(@id) and @holds_what_it_signed()))
       and every fingerprint: Fingerprint { @tally(fingerprint) < @committee.quorum() }
   }
-  // A repair reads the upload that the node has a certificate for.
+  // A repair reads the upload that the node has a certificate for, from any node.
   claim if @repair is some(reader) {
     reader.committee == @committee
+      and reader.sources is :anywhere
       and reader.answer is none
-      and (reader.certificate is none or identical(reader.certificate, @certificate))
+      and identical(reader.certificate, @certificate)
   }
   claim every method except [wipe, start_repair] { @has_kept(old self) }
 
@@ -147,7 +148,13 @@ pub spec fn Node.must_send(self, envelope: Envelope) -> Bool {
 pub fn Node.receive(edit self, from: Party, message: Message) -> Message? {
   claim never panics
   claim terminates
-  claim @committee == old @committee and @id == old @id and identical(@repair, old @repair)
+  claim @committee == old @committee and @id == old @id
+
+  // A repair learns nothing here but the node's certificate.
+  claim (@repair is none) == (old @repair is none)
+  claim if old @repair is some(was) and @repair is some(reader) {
+    reader.id == was.id and identical(reader.fetched, was.fetched)
+  }
 
   // No message that came before can make it deaf or mute.
   claim @has_heard(from, message)
@@ -217,18 +224,22 @@ pub fn Node.receive(edit self, from: Party, message: Message) -> Message? {
       @adopt(certificate)
       if @holds(certificate.fingerprint) { :piece(try @piece) } else { none }
     }
-    :piece(_) => none
+    :piece(_) => none  // Only a repair wants another node's piece.
   }
 }
 
 // Starts to rebuild its piece, unless it has it.
 pub fn Node.start_repair(edit self) {
   has_piece = @certificate is some(certificate) and @holds(certificate.fingerprint)
-  if not has_piece { @repair = Reader.new(@committee, @id) }
+  if has_piece { return }
+
+  var reader = Reader.new(@committee, @id)
+  if @certificate is some(certificate) { reader.adopt(certificate) }
+  @repair = reader
 }
 
-// Passes a message on to its repair, if it's making one. Returns the answer that ends the repair.
-pub fn Node.mend(edit self, from: Party, message: Message) -> Answer? {
+// Passes a piece on to its repair, if it's making one. Returns the answer that ends the repair.
+pub fn Node.continue_repair(edit self, from: Party, piece: Piece) -> Answer? {
   claim terminates
 
   // It has its piece if it found the upload valid, and otherwise keeps nothing new.
@@ -243,8 +254,7 @@ pub fn Node.mend(edit self, from: Party, message: Message) -> Answer? {
 
   certificate = try @certificate
   edit reader = @repair else return none
-  reader.receive(from, :certified(certificate))
-  reader.receive(from, message)
+  reader.receive(from, :piece(piece))
   answer = try reader.answer
   @repair = none
   if answer is :file(file) and not @holds(certificate.fingerprint) {
@@ -328,11 +338,20 @@ fn Node.count(edit self, ack: Ack) {
   @acks[ack.holder] = ack.fingerprint
   holders = @committee.ids().filter(id => @acks.get(id) == ack.fingerprint)
   certificate = Certificate { fingerprint: ack.fingerprint, holders: Set.of(holders) }
-  if certificate.has_quorum(@committee) { @certificate = Frozen.of(certificate) }
+  if certificate.has_quorum(@committee) {
+    accept(Frozen.of(certificate), edit @certificate, edit @repair)
+  }
 }
 
 fn Node.adopt(edit self, certificate: Frozen<Certificate>) {
   if @certificate is none and certificate.value.has_quorum(@committee) {
-    @certificate = certificate
+    accept(certificate, edit @certificate, edit @repair)
   }
+}
+
+// A wiped node starts its repair with no certificate, so the repair gets it when the node does.
+// This takes just those two fields, as the node's claims don't hold partway through `count`.
+fn accept(certificate: Frozen<Certificate>, edit held: Frozen<Certificate>?, edit repair: Reader?) {
+  held = certificate
+  if edit repair is some(reader) { reader.adopt(certificate) }
 }

@@ -110,7 +110,7 @@ fn repairing_rival() -> Node {
 }
 
 fn Node.hear_piece(edit self, piece: Piece) -> Answer? {
-  @mend(:node(piece.share.index), :piece(piece))
+  @continue_repair(:node(piece.share.index), piece)
 }
 
 test "a wiped node asks for a certificate, fetches pieces, and serves the one that it rebuilds" {

@@ -158,14 +158,18 @@ pub fn Reader.receive(edit self, from: Party, message: Message) {
   claim if old @answer is not none or @answer is none { pieces.label_of never called }
 
   match message {
-    :certified(certificate) => if @certificate is none
-        and certificate.value.has_quorum(@committee) {
-      @certificate = certificate
-    }
+    :certified(certificate) => @adopt(certificate)
     // Taking each piece from its own node means that some honest node has seen the certificate by
     // the time the reader answers.
     :piece(piece) => if from == :node(piece.share.index) { @keep(piece) }
     :store(_) | :ack(_) | :noted | :ask | :fetch(_) => {}
+  }
+}
+
+// Keeps the first certificate that has a quorum.
+pub fn Reader.adopt(edit self, certificate: Frozen<Certificate>) {
+  if @certificate is none and certificate.value.has_quorum(@committee) {
+    @certificate = certificate
   }
 }
 

@@ -132,7 +132,7 @@ fn Simulation.play_round(edit self) {
 
   // Messages are repeated in every round, so a piece mustn't be hashed each time that it's sent.
   // These three claim that they hash only once for each answer, and for each piece that they keep.
-  claim never uses pieces.label_of except [Reader.receive, Node.mend, Gang.receive]
+  claim never uses pieces.label_of except [Reader.receive, Node.continue_repair, Gang.receive]
 
   @rounds += 1
   @time_out_readers()
