@@ -51,3 +51,32 @@ pub data Envelope { from: Party, to: Party, message: Message }
 pub spec fn Envelope.is_among(self, envelopes: [Envelope]) -> Bool {
   any other in envelopes { identical(other, self) }
 }
+
+// Addresses a message to each node that it's for, in their order. No node writes to itself.
+pub fn broadcast(
+  committee: Committee,
+  from: Party,
+  message: Message,
+  is_for: fn(NodeId) -> Bool,
+) -> List<Envelope> {
+  claim every envelope: Envelope {
+    envelope.is_among(result)
+      == (envelope.from == from
+        and identical(envelope.message, message)
+        and envelope.to is :node(id)
+        and id < committee.size
+        and envelope.to != from
+        and is_for(id))
+  }
+
+  claim result.all_distinct(envelope => envelope.to)
+
+  listeners = committee.ids().filter(id => from != :node(id) and is_for(id))
+  prove every id in 0..committee.size {
+    if from != :node(id) and is_for(id) { listeners.has(id) }
+  } by {
+    prove committee.ids()[id] == id
+  }
+
+  listeners.map(id => Envelope { from, to: :node(id), message })
+}

@@ -8,7 +8,7 @@
 // 6. In a repair, if I lack my piece of the certified upload, fetch and check that upload as a
 //    reader does. If it's valid, keep my piece of it in place of any other.
 import ./committee { Committee, NodeId }
-import ./messages { Ack, Certificate, Envelope, Message, Party }
+import ./messages { Ack, Certificate, Envelope, Message, Party, broadcast }
 import ./pieces { Answer, Fingerprint, Piece }
 import ./reader { Reader }
 
@@ -269,52 +269,20 @@ pub fn Node.continue_repair(edit self, from: Party, piece: Piece) -> Answer? {
 pub fn Node.outbox(self) -> List<Envelope> {
   claim every envelope: Envelope { envelope.is_among(result) == @must_send(envelope) }
 
-  @announcements() + @requests()
+  @announcements() + @repair_requests()
 }
 
+// Its certificate for each node that hasn't noted one, or until then its acknowledgment for all.
 fn Node.announcements(self) -> List<Envelope> {
-  claim every envelope: Envelope {
-    envelope.is_among(result) == (@must_send(envelope) and envelope.message is not :ask | :fetch(_))
+  if @certificate is some(certificate) {
+    return broadcast(@committee, :node(@id), :certified(certificate), id => not @informed.has(id))
   }
 
-  message = @announcement() else return []
-  listeners = @committee.ids()
-    .filter(id => id != @id and not (message is :certified(_) and @informed.has(id)))
-  envelopes = listeners.map(id => Envelope { from: :node(@id), to: :node(id), message })
-  prove every envelope: Envelope {
-    if @must_send(envelope) and envelope.message is not :ask | :fetch(_) {
-      envelope.is_among(envelopes)
-    }
-  } by {
-    if envelope.to is :node(to) { prove @committee.ids()[to] == to }
-  }
-
-  envelopes
+  ack = @own_ack() else return []
+  broadcast(@committee, :node(@id), :ack(ack), _ => true)
 }
 
-fn Node.requests(self) -> List<Envelope> {
-  claim every envelope: Envelope {
-    envelope.is_among(result) == (@must_send(envelope) and envelope.message is :ask | :fetch(_))
-  }
-
-  reader = @repair else return []
-  message: Message = if @certificate is some(certificate) { :fetch(certificate) } else { :ask }
-  unheard = @committee.ids().filter(id => id != @id and not reader.has_piece(id))
-  envelopes = unheard.map(id => Envelope { from: :node(@id), to: :node(id), message })
-  prove every envelope: Envelope {
-    if @must_send(envelope) and envelope.message is :ask | :fetch(_) {
-      envelope.is_among(envelopes)
-    }
-  } by {
-    if envelope.to is :node(to) { prove @committee.ids()[to] == to }
-  }
-
-  envelopes
-}
-
-fn Node.announcement(self) -> Message? {
-  if @certificate is some(certificate) { :certified(certificate) } else { :ack(try @own_ack()) }
-}
+fn Node.repair_requests(self) -> List<Envelope> { @repair?.requests(:node(@id)) else [] }
 
 // It doesn't sign for a piece that it has rebuilt.
 fn Node.own_ack(self) -> Ack? {

@@ -122,11 +122,11 @@ test "a wiped node asks for a certificate, fetches pieces, and serves the one th
   certificate = diary.certificate([0, 1, 2])
   _ = node.receive(:node(1), :certified(certificate))
   expect node.hear_piece(diary.piece(2)) is none
-  expect node.requests().map(sent => (sent.to, sent.message))
+  expect node.repair_requests().map(sent => (sent.to, sent.message))
     == [(:node(1), :fetch(certificate)), (:node(3), :fetch(certificate))]
 
   expect node.hear_piece(diary.piece(3)) == :file(copy diary.file.bytes)
-  expect node.requests() == []
+  expect node.repair_requests() == []
   expect node.receive(:reader(0), :fetch(certificate)) == :piece(diary.piece(0))
 }
 

@@ -6,7 +6,7 @@
 //    piece that's still lacking, lowest numbers first.
 // 3. With enough of them, rebuild the file, encode it again, and answer.
 import ./committee { Committee, NodeId }
-import ./messages { Certificate, Envelope, Message, Party }
+import ./messages { Certificate, Envelope, Message, Party, broadcast }
 import ./pieces { Answer, Piece }
 
 // How many readers an upload or a restore has. They're all held in memory at once.
@@ -188,23 +188,22 @@ pub fn Reader.outbox(self) -> List<Envelope> {
   }
 
   if @answer is not none { return [] }
-  message: Message = if @certificate is some(certificate) { :fetch(certificate) } else { :ask }
-  unheard = @committee.ids().filter(id => @certificate is none or @wants_piece(id))
-  envelopes = unheard.map(id => Envelope { from: :reader(@id), to: :node(id), message })
-  prove every envelope: Envelope {
-    if @must_send(envelope) { envelope.is_among(envelopes) }
-  } by {
-    if envelope.to is :node(to) { prove @committee.ids()[to] == to }
-  }
-
+  envelopes = @requests(:reader(@id))
   if @sources is :far(far) and @certificate is not none {
-    proof pigeonhole(unheard, id => id, far)  // Each node that it asks is one of those.
+    // Each node that it asks is one of those.
+    proof pigeonhole(envelopes, sent => sent.to, far.map(id => Party.node(id)))
   }
 
   envelopes
 }
 
-pub fn Reader.has_piece(self, index: NodeId) -> Bool {
+// Asks for what it still lacks, in this party's name: its own, or that of the node that it repairs.
+pub fn Reader.requests(self, from: Party) -> List<Envelope> {
+  message: Message = if @certificate is some(certificate) { :fetch(certificate) } else { :ask }
+  broadcast(@committee, from, message, id => @certificate is none or @wants_piece(id))
+}
+
+fn Reader.has_piece(self, index: NodeId) -> Bool {
   @fetched.any(piece => piece.share.index == index)
 }
 
