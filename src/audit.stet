@@ -97,7 +97,6 @@ fn Breach.happened(self, run: Simulation, conduct: Conduct, file: [u8]) -> Bool 
   claim result == @is_real(run.cluster, conduct, file)
 
   needed = run.cluster.committee.pieces_needed()
-  readers = run.cluster.readers
   match self {
     :too_few_holders =>
       certified(run).any(fingerprint => run.cluster.honest_signers(fingerprint) < needed)
@@ -106,17 +105,24 @@ fn Breach.happened(self, run: Simulation, conduct: Conduct, file: [u8]) -> Bool 
       and any_answer(run, answer => not (answer is :file(bytes) and bytes == file))
     :inconsistency_missed =>
       conduct is :inconsistent and any_answer(run, answer => answer is :file(_))
-    :readers_disagree => if readers.first_where(reader => reader.answer is not none)
-        is some(first) {
-      any_answer(run, answer => first.answer != answer)
-    } else {
-      run.cluster.findings.any(answer => answer != run.cluster.findings[0])
-    }
+    // If any two answers differ, one of them differs from the first.
+    :readers_disagree =>
+      first_answer(run) is some(first) and any_answer(run, answer => answer != first)
   }
+}
+
+// A repairing node reads the upload too, so its answer counts as a reader's. There may be no other,
+// as with `--readers 0`.
+fn first_answer(run: Simulation) -> read Answer? {
+  for reader in run.cluster.readers {
+    if reader.answer is some(answer) { return answer }
+  }
+
+  run.cluster.repair_answers.first()
 }
 
 // Whether this is true of the answer of any reader or repairing node.
 fn any_answer(run: Simulation, is_wrong: fn(Answer) -> Bool) -> Bool {
   run.cluster.readers.any(reader => reader.answer is some(answer) and is_wrong(answer))
-    or run.cluster.findings.any(is_wrong)
+    or run.cluster.repair_answers.any(is_wrong)
 }

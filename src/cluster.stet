@@ -21,14 +21,14 @@ pub type Cluster {
   pub readonly readers: List<Reader>,
   // The upload is over once a later step begins, and the uploader then says nothing more.
   pub readonly is_uploading: Bool = true,
-  // What the repairing nodes found in this step. Each answer is here once, as it may be a whole
-  // file.
-  pub readonly findings: List<Answer> = [],
+  // The answers of the nodes that finished a repair in this step. Each is here once, as it may be a
+  // whole file.
+  pub readonly repair_answers: List<Answer> = [],
 }
   claim @uploader.committee == @committee
   claim @nodes.size == @committee.size
   claim if @is_uploading {
-    @findings.is_empty() and every place in @nodes { place?.repair is none }
+    @repair_answers.is_empty() and every place in @nodes { place?.repair is none }
   } else {
     @uploader.certificate is not none
   }
@@ -170,7 +170,7 @@ pub fn Cluster.begin(edit self, step: Step) {
   }
 
   @is_uploading = false
-  @findings.clear()
+  @repair_answers.clear()
   match step {
     :wipe(disaster) => for id in disaster.nodes {
       invariant every at, place in @nodes {
@@ -332,7 +332,7 @@ pub fn Cluster.deliver(edit self, envelope: Envelope) -> Message? {
       // Another node's piece is only of use to a repair, and needs no reply.
       :piece(piece) = envelope.message else return node.receive(envelope.from, envelope.message)
       if node.continue_repair(envelope.from, piece) is some(answer) {
-        @findings.push_unique(answer)
+        @repair_answers.push_unique(answer)
       }
 
       none
@@ -408,7 +408,7 @@ pub spec fn Cluster.has_accepted(self, certificate: Certificate) -> Bool {
 
 // Whether a reader has given this answer, or a repairing node has in this step.
 pub spec fn Cluster.has_answered(self, answer: Answer) -> Bool {
-  @findings.has(answer) or any reader in @readers { reader.answer == answer }
+  @repair_answers.has(answer) or any reader in @readers { reader.answer == answer }
 }
 
 // The number of honest nodes that really hold a piece with this fingerprint.

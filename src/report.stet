@@ -35,7 +35,10 @@ pub fn upload_lines(name: Str, file: [u8], conduct: Conduct, run: Simulation) ->
 
   is_assured = run.cluster.uploader.certificate is not none
   lines.push(row("uploader", if is_assured { "has a certificate" } else { "has no certificate" }))
-  for reader in run.cluster.readers { lines.push(row("reader {reader.id}", reading(reader, file))) }
+  for reader in run.cluster.readers {
+    lines.push(row("reader {reader.id}", reader_text(reader, file)))
+  }
+
   lines.push(row("network", traffic(run)))
   lines
 }
@@ -45,13 +48,10 @@ pub fn step_lines(step: Step, holders: Holders, file: [u8], run: Simulation) -> 
   held = "held by {holders.at_end}"
   match step {
     :wipe(disaster) => [row("wipe", "nodes {id_list(disaster.nodes.keys())}, {held}")]
-    :repair => [row("repair", "{repairing(holders, run)}, {held}")]
-    :restore(count, sources) => {
+    :repair => [row("repair", "{repair_text(holders, run)}, {held}")]
+    :restore(count, _) => {
       readers = run.cluster.readers.last_items(count)
-      List.filled_by(
-        count,
-        at => row("restore {at}", restoring(readers[at], file, sources is not :anywhere)),
-      )
+      List.filled_by(count, at => row("restore {at}", restore_text(readers[at], file)))
     }
   }
 }
@@ -77,32 +77,40 @@ fn certificate_lines(run: Simulation, certificate: Certificate) -> List<Text> {
   ]
 }
 
-fn reading(reader: Reader, file: [u8]) -> Text {
-  if reader.certificate is none { return "unfinished, with no certificate" }
-  answer = reader.answer
-    else return "unfinished, with {reader.fetched.size} of {reader.committee.pieces_needed()} pieces"
-
-  sources = id_list(reader.fetched.map(piece => piece.share.index))
-  "{finding(answer, file)}, from pieces {sources}"
-}
-
-fn repairing(holders: Holders, run: Simulation) -> Text {
+fn repair_text(holders: Holders, run: Simulation) -> Text {
   if not run.is_finished() { return "unfinished" }
-  if run.cluster.findings.has(:invalid) { return "invalid" }
+  if run.cluster.repair_answers.has(:invalid) { return "invalid" }
   "{holders.at_end - holders.at_start} rebuilt"
 }
 
-fn restoring(reader: Reader, file: [u8], shows_pieces: Bool) -> Text {
-  answer = reader.answer else return "unfinished"
-  if shows_pieces { reading(reader, file) } else { finding(answer, file) }
+// An upload's reader gives its answer and its pieces, or else says how far it got.
+fn reader_text(reader: Reader, file: [u8]) -> Text {
+  match reader.answer {
+    some(answer) => "{answer_text(answer, file)}, {pieces_text(reader)}"
+    none if reader.certificate is none => "unfinished, with no certificate"
+    none => "unfinished, with {reader.fetched.size} of {reader.committee.pieces_needed()} pieces"
+  }
 }
 
-fn finding(answer: Answer, file: [u8]) -> Text {
+// A restore's reader says less. It names its pieces only if it was given nodes nearby.
+fn restore_text(reader: Reader, file: [u8]) -> Text {
+  match reader.answer {
+    some(answer) if reader.sources is :anywhere => answer_text(answer, file)
+    some(answer) => "{answer_text(answer, file)}, {pieces_text(reader)}"
+    none => "unfinished"
+  }
+}
+
+fn answer_text(answer: Answer, file: [u8]) -> Text {
   match answer {
     :file(bytes) if bytes == file => "the file, byte for byte"
     :file(bytes) => "a different file (SHA-256 {short_hex(sha256.sha256(bytes))})"
     :invalid => "invalid"
   }
+}
+
+fn pieces_text(reader: Reader) -> Text {
+  "from pieces {id_list(reader.fetched.map(piece => piece.share.index))}"
 }
 
 fn traffic(run: Simulation) -> Text {

@@ -1,10 +1,10 @@
 import ./committee { Committee }
 
 test "a file is called the same only if every byte is" {
-  expect finding(:file([1, 2, 3]), [1, 2, 3]) == "the file, byte for byte"
+  expect answer_text(:file([1, 2, 3]), [1, 2, 3]) == "the file, byte for byte"
   others: List<List<u8>> = [[], [1, 2], [1, 2, 3, 0], [0, 2, 3], [1, 0, 3], [1, 2, 0]]
   for other in others {
-    expect finding(:file(other), [1, 2, 3]).starts_with("a different file")
+    expect answer_text(:file(other), [1, 2, 3]).starts_with("a different file")
   }
 }
 
