@@ -71,7 +71,9 @@ pub fn broadcast(
 
   claim result.all_distinct(envelope => envelope.to)
 
-  listeners = committee.ids().filter(id => from != :node(id) and is_for(id))
+  // This runs for every party in every round, and `retain` saves the list that `filter` would make.
+  var listeners = committee.ids()
+  listeners.retain(id => from != :node(id) and is_for(id))
   prove every id in 0..committee.size {
     if from != :node(id) and is_for(id) { listeners.has(id) }
   } by {

@@ -86,7 +86,7 @@ fn repair_text(holders: Holders, run: Simulation) -> Text {
 // An upload's reader gives its answer and its pieces, or else says how far it got.
 fn reader_text(reader: Reader, file: [u8]) -> Text {
   match reader.answer {
-    some(answer) => "{answer_text(answer, file)}, {pieces_text(reader)}"
+    some(answer) => with_pieces(answer_text(answer, file), reader)
     none if reader.certificate is none => "unfinished, with no certificate"
     none => "unfinished, with {reader.fetched.size} of {reader.committee.pieces_needed()} pieces"
   }
@@ -96,7 +96,7 @@ fn reader_text(reader: Reader, file: [u8]) -> Text {
 fn restore_text(reader: Reader, file: [u8]) -> Text {
   match reader.answer {
     some(answer) if reader.sources is :anywhere => answer_text(answer, file)
-    some(answer) => "{answer_text(answer, file)}, {pieces_text(reader)}"
+    some(answer) => with_pieces(answer_text(answer, file), reader)
     none => "unfinished"
   }
 }
@@ -109,8 +109,8 @@ fn answer_text(answer: Answer, file: [u8]) -> Text {
   }
 }
 
-fn pieces_text(reader: Reader) -> Text {
-  "from pieces {id_list(reader.fetched.map(piece => piece.share.index))}"
+fn with_pieces(text: Str, reader: Reader) -> Text {
+  "{text}, from pieces {id_list(reader.fetched.map(piece => piece.share.index))}"
 }
 
 fn traffic(run: Simulation) -> Text {
