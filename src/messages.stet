@@ -76,8 +76,6 @@ pub fn broadcast(
   listeners.retain(id => from != :node(id) and is_for(id))
   prove every id in 0..committee.size {
     if from != :node(id) and is_for(id) { listeners.has(id) }
-  } by {
-    prove committee.ids()[id] == id
   }
 
   listeners.map(id => Envelope { from, to: :node(id), message })

@@ -14,19 +14,7 @@ fn Simulation.time_out_readers(edit self) {
   // While there's a piece to be had, every reader is asking for one, however many nodes lie.
   claim every reader in @cluster.readers { not @overlooks_all_help(reader) }
 
-  for id in 0..@cluster.readers.size {
-    invariant identical(@cluster.nodes, old @cluster.nodes)
-    invariant every at, was in old @cluster.readers {
-      if at < id {
-        @timed_out_fairly(was, @cluster.readers[at])
-          and not @overlooks_all_help(@cluster.readers[at])
-      } else {
-        identical(@cluster.readers[at], was)
-      }
-    }
-
-    @time_out_if_due(id)
-  }
+  for id in 0..@cluster.readers.size { @time_out_if_due(id) }
 }
 
 fn Simulation.time_out_if_due(edit self, id: Size) {
